@@ -1,0 +1,5 @@
+// Helpers that the tests share.
+import ./message { Message }
+
+// Reads messages from the aircraft N12, which are written without its name.
+pub fn sent(lines: [Str]) -> List<Message> { lines.map(line => message.parse("N12 {line}")) }
