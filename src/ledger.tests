@@ -1,0 +1,59 @@
+import ./inbox
+import ./samples { sent }
+
+const off = "1 OFF U21 080900 LHR"
+const on = "2 ON U21 081000 CDG"
+
+fn settled(lines: [Str]) -> Ledger { settle(inbox.in_order(sent(lines))) }
+
+fn Ledger.airports(self) -> List<Text> { @entries.map(entry => entry.movement.airport) }
+
+expect settled([]) == Ledger { entries: [], missing: [], disputed: [], misdirected: [] }
+
+test "the highest-numbered correction wins, though it came first" {
+  ledger = settled(["4 COR 2 ON U21 081000 BRU", "3 COR 2 ON U21 081000 ORY", off, on])
+  expect ledger.airports() == ["LHR", "BRU"]
+  expect ledger.entries.map(entry => (entry.number, entry.corrected_by)) == [(1, none), (2, 4)]
+}
+
+test "a correction stands in for a message that never came" {
+  ledger = settled([off, "3 COR 2 ON U21 081000 ORY"])
+  expect ledger.airports() == ["LHR", "ORY"] and ledger.missing.is_empty()
+}
+
+test "a cancellation withdraws a movement, until a later correction restores it" {
+  expect settled([off, on, "3 CNL 2"]).airports() == ["LHR"]
+  expect settled([off, on, "3 COR 2 ON U21 081000 ORY", "4 CNL 2"]).airports() == ["LHR"]
+  expect settled([off, on, "3 CNL 2", "4 COR 2 ON U21 081000 ORY"]).airports() == ["LHR", "ORY"]
+}
+
+test "two versions of a number are both set aside, until a correction settles it" {
+  rival = "2 ON U21 081000 ORY"
+  open = settled([off, on, rival])
+  expect open.airports() == ["LHR"] and open.disputed == [2] and open.missing.is_empty()
+
+  closed = settled([off, on, rival, "3 COR 2 ON U21 081000 ORY"])
+  expect closed.airports() == ["LHR", "ORY"] and closed.disputed.is_empty()
+}
+
+test "a disputed correction isn't applied" {
+  ledger = settled([off, on, "3 CNL 2", "3 CNL 1"])
+  expect ledger.airports() == ["LHR", "CDG"] and ledger.disputed == [3]
+}
+
+test "a correction that names another correction is reported, and not applied" {
+  ledger =
+    settled([off, on, "3 COR 2 ON U21 081000 ORY", each("4 CNL 3", "4 COR 3 ON U21 081000 BRU")])
+  expect ledger.airports() == ["LHR", "ORY"] and ledger.misdirected == [4]
+}
+
+test "only missing and disputed numbers count as lost between two movements" {
+  ledger = settled([on, "5 CNL 4", "6 CNL 2", "6 CNL 3", "9 IN U21 081010 CDG"])
+  expect ledger.entries.map(entry => entry.lost_before) == [1, 4]
+  expect ledger.missing.map(span => (span.first, span.last)) == [(1, 1), (3, 3), (7, 8)]
+}
+
+test "the largest number leaves one span" {
+  expect settled([off, "9223372036854775807 ON U21 081000 CDG"]).missing
+    == [Span { first: 2, last: Int.max_value() - 1 }]
+}
