@@ -1,5 +1,8 @@
 // Helpers that the tests share.
+import time
 import ./message { Message }
 
 // Reads messages from the aircraft N12, which are written without its name.
 pub fn sent(lines: [Str]) -> List<Message> { lines.map(line => message.parse("N12 {line}")) }
+
+pub const today = time.Date { year: 2027, month: 1, day: 8 }

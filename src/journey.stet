@@ -1,0 +1,133 @@
+// A journey runs from one gate to the next, whether or not the aircraft flew.
+import ./message { Stage }
+import ./timeline { Event, is_no_later, run_forward }
+
+// With this many messages lost, a whole other flight could lie between two movements.
+const messages_in_a_flight = 4
+
+// With fewer lost than an OFF and an ON, an aircraft can't have flown unseen.
+const messages_in_the_air = 2
+
+pub type Journey { pub readonly events: List<Event> } where events.size > 0
+  claim stages_advance(@events) and run_forward(@events)
+
+pub table Outcome | text: Str {
+  departed        | "no arrival reported"
+  as_planned      | "as planned"
+  diverted        | "diverted"
+  air_return      | "flew back"
+  gate_return     | "returned to gate"
+  arrived         | "arrived, plan unknown"
+  unclear         | "parked, may not have flown"
+}
+
+spec fn stages_advance(events: [Event]) -> Bool {
+  every j in 0..events.size {
+    every i in 0..j { Int(events[i].stage()) < Int(events[j].stage()) }
+  }
+}
+
+spec fn all_before(earlier: [Event], later: [Event]) -> Bool {
+  every a in earlier {
+    every b in later { is_no_later(a.time, b.time) }
+  }
+}
+
+pub spec fn never_overlap(journeys: [Journey]) -> Bool {
+  every j in 0..journeys.size {
+    every i in 0..j { all_before(journeys[i].events, journeys[j].events) }
+  }
+}
+
+pub fn assemble(events: [Event]) -> List<Journey> {
+  proved require run_forward(events)
+  claim never_overlap(result)
+
+  // Each movement is in exactly one journey.
+  claim result.flat_map(journey => journey.events) == events
+
+  var journeys = List<Journey>(), start = 0
+  for at, event in events {
+    invariant 0 <= start <= at and (at < events.size or start == at)
+    invariant journeys.flat_map(journey => journey.events) == events[..start]
+    invariant never_overlap(journeys)
+    invariant every journey in journeys { all_before(journey.events, events[start..]) }
+    invariant if at < events.size { stages_advance(events[start..at + 1]) }
+
+    if events.get(at + 1) is some(next) and continues(event, next) { continue }
+    journeys.push(Journey { events: events[start..at + 1] })
+    start = at + 1
+  }
+
+  journeys
+}
+
+fn continues(event: Event, next: Event) -> Bool {
+  is_same_end = event.stage().is_departure == next.stage().is_departure
+  Int(event.stage()) < Int(next.stage())
+    and event.flight() == next.flight()
+    and (not is_same_end or event.airport() == next.airport())
+    and next.entry.lost_before < messages_in_a_flight
+}
+
+pub fn Journey.first(self) -> read Event { @events[0] }
+pub fn Journey.last(self) -> read Event { @events[@events.size - 1] }
+pub fn Journey.has(self, stage: Stage) -> Bool { @events.any(event => event.stage() == stage) }
+
+pub fn Journey.time(self, stage: Stage) -> Moment? {
+  @events.first_where(event => event.stage() == stage)?.time
+}
+
+pub fn Journey.origin(self) -> Str? {
+  if @first().stage().is_departure { @first().airport() } else { none }
+}
+
+pub fn Journey.bound_for(self) -> Text? { @first().entry.movement.bound_for }
+
+pub fn Journey.arrival(self) -> Str? {
+  if @last().stage().is_departure { none } else { @last().airport() }
+}
+
+fn Journey.surely_flew(self) -> Bool {
+  @has(:took_off)
+    or @has(:landed)
+    or (@origin() is some(from) and @arrival() is some(to) and from != to)
+}
+
+pub fn Journey.outcome(self) -> Outcome {
+  arrival = @arrival() else return :departed
+  if not @surely_flew() {
+    stayed_down = @has(:left_gate) and @last().entry.lost_before < messages_in_the_air
+    return if stayed_down { :gate_return } else { :unclear }
+  }
+
+  if @bound_for() == arrival { return :as_planned }
+  if @origin() == arrival { return :air_return }
+  if @bound_for() is none { :arrived } else { :diverted }
+}
+
+// Returns the minutes from takeoff to landing, or none if the messages don't tell.
+pub fn Journey.minutes_flown(self) -> Int? {
+  claim if result is some(minutes) { minutes >= 0 }
+  claim if not @has(:took_off) { result is none or result == 0 }
+  claim if @outcome() is :gate_return { result == 0 }
+  claim if @time(:took_off) is some(off) and @time(:landed) is some(on) {
+    result == (on - off).seconds() / 60
+  } else {
+    (result else 0) == 0
+  }
+
+  if @outcome() is :gate_return { return 0 }
+  took_off = try @time(:took_off)
+  landed = try @time(:landed)
+  (landed - took_off).seconds() / 60
+}
+
+// Returns the movements that must have happened, but that no message reports. `is_over` says that
+// the aircraft has begun another journey since.
+pub fn Journey.unreported(self, is_over: Bool) -> List<Stage> {
+  Stage.all.filter(stage => {
+    is_due = is_over or Int(stage) < Int(@last().stage())
+    is_due and not @has(stage) and (@surely_flew() or stage is :left_gate | :parked)
+  })
+}

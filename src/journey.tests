@@ -1,0 +1,62 @@
+import ./ledger
+import ./samples { sent, today }
+
+const out = "1 OUT U21 080850 LHR CDG"
+const off = "2 OFF U21 080900 LHR"
+
+fn journeys(lines: [Str]) -> List<Journey> {
+  assemble(timeline.dated(ledger.settle(sent(lines)).entries, today))
+}
+
+fn results(lines: [Str]) -> List<(Outcome, Int?)> {
+  journeys(lines).map(journey => (journey.outcome(), journey.minutes_flown()))
+}
+
+test "where it lands decides the outcome" {
+  (airport, outcome) =
+    each(("CDG", Outcome.as_planned), ("ORY", Outcome.diverted), ("LHR", Outcome.air_return))
+  expect results([out, off, "3 ON U21 080955 {airport}", "4 IN U21 081005 {airport}"])
+    == [(outcome, 55)]
+}
+
+test "a gate return is a journey of its own, with no flying time" {
+  expect results([
+    out,
+    "2 IN U21 080920 LHR",
+    "3 OUT U21 081000 LHR CDG",
+    "4 OFF U21 081010 LHR",
+    "5 ON U21 081100 CDG",
+  ]) == [(:gate_return, 0), (:as_planned, 50)]
+}
+
+test "canceling a false takeoff leaves a gate return" {
+  expect results([out, off, "3 IN U21 080920 LHR"]) == [(:air_return, none)]
+  expect results([out, off, "3 IN U21 080920 LHR", "4 CNL 2"]) == [(:gate_return, 0)]
+}
+
+test "it isn't called a gate return if an OFF and an ON could have been lost" {
+  expect results([out, "3 IN U21 081005 LHR"]) == [(:gate_return, 0)]
+  expect results([out, "4 IN U21 081005 LHR"]) == [(:unclear, none)]
+  expect results([out, "2 IN U21 081005 CDG"]) == [(:as_planned, none)]
+  expect results(["1 IN U21 081005 CDG"]) == [(:unclear, none)]
+}
+
+test "a takeoff isn't paired with what may be another flight's landing" {
+  expect results([out, off, each("7 ON U21 081955 CDG", "3 ON U22 081955 CDG")])
+    == [(:departed, none), (:arrived, none)]
+  expect results([out, off, "6 ON U21 080955 CDG"]) == [(:as_planned, 55)]
+}
+
+test "an aircraft can't taxi between airports" {
+  expect journeys([out, "2 OFF U21 080900 LGW"]).size == 2
+  expect journeys([out, off, "3 ON U21 080955 CDG", "4 IN U21 081005 ORY"]).size == 2
+}
+
+test "a movement is unreported only if it must have happened" {
+  expect journeys([out, off])[0].unreported(false) == []
+  expect journeys([out, off])[0].unreported(true) == [:landed, :parked]
+  expect journeys([out])[0].unreported(true) == [:parked]
+  expect journeys([off])[0].unreported(false) == [:left_gate]
+  expect journeys([out, "2 IN U21 081005 LHR"])[0].unreported(true) == []
+  expect journeys([out, "4 IN U21 081005 CDG"])[0].unreported(false) == [:took_off, :landed]
+}
