@@ -2,12 +2,6 @@
 import ./message { Stage }
 import ./timeline { Event, is_no_later, run_forward }
 
-// With this many messages lost, a whole other flight could lie between two movements.
-const messages_in_a_flight = 4
-
-// With fewer lost than an OFF and an ON, an aircraft can't have flown unseen.
-const messages_in_the_air = 2
-
 pub type Journey { pub readonly events: List<Event> } where events.size > 0
   claim stages_advance(@events) and run_forward(@events)
 
@@ -63,11 +57,22 @@ pub fn assemble(events: [Event]) -> List<Journey> {
 }
 
 fn continues(event: Event, next: Event) -> Bool {
+  is_same_airport = event.airport() == next.airport()
   is_same_end = event.stage().is_departure == next.stage().is_departure
   Int(event.stage()) < Int(next.stage())
     and event.flight() == next.flight()
-    and (not is_same_end or event.airport() == next.airport())
-    and next.entry.lost_before < messages_in_a_flight
+    and (is_same_airport or not is_same_end)
+    and next.entry.lost_before < fewest_to_start_again(event.stage(), next.stage(), is_same_airport)
+}
+
+// The fewest messages between two movements that would end one journey and begin another. If that
+// many are lost, the two may not belong together.
+table fewest_to_start_again(from: Stage, to: Stage, is_same_airport: Bool) -> Int {
+  :left_gate | :landed | _     => 3  // IN OUT OFF
+  :left_gate | :parked | false => 4  // IN OUT OFF ON
+  :took_off  | :landed | _     => 4  // ON IN OUT OFF
+  :took_off  | :parked | _     => 3  // ON IN OUT
+  _          | _       | _     => 2  // IN OUT
 }
 
 pub fn Journey.first(self) -> read Event { @events[0] }
@@ -97,8 +102,7 @@ fn Journey.surely_flew(self) -> Bool {
 pub fn Journey.outcome(self) -> Outcome {
   arrival = @arrival() else return :departed
   if not @surely_flew() {
-    stayed_down = @has(:left_gate) and @last().entry.lost_before < messages_in_the_air
-    return if stayed_down { :gate_return } else { :unclear }
+    return if @has(:left_gate) { :gate_return } else { :unclear }
   }
 
   if @bound_for() == arrival { return :as_planned }
@@ -111,6 +115,10 @@ pub fn Journey.minutes_flown(self) -> Int? {
   claim if result is some(minutes) { minutes >= 0 }
   claim if not @has(:took_off) { result is none or result == 0 }
   claim if @outcome() is :gate_return { result == 0 }
+  claim if @events is [out, back] and out.stage() is :left_gate and back.stage() is :parked {
+    if out.airport() == back.airport() { result == 0 } else { result is none }
+  }
+
   claim if @time(:took_off) is some(off) and @time(:landed) is some(on) {
     result == (on - off).seconds() / 60
   } else {

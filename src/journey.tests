@@ -36,7 +36,7 @@ test "canceling a false takeoff leaves a gate return" {
 
 test "it isn't called a gate return if an OFF and an ON could have been lost" {
   expect results([out, "3 IN U21 081005 LHR"]) == [(:gate_return, 0)]
-  expect results([out, "4 IN U21 081005 LHR"]) == [(:unclear, none)]
+  expect results([out, "4 IN U21 081005 LHR"]) == [(:departed, none), (:unclear, none)]
   expect results([out, "2 IN U21 081005 CDG"]) == [(:as_planned, none)]
   expect results(["1 IN U21 081005 CDG"]) == [(:unclear, none)]
 }
@@ -45,6 +45,11 @@ test "a takeoff isn't paired with what may be another flight's landing" {
   expect results([out, off, each("7 ON U21 081955 CDG", "3 ON U22 081955 CDG")])
     == [(:departed, none), (:arrived, none)]
   expect results([out, off, "6 ON U21 080955 CDG"]) == [(:as_planned, 55)]
+}
+
+test "a flight doesn't take the IN of what may be a later gate return" {
+  expect results([out, off, "3 ON U21 080955 CDG", "6 IN U21 081300 CDG"])
+    == [(:as_planned, 55), (:unclear, none)]
 }
 
 test "an aircraft can't taxi between airports" {
