@@ -1,0 +1,139 @@
+// Flies a made-up aircraft, spoils its messages in transit, and compares the history with the
+// truth.
+import random
+import ./journey { Outcome }
+import ./samples { sent, today }
+
+type Kind = ordinary | diversion | air_return | gate_return
+type Minutes = Int where 0 <= it <= 1_200
+type Days = Int where 0 <= it <= 20
+data Trip { kind: Kind, rest: Days, taxi: Minutes, flying: Minutes }
+data Truth { outcome: Outcome, minutes: Int, left_gate: Moment, parked: Moment, airport: Text }
+
+// The movement at position n has the number n + 1.
+data World { movements: List<Text> = [], truths: List<Truth> = [], now: Moment }
+
+fn World.send(edit self, after: Int, code: Str, airports: Str) {
+  @now += 1m * after
+  clock = time.time_of_day(@now)
+  stamp = (time.date(@now).day * 10_000 + clock.hour * 100 + clock.minute).zero_pad(6)
+  @movements.push("{code} U21 {stamp} {airports}")
+}
+
+fn fly(trips: [Trip]) -> World {
+  airports = ["LHR", "CDG", "AMS"]
+  var world = World { now: today.start_of_day() }, here = 0
+  for trip in trips {
+    world.send(trip.rest * 1_440, "OUT", "{airports[here]} {airports[(here + 1) % 3]}")
+    left_gate = world.now
+    (outcome, there) = match trip.kind {
+      :ordinary => (Outcome.as_planned, (here + 1) % 3)
+      :diversion => (Outcome.diverted, (here + 2) % 3)
+      :air_return => (Outcome.air_return, here)
+      :gate_return => (Outcome.gate_return, here)
+    }
+
+    if trip.kind is not :gate_return {
+      world.send(trip.taxi, "OFF", airports[here])
+      world.send(trip.flying, "ON", airports[there])
+    }
+
+    world.send(trip.taxi, "IN", airports[there])
+    minutes = if trip.kind is :gate_return { 0 } else { trip.flying }
+    world.truths.push(Truth {
+      outcome,
+      minutes,
+      left_gate,
+      parked: world.now,
+      airport: airports[there],
+    })
+
+    here = there
+  }
+
+  world
+}
+
+fn numbered(number: Int, text: Str) -> Message { message.parse("N12 {number} {text}") }
+
+test "recovers what happened, through late corrections, repeats and any order" (
+  first: Trip,
+  rest: List<Trip>,
+  seed: u64,
+) {
+  world = fly([first] + rest)
+  var rng = random.new(seed), arrivals = List<Message>(), owed = List<Text>()
+  for movement in world.movements {
+    if rng.below(6) == 0 {
+      arrivals.push(numbered(arrivals.size + 1, "OFF U21 150000 JFK"))
+      owed.push("CNL {arrivals.size}")
+    }
+
+    is_wrong = rng.below(4) == 0
+    arrivals.push(numbered(arrivals.size + 1, if is_wrong { "ON X9 312359 JFK" } else { movement }))
+    if is_wrong { owed.push("COR {arrivals.size} {movement}") }
+    if rng.below(4) == 0 and owed.pop() is some(fix) {
+      arrivals.push(numbered(arrivals.size + 1, fix))
+    }
+  }
+
+  for fix in owed { arrivals.push(numbered(arrivals.size + 1, fix)) }
+  arrivals += arrivals.filter(_ => rng.below(5) == 0)
+  rng.shuffle(edit arrivals)
+
+  [found] = of_fleet(arrivals, time.date(world.now)) else panic("expected one aircraft")
+  expect found.problems == [] and found.journeys.size == world.truths.size
+  expect found.minutes_flown() == world.truths.sum(truth => truth.minutes)
+  for at, truth in world.truths {
+    trip = found.journeys[at]
+    expect trip.outcome() == truth.outcome and trip.minutes_flown() == truth.minutes
+    expect trip.time(:left_gate) == truth.left_gate and trip.time(:parked) == truth.parked
+    expect trip.last().airport() == truth.airport
+  }
+}
+
+test "lost messages are listed, and no flying time is made up" (
+  first: Trip,
+  rest: List<Trip>,
+  seed: u64,
+) {
+  // Without days of rest, a run of losses can't hide a month.
+  world = fly(([first] + rest).map(trip => Trip { ..trip, rest: 0 }))
+  var rng = random.new(seed), arrivals = List<Message>(), lost = List<Int>()
+  for at, movement in world.movements {
+    // Nothing could show that the very last one was lost.
+    is_lost = at + 1 < world.movements.size and rng.below(2) == 0
+    if is_lost { lost.push(at + 1) } else { arrivals.push(numbered(at + 1, movement)) }
+  }
+
+  [found] = of_fleet(arrivals, time.date(world.now)) else panic("expected one aircraft")
+  var listed = List<Int>()
+  for problem in found.problems {
+    :missing(span) = problem else continue
+    for number in span.first..=span.last { listed.push(number) }
+  }
+
+  expect listed == lost
+
+  // This is the real trip that each message came from.
+  sources = world.truths.flat_map(
+    truth => List.filled(if truth.outcome is :gate_return { 2 } else { 4 }, truth)
+  )
+  for trip in found.journeys {
+    truth = sources[trip.last().entry.number - 1]
+    expect sources[trip.first().entry.number - 1] == truth
+    expect trip.minutes_flown() is none or trip.minutes_flown() == truth.minutes
+    if trip.outcome() is :gate_return { expect truth.outcome == :gate_return }
+  }
+}
+
+test "each aircraft has its own numbers and its own history" {
+  fleet = of_fleet(sent(["1 OUT U21 080850 LHR CDG"]) + [message.parse("G-A 2 CNL 1")], today)
+  expect fleet.map(found => (found.aircraft, found.journeys.size)) == [("G-A", 0), ("N12", 1)]
+}
+
+test "reports an aircraft that leaves from somewhere it never reached" {
+  lines = ["1 OUT U21 080850 LHR CDG", "2 IN U21 080900 LHR", "3 OUT U22 081200 CDG LHR"]
+  expect of_fleet(sent(lines), today)[0].problems
+    is [:jumped(Entry { number: 2, .. }, Entry { number: 3, .. })]
+}
