@@ -77,6 +77,7 @@ table fewest_to_start_again(from: Stage, to: Stage, is_same_airport: Bool) -> In
 
 pub fn Journey.first(self) -> read Event { @events[0] }
 pub fn Journey.last(self) -> read Event { @events[@events.size - 1] }
+pub fn Journey.flight(self) -> Str { @first().flight() }
 pub fn Journey.has(self, stage: Stage) -> Bool { @events.any(event => event.stage() == stage) }
 
 pub fn Journey.time(self, stage: Stage) -> Moment? {

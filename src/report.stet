@@ -1,0 +1,95 @@
+// Writes histories out for a controller to read.
+import time { Date }
+import unicode
+import ./history { History, Problem }
+import ./journey { Journey }
+import ./message { Stage }
+
+pub fn histories(fleet: [History]) -> Text { fleet.map(one_aircraft).join("\n") }
+
+fn one_aircraft(found: History) -> Text {
+  var text = "{found.aircraft}: {location(found.journeys)}\n"
+  for line in journey_table(found.journeys).lines() { text.add("  {line}\n") }
+
+  text.add("  {found.minutes_flown().with_noun("minute", "minutes")} flown")
+  untimed = found.untimed_journeys()
+  if untimed > 0 {
+    text.add(", not counting {untimed.with_noun("journey", "journeys")} marked ?")
+  }
+
+  text.add("\n")
+
+  for problem in found.problems { text.add("  {describe(problem)}\n") }
+  text
+}
+
+fn location(journeys: [Journey]) -> Text {
+  trip = journeys.last() else return "location unknown"
+  event = trip.last()
+  heading = if trip.bound_for() is some(airport) { " for {airport}" } else { "" }
+  since = if event.time is some(at) { " since {time.date(at)} {clock(at)}" } else { "" }
+  match event.stage() {
+    :left_gate => "taxiing out at {event.airport()}{heading}{since}"
+    :took_off => "airborne from {event.airport()}{heading}{since}"
+    :landed => "taxiing in at {event.airport()}{since}"
+    :parked => "parked at {event.airport()}{since}"
+  }
+}
+
+const headings: List<Text> = [
+  "date", "flight", "from", "plan", "to", "out", "off", "on", "in", "flown", "outcome",
+]
+
+fn journey_table(journeys: [Journey]) -> Text {
+  if journeys.is_empty() { return "" }
+  alignments =
+    headings.map(name => if name == "flown" { unicode.Align.right } else { unicode.Align.left })
+  unicode.format_table([headings] + journeys.map(journey_row), alignments)
+}
+
+fn journey_row(trip: Journey) -> List<Text> {
+  date = trip.events.filter_map(event => event.time).first().map(at => time.date(at))
+  corrections = trip.events.filter_map(event => event.entry.corrected_by).sorted()
+  note = if corrections.is_empty() {
+    ""
+  } else {
+    ", corrected by {corrections.map(number => "#{number}").join(" ")}"
+  }
+
+  var row: List<Text> = [date.map(day => "{day}") else "?", trip.flight()]
+  row.extend([trip.origin() else "-", trip.bound_for() else "-", trip.arrival() else "-"])
+  for stage in Stage.all { row.push(time_cell(trip, stage, date)) }
+  row.push(trip.minutes_flown().map(minutes => "{minutes}") else "?")
+  row.push("{trip.outcome().text}{note}")
+  row
+}
+
+fn time_cell(trip: Journey, stage: Stage, row_date: Date?) -> Text {
+  if not trip.has(stage) { return "-" }
+  (some(at), some(date)) = (trip.time(stage), row_date) else return "?"
+  days_later = time.days_between(date, time.date(at))
+  if days_later == 0 { clock(at) } else { "{clock(at)}+{days_later}" }
+}
+
+fn clock(at: Moment) -> Text {
+  of_day = time.time_of_day(at)
+  "{of_day.hour.zero_pad(2)}:{of_day.minute.zero_pad(2)}"
+}
+
+fn describe(problem: Problem) -> Text {
+  match problem {
+    :missing(span) if span.first == span.last => "missing: #{span.first}"
+    :missing(span) => "missing: #{span.first} to #{span.last}"
+    :disputed(number) => "disputed: #{number} came in different versions, so none is used"
+    :misdirected(number) => "not applied: #{number} names a correction, and not a movement"
+    :doubted(entry) => "doubted: #{entry.number} says {entry.movement.stamp}, which is out of order"
+    :unreported(first, stages) => {
+      codes = stages.map(stage => stage.code).join(", ")
+      "unreported: {codes} of {first.movement.flight} (see #{first.number})"
+    }
+    :jumped(from, to) => {
+      places = [from, to].map(entry => "{entry.movement.airport} (#{entry.number})")
+      "unreported: how it got from {places.join(" to ")}"
+    }
+  }
+}
