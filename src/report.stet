@@ -27,7 +27,7 @@ fn location(journeys: [Journey]) -> Text {
   trip = journeys.last() else return "location unknown"
   event = trip.last()
   heading = if trip.bound_for() is some(airport) { " for {airport}" } else { "" }
-  since = if event.time is some(at) { " since {time.date(at)} {clock(at)}" } else { "" }
+  since = if event.time is some(at) { " since {date_and_time(at)}" } else { "" }
   match event.stage() {
     :left_gate => "taxiing out at {event.airport()}{heading}{since}"
     :took_off => "airborne from {event.airport()}{heading}{since}"
@@ -70,6 +70,8 @@ fn time_cell(trip: Journey, stage: Stage, row_date: Date?) -> Text {
   days_later = time.days_between(date, time.date(at))
   if days_later == 0 { clock(at) } else { "{clock(at)}+{days_later}" }
 }
+
+pub fn date_and_time(at: Moment) -> Text { "{time.date(at)} {clock(at)}" }
 
 fn clock(at: Moment) -> Text {
   of_day = time.time_of_day(at)

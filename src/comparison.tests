@@ -1,0 +1,87 @@
+import glue
+import ./samples { today }
+
+fn compared(received: [Text], last_day: time.Date) -> Comparison {
+  messages = received.map(line => message.parse(line))
+  var lines: Lines = Map()
+  for at, sent in messages { lines[(sent.aircraft, sent.number)] = received[at] }
+  compare(history.of_fleet(messages, last_day), lines)
+}
+
+fn planned(left_gate: Moment, taxi: Int, flying: Int) -> Flight {
+  took_off = left_gate + 1m * taxi
+  landed = took_off + 1m * flying
+  Flight {
+    aircraft: "N12",
+    name: "U21",
+    origin: "LHR",
+    destination: "CDG",
+    left_gate,
+    took_off,
+    landed,
+    parked: landed + 1m * taxi,
+    minutes_flown: flying,
+  }
+}
+
+type Minutes = Int where 0 <= it <= 1_439
+
+test "both readers get back the flight that the old writer wrote" (
+  day: u16,
+  start: Minutes,
+  taxi: Minutes,
+  flying: Minutes,
+) {
+  flight = planned(Moment.epoch() + 24h * Int(day) + 1m * start, taxi, flying)
+  received = OldModule.write(flight, 1)
+  expect OldModule.read(received, time.date(flight.parked)) == [flight]
+  expect compared(received.reversed(), time.date(flight.parked)) == Comparison { agreed: 1 }
+}
+
+test "the readers agree across every midnight of a common year and a leap year" {
+  for day in 0..731 {
+    flight = planned(today.start_of_day() + 24h * day + 23h, 10, 90)
+    expect compared(OldModule.write(flight, 1), time.date(flight.parked))
+      == Comparison { agreed: 1 }
+  }
+}
+
+test "an incomplete or corrected flight isn't compared" {
+  received = OldModule.write(planned(today.start_of_day(), 10, 50), 1)
+  expect compared(received[..3], today) == Comparison { not_compared: 1 }
+  expect compared(received + ["N12 5 COR 3 ON U21 080101 CDG"], today)
+    == Comparison { not_compared: 1 }
+}
+
+test "a difference shows both readings" {
+  flight = planned(today.start_of_day(), 10, 50)
+  OldModule.read.answer_next([Flight { ..flight, minutes_flown: 70 }])
+  times =
+    "out 2027-01-08 00:00, off 2027-01-08 00:10, " + "on 2027-01-08 01:00, in 2027-01-08 01:10"
+  expect compared(OldModule.write(flight, 1), today).report().lines() == [
+    "N12 U21 (#1): the readers differ",
+    "  old: N12 U21 LHR-CDG, {times}, flown 70",
+    "  new: N12 U21 LHR-CDG, {times}, flown 50",
+    "Ordinary flights: 0 the same, 1 different. Other journeys, not compared: 0.",
+  ]
+}
+
+test "a flight that the old reader loses is a difference" {
+  OldModule.read.answer_next([])
+  expect compared(OldModule.write(planned(today.start_of_day(), 10, 50), 1), today).differences
+    == ["N12 U21 (#1): the old reader found 0 flights"]
+}
+
+type BrokenModule {}
+
+BrokenModule is OldModule {
+  fn read(self, _lines: [Text], _today: time.Date) -> List<Flight> fails glue.LibraryError {
+    fail glue.LibraryError { message: "KeyError" }
+  }
+
+  fn write(self, _flight: Flight, _first_number: Number) -> List<Text> { [] }
+}
+
+test "an exception in the old reader is a difference" with OldModule = BrokenModule {} {
+  expect difference(planned(today.start_of_day(), 10, 50), []) == "the old reader failed: KeyError"
+}
