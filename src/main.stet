@@ -1,9 +1,10 @@
-// movements history [FILE] [--today DATE]
+// movements history|compare [FILE] [--today DATE]
 //
 // Reads movement messages from the file, or from standard input. README.md has the exit codes.
 import cli
 import io
 import time
+import ./comparison
 import ./history
 import ./message { Message }
 import ./report
@@ -16,21 +17,37 @@ data Options {
 
 type Command =
   | history(file: cli.File?)  // show each aircraft's journeys, location and missing messages
+  | compare(file: cli.File?)  // check ordinary flights against the old Python reader
 
 Options is cli.Cli { today as "--today DATE", command as "COMMAND" }
 
-data Input { messages: List<Message> = [], has_bad_lines: Bool = false }
+data Input {
+  messages: List<Message> = [],
+  lines: comparison.Lines = Map(),  // Only a comparison needs these.
+  has_bad_lines: Bool = false,
+}
 
 // A garbled line is reported and left out, so that it can't hide the rest of the fleet.
-fn read_input(file: cli.File?) -> Input {
+fn read_input(command: Command) -> Input {
+  file = match command {
+    :history(named) | :compare(named) => named
+  }
+
   var input = Input {}, line_number = 0
   io.reader_or_stdin(file?.path()).each_line(line => {
     line_number += 1
     if line.trim().is_empty() { return }
-    input.messages.push(message.parse(line)) catch e {
+    sent = message.parse(line) catch e {
       io.print_error("movements: line {line_number}: {e.reason}")
       input.has_bad_lines = true
+      return
     }
+
+    if command is :compare(_) {
+      input.lines[(sent.aircraft, sent.number)] = line.utf8_lossy()
+    }
+
+    input.messages.push(sent)
   })
 
   input
@@ -38,8 +55,7 @@ fn read_input(file: cli.File?) -> Input {
 
 fn main() -> u8 {
   options = cli.read<Options>("movements") catch e { return cli.report(e) }
-  :history(file) = options.command
-  input = read_input(file) catch e { return io.report(2, "movements: {e}") }
+  input = read_input(options.command) catch e { return io.report(2, "movements: {e}") }
 
   // The clock is read after the input, so that it's no earlier than any message.
   today = options.today else time.date(Clock.now())
@@ -47,9 +63,17 @@ fn main() -> u8 {
     return io.report(2, "movements: the messages would date from before the year 0")
   }
 
-  io.write_stdout(report.histories(fleet)) catch e {
+  (output, readers_differ) = match options.command {
+    :history(_) => (report.histories(fleet), false)
+    :compare(_) => {
+      compared = comparison.compare(fleet, input.lines)
+      (compared.report(), not compared.differences.is_empty())
+    }
+  }
+
+  io.write_stdout(output) catch e {
     return io.report(3, "movements: the output is incomplete: {e}")
   }
 
-  if input.has_bad_lines { 1 } else { 0 }
+  if input.has_bad_lines or readers_differ { 1 } else { 0 }
 }

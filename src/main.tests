@@ -1,5 +1,6 @@
 // These tests run the real main on a simulated machine.
 import server/scenarios { CommandResult, run_command, start_command }
+import ./old_module { OldModule }
 
 const example: Str = embed "../examples/new-year.log"
 const example_history: Str = embed "../examples/new-year.history"
@@ -98,6 +99,18 @@ test "the date defaults to the clock's" with scenarios {
     today = time.date(Clock.now())
     ran = run_command("history", input: "N12 1 IN U21 {today.day.zero_pad(2)}0000 LHR")
     expect ran.stdout.lines()[0] == "N12: parked at LHR since {today} 00:00"
+  })
+}
+
+test "compare exits with 1 only if the readers differ" with scenarios {
+  with_tool(() => {
+    summary = "Ordinary flights: 1 the same, 0 different. Other journeys, not compared: 4.\n"
+    expect run_command("compare log --today 2027-01-01") == CommandResult { stdout: summary }
+
+    OldModule.read.answer_next([])
+    ran = run_command("compare log --today 2027-01-01")
+    expect ran.exit_code == 1
+    expect ran.stdout.lines()[0] == "G-EUPA BA304 (#1): the old reader found 0 flights"
   })
 }
 

@@ -5,3 +5,6 @@ examples=$(dirname "$0")/../examples
 
 "$PROGRAM" history "$examples/new-year.log" --today 2027-01-01 > out
 diff "$examples/new-year.history" out
+
+"$PROGRAM" compare "$examples/new-year.log" --today 2027-01-01 > out
+echo 'Ordinary flights: 1 the same, 0 different. Other journeys, not compared: 4.' | diff - out
