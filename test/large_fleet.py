@@ -1,0 +1,57 @@
+#!/usr/bin/env python3
+"""Runs a year of a fleet's messages, from the old writer and shuffled, through both commands."""
+
+import os
+import random
+import subprocess
+import sys
+import time
+from datetime import datetime, timedelta, timezone
+from pathlib import Path
+
+sys.dont_write_bytecode = True
+sys.path.insert(0, str(Path(__file__).resolve().parent.parent / "legacy"))
+import mvt
+
+AIRCRAFT = 100
+AIRPORTS = ["LHR", "CDG", "AMS", "FRA", "MAD"]
+MOST_MINUTES = (240, 30, 240, 15)  # At the gate, taxiing out, in the air and taxiing in.
+rng = random.Random(1)
+
+
+def year_of_flights(aircraft):
+    now, origin = datetime(2026, 1, 1, tzinfo=timezone.utc), "LHR"
+    while now.year == 2026:
+        destination = rng.choice([airport for airport in AIRPORTS if airport != origin])
+        times = [now := now + timedelta(minutes=rng.randint(1, most)) for most in MOST_MINUTES]
+        yield mvt.Flight(aircraft, f"XX{rng.randint(1, 999)}", origin, destination, *times)
+        origin = destination
+
+
+def run(command, lines):
+    started = time.monotonic()
+    output = subprocess.check_output(
+        [os.environ["PROGRAM"], command, "--today", "2027-01-08"], input="\n".join(lines), text=True
+    )
+    print(f"{command}: {len(lines)} messages in {time.monotonic() - started:.1f} s")
+    return output
+
+
+fleet = [list(year_of_flights(f"N{number:03}")) for number in range(AIRCRAFT)]
+lines = [
+    line for own in fleet for at, flight in enumerate(own) for line in mvt.write(flight, 4 * at + 1)
+]
+histories = run("history", lines)
+
+for flights, history in zip(fleet, histories.split("\n\n"), strict=True):
+    location, _, *rows, total = history.splitlines()
+    last = flights[-1]
+    assert location == f"{last.aircraft}: parked at {last.destination} since {last.parked:%F %R}"
+    assert [row.split()[0] for row in rows] == [f"{flight.left_gate:%F}" for flight in flights]
+    assert total == f"  {sum(flight.minutes_flown for flight in flights):,} minutes flown", total
+
+rng.shuffle(lines)
+assert run("history", lines + lines[:1000]) == histories
+assert run("compare", lines) == (
+    f"Ordinary flights: {len(lines) // 4} the same, 0 different. Other journeys, not compared: 0.\n"
+)
