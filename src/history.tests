@@ -2,6 +2,7 @@
 // truth.
 import random
 import ./journey { Outcome }
+import ./report
 import ./samples { sent, today }
 
 type Kind = ordinary | diversion | air_return | gate_return
@@ -136,4 +137,46 @@ test "reports an aircraft that leaves from somewhere it never reached" {
   lines = ["1 OUT U21 080850 LHR CDG", "2 IN U21 080900 LHR", "3 OUT U22 081200 CDG LHR"]
   expect of_fleet(sent(lines), today)[0].problems
     is [:jumped(Entry { number: 2, .. }, Entry { number: 3, .. })]
+}
+
+test "one garbled time never shifts another" (
+  first: Trip,
+  rest: List<Trip>,
+  position: u16,
+  stamp: message.Stamp,
+) {
+  // A wrong day beside a rest of weeks could be a true one, so these trips follow closely.
+  world = fly(([first] + rest).map(trip => Trip { ..trip, rest: 0 }))
+  var arrivals = List.filled_by(world.movements.size, at => numbered(at + 1, world.movements[at]))
+  real = times_shown(arrivals, time.date(world.now))
+
+  garbled = Int(position) % arrivals.size
+  if edit arrivals[garbled].content is :report(movement) { movement.stamp = stamp }
+  for at, shown in times_shown(arrivals, time.date(world.now)) {
+    expect at == garbled or shown is none or shown == real[at]
+  }
+}
+
+fn times_shown(arrivals: [Message], last_day: Date) -> List<Moment?> {
+  of_fleet(arrivals, last_day)[0].journeys.flat_map(trip => trip.events.map(event => event.time))
+}
+
+test "nonsense with clashing numbers prints the same in any order" (seed: u64) {
+  var rng = random.new(seed), arrivals = List<Message>()
+  for _ in 0..20 {
+    number = 2 + rng.below(30)
+    stage = Stage.all[rng.below(4)]
+    airports = ["LHR", "CDG"][rng.below(2)] + (if stage is :left_gate { " CDG" } else { "" })
+    movement = "{stage.code} U21 {["31", "01", "02"][rng.below(3)]}0{rng.below(10)}00 {airports}"
+    target = 1 + rng.below(number - 1)
+    arrivals.push(numbered(number, match rng.below(6) {
+      0 => "CNL {target}"
+      1 => "COR {target} {movement}"
+      else => movement
+    }))
+  }
+
+  printed = report.histories(of_fleet(arrivals, today))
+  rng.shuffle(edit arrivals)
+  expect report.histories(of_fleet(arrivals, today)) == printed
 }
