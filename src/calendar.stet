@@ -2,7 +2,7 @@
 import time { Date }
 import ./message { Stamp }
 
-// A message would have to date from before the year 0.
+// A message would have to date from before the year 1, where Python's dates begin.
 pub type TooEarly {}
 
 // Dates one aircraft's stamps, which are in the order that they were sent. It works back from
@@ -29,5 +29,6 @@ pub fn moments(stamps: [Stamp], today: Date) -> List<Moment> {
 fn latest_date(day: time.Day, limit: Date) -> Date {
   var date = limit
   while date.day != day { date = date.plus_days(-1) else fail TooEarly {} }
+  if date.year < 1 { fail TooEarly {} }
   date
 }

@@ -60,7 +60,7 @@ fn main() -> u8 {
   // The clock is read after the input, so that it's no earlier than any message.
   today = options.today else time.date(Clock.now())
   fleet = history.of_fleet(input.messages, today) catch _ {
-    return io.report(2, "movements: the messages would date from before the year 0")
+    return io.report(2, "movements: the messages would date from before the year 1")
   }
 
   (output, readers_differ) = match options.command {

@@ -120,9 +120,10 @@ test "the other exit codes" with scenarios {
     expect run_command("history x")
       == CommandResult { exit_code: 2, stderr: "movements: \"x\": no such file or folder\n" }
     expect run_command("history log --today 2027-02-30").exit_code == 2
+    expect run_command("compare log --today 0000-06-01").exit_code == 2
     expect run_command("history log --today 0000-01-01") == CommandResult {
       exit_code: 2,
-      stderr: "movements: the messages would date from before the year 0\n",
+      stderr: "movements: the messages would date from before the year 1\n",
     }
 
     process = start_command("history log")
