@@ -13,7 +13,8 @@ pub type Problem =
   | misdirected(Number)
   | doubted(Entry)
   | unreported(Entry, List<Stage>)  // The journey that begins with this entry lacks these.
-  | jumped(Entry, Entry)            // One journey ends at an airport, and the next leaves another.
+  | too_long(Entry)  // The journey that begins with this entry has an impossible flying time.
+  | jumped(Entry, Entry)  // One journey ends at an airport, and the next leaves another.
 
 pub type History {
   pub readonly aircraft: Text,
@@ -64,6 +65,7 @@ fn journey_problems(journeys: [Journey]) -> List<Problem> {
 
     stages = trip.unreported(at < journeys.size - 1)
     if not stages.is_empty() { problems.push(:unreported(trip.first().entry, stages)) }
+    if trip.is_too_long() { problems.push(:too_long(trip.first().entry)) }
 
     for event in trip.events {
       if event.time is none { problems.push(:doubted(event.entry)) }

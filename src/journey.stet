@@ -2,6 +2,9 @@
 import ./message { Stage }
 import ./timeline { Event, is_no_later, run_forward }
 
+// No airliner stays up this long, so more means that a day of the month is wrong.
+const longest_flight = 24h
+
 pub type Journey { pub readonly events: List<Event> } where events.size > 0
   claim stages_advance(@events) and run_forward(@events)
 
@@ -121,15 +124,24 @@ pub fn Journey.minutes_flown(self) -> Int? {
   }
 
   claim if @time(:took_off) is some(off) and @time(:landed) is some(on) {
-    result == (on - off).seconds() / 60
+    if on - off <= 24h { result == (on - off).seconds() / 60 } else { result is none }
   } else {
     (result else 0) == 0
   }
 
   if @outcome() is :gate_return { return 0 }
+  if @is_too_long() { return none }
+  (try @time_in_air()).seconds() / 60
+}
+
+pub fn Journey.is_too_long(self) -> Bool {
+  @time_in_air() is some(flown) and flown > longest_flight
+}
+
+fn Journey.time_in_air(self) -> Duration? {
   took_off = try @time(:took_off)
   landed = try @time(:landed)
-  (landed - took_off).seconds() / 60
+  landed - took_off
 }
 
 // Returns the movements that must have happened, but that no message reports. `is_over` says that

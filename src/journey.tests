@@ -52,6 +52,13 @@ test "a flight doesn't take the IN of what may be a later gate return" {
     == [(:as_planned, 55), (:unclear, none)]
 }
 
+test "a flying time of more than a day isn't believed" {
+  expect results(["1 OUT U21 070850 LHR CDG", "2 OFF U21 070900 LHR", "3 ON U21 080900 CDG"])
+    == [(:as_planned, 1_440)]
+  expect results(["1 OUT U21 070850 LHR CDG", "2 OFF U21 070900 LHR", "3 ON U21 080901 CDG"])
+    == [(:as_planned, none)]
+}
+
 test "an aircraft can't taxi between airports" {
   expect journeys([out, "2 OFF U21 080900 LGW"]).size == 2
   expect journeys([out, off, "3 ON U21 080955 CDG", "4 IN U21 081005 ORY"]).size == 2

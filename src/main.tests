@@ -62,6 +62,21 @@ test "journeys whose times overlap aren't shown overlapping" with scenarios {
   })
 }
 
+test "a clock that's set back in flight doesn't add weeks of flying" with scenarios {
+  with_tool(() => {
+    lines = [
+      "1 OUT U21 080850 LHR CDG",
+      "2 OFF U21 080900 LHR",
+      "3 ON U21 051000 CDG",
+      "4 IN U21 051010 CDG",
+    ]
+    expect history_of(lines).lines()[3..] == [
+      "  0 minutes flown, not counting 1 journey marked ?",
+      "  doubted: U21 (see #1) would have flown for over a day",
+    ]
+  })
+}
+
 test "each other problem is explained" with scenarios {
   with_tool(() => {
     lines = [
