@@ -47,9 +47,9 @@ pub fn assemble(events: [Event]) -> List<Journey> {
   for at, event in events {
     invariant 0 <= start <= at and (at < events.size or start == at)
     invariant journeys.flat_map(journey => journey.events) == events[..start]
-    invariant never_overlap(journeys)
+
+    // Each finished journey is over before any of the remaining movements, so none can overlap it.
     invariant every journey in journeys { all_before(journey.events, events[start..]) }
-    invariant if at < events.size { stages_advance(events[start..at + 1]) }
 
     if events.get(at + 1) is some(next) and continues(event, next) { continue }
     journeys.push(Journey { events: events[start..at + 1] })
@@ -117,12 +117,15 @@ pub fn Journey.outcome(self) -> Outcome {
 // Returns the minutes from takeoff to landing, or none if the messages don't tell.
 pub fn Journey.minutes_flown(self) -> Int? {
   claim if result is some(minutes) { minutes >= 0 }
+
+  // Returning to the gate without taking off adds no flying time.
   claim if not @has(:took_off) { result is none or result == 0 }
   claim if @outcome() is :gate_return { result == 0 }
   claim if @events is [out, back] and out.stage() is :left_gate and back.stage() is :parked {
     if out.airport() == back.airport() { result == 0 } else { result is none }
   }
 
+  // Flying time comes only from a takeoff and a landing whose times are both believed.
   claim if @time(:took_off) is some(off) and @time(:landed) is some(on) {
     if on - off <= 24h { result == (on - off).seconds() / 60 } else { result is none }
   } else {

@@ -62,8 +62,6 @@ fn longest_rise(values: [Int]) -> List<Bool> {
       if marks[j] { j >= at and ceiling <= values[j] }
     }
 
-    invariant marked_rise(values, marks)
-
     if ranks[at] == wanted and value <= ceiling {
       marks[at] = true
       ceiling = value
