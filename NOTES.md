@@ -1,13 +1,17 @@
 # Notes
 
 ## Open questions for the owner
-- **What do the real messages look like?** SPEC.md gives no format, so this project defines one.
+- **What do the real messages look like?** SPEC.md gives no format, so README.md defines one.
 - **Who numbers the messages?** We assume that each aircraft numbers its own from 1, in the order
   that things happen, and never starts again. A log that begins at 57 shows 1-56 as missing.
 - **Which of two different messages with one number is right?** Taking the first or the last would
   depend on arrival order, so neither is used until a correction settles it.
 - **Can an aircraft be silent for about a month?** A day of the month can't show that. If three
-  movements in a row span 27 days or more, the earlier ones may be dated a month late, or doubted.
+  movements in a row (or the last two and `--today`) span 27 days or more, the earlier ones may be
+  doubted, or dated a month late with no warning. Likewise, two or more wrong days in a row, or a
+  `--today` before the log's end, can date the movements before them a month early.
+- **Can a flight last more than 24 hours?** We assume not, and take it for a wrong day. Its minutes
+  are shown as unknown until it's corrected.
 
 ## Rules that must always hold
 1. An aircraft is never shown on two journeys at once.
@@ -16,3 +20,18 @@
 4. The latest correction has the last word, even if it arrives before the message that it corrects.
 5. A message that never came is shown as missing, and no flying time is made up in its place.
 6. An ordinary flight reads the same as it did in the old reader.
+
+## Other rules that a user would notice
+- The latest correction is the one with the highest number. A COR can restore a canceled movement.
+- COR and CNL name the original movement. One that names another correction is reported, not applied.
+- A message that never came isn't listed as missing once a correction replaces or cancels it.
+- Nothing can show that an aircraft's very last messages were lost.
+- Numbers decide the order of movements, and the last movement gives the location, even if its time
+  is doubted.
+- As many times are believed as can be in that order. If either of two could be wrong, both are doubted.
+- Equal times are in order, so a journey may begin in the minute that the last one ended.
+- A journey goes OUT, OFF, ON, IN under one flight name, and doesn't change airport on the ground. A
+  movement that doesn't fit begins another, as does a second takeoff with no stop at a gate.
+- Two movements aren't joined if enough numbers are lost between them to end one journey and begin another.
+- A flight that lands back where it began counts its minutes. One that's still in the air counts none yet.
+- Codes are in capitals, and airports have three letters. Blank lines and extra spaces are ignored.
