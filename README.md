@@ -62,9 +62,9 @@ NOTES.md has the rules for messages that contradict each other.
 These hold for every run that produces a history:
 - An aircraft is never on two journeys at once: no time in a journey is later than a time in any
   journey after it. Times that would break this are withheld. Choosing which is only tested.
-- A journey with no takeoff adds no flying time, and an OUT and an IN at one airport count exactly 0.
-  Minutes come only from a journey's takeoff and landing times, and are never negative. Deciding
-  where one journey ends and the next begins is only tested, as is the total.
+- A journey with no takeoff adds no flying time, and one that's just an OUT and an IN at the same
+  airport counts exactly 0. Minutes come only from a journey's takeoff and landing times, and are
+  never negative. Deciding where one journey ends and the next begins is only tested, as is the total.
 - The same set of messages gives the same histories, in any order and with any repeats.
 - Of the usable messages about a movement, the highest-numbered is chosen. Deciding which are
   usable, and applying that choice, is only tested.
