@@ -4,6 +4,7 @@ import ./inbox { are_same_set }
 import ./journey { Journey, assemble, never_overlap }
 import ./ledger { Entry, Ledger, Span }
 import ./message { Message, Movement, Number, Stage }
+import ./runs
 import ./timeline
 
 // Something for a controller to chase.
@@ -39,6 +40,10 @@ pub proof fn arrival_order_is_ignored(a: [Message], b: [Message], today: Date) {
 }
 
 fn by_aircraft(messages: [Message], today: Date) -> List<History> {
+  proved require inbox.are_in_order(messages)
+
+  proof runs.are_groups(messages, sent => sent.aircraft)
+  proof runs.keep_order(messages, sent => sent.aircraft, inbox.comes_before)
   messages
     .chunks_by(sent => sent.aircraft)
     .map(own => History(own[0].aircraft, ledger.settle(own), today))

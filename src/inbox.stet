@@ -1,9 +1,11 @@
 // Forgets how the messages arrived, so that nothing after this can depend on it.
 import ./message { Message, Movement }
+import ./runs { pairwise }
 
 // Returns each distinct message once, in order of aircraft and then number.
 pub fn in_order(arrivals: [Message]) -> List<Message> {
   claim are_same_set(result, arrivals)
+  claim are_in_order(result)
   claim result.strictly_sorted((a, b) => sort_key(a) < sort_key(b))
 
   prove every a: Message {
@@ -15,6 +17,12 @@ pub fn in_order(arrivals: [Message]) -> List<Message> {
   var messages = arrivals.sorted_by(sort_key)
   messages.dedup()
   messages
+}
+
+pub spec fn are_in_order(messages: [Message]) -> Bool { pairwise(messages, comes_before) }
+
+pub spec fn comes_before(a: Message, b: Message) -> Bool {
+  a != b and (a.aircraft < b.aircraft or (a.aircraft == b.aircraft and a.number <= b.number))
 }
 
 pub spec fn are_same_set(a: [Message], b: [Message]) -> Bool {

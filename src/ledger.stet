@@ -1,5 +1,9 @@
 // Settles what one aircraft has said: applies its corrections, and finds the numbers that are lost.
+part ledger_proofs
+
 import ./message { Message, Movement, Number }
+import ./runs { pairwise }
+import ./standing { is_a_correction, is_last_word, is_undisputed, is_usable }
 
 // A movement as it stands after corrections.
 pub data Entry {
@@ -18,26 +22,79 @@ pub data Ledger {
   misdirected: List<Number>,  // These corrections name another correction, so they aren't used.
 }
 
-// Takes one aircraft's distinct messages, in order of number.
+// The entry has just what this message says, and names it if it's a correction.
+pub spec fn quotes(entry: Entry, sent: Message) -> Bool {
+  match sent.content {
+    :report(movement) => entry.movement == movement and entry.corrected_by is none
+    :correct(_, movement) => entry.movement == movement and entry.corrected_by == sent.number
+    :cancel(_) => false
+  }
+}
+
+// The entries are the last word on each movement that isn't canceled, once each and in order.
+pub spec fn are_what_stands(entries: [Entry], received: [Message]) -> Bool {
+  (every j in 0..entries.size {
+    every i in 0..j { entries[i].number < entries[j].number }
+  })
+    and (every entry in entries {
+      any sent in received {
+        is_last_word(received, sent, entry.number) and quotes(entry, sent)
+      }
+    })
+    and (every sent in received {
+      every number: Number {
+        if is_last_word(received, sent, number) and sent.content is not :cancel(_) {
+          any entry in entries { entry.number == number }
+        }
+      }
+    })
+}
+
+pub spec fn are_distinct_and_in_order(messages: [Message]) -> Bool {
+  every j in 0..messages.size {
+    every i in 0..j {
+      messages[i] != messages[j] and messages[i].number <= messages[j].number
+    }
+  }
+}
+
+// Takes one aircraft's messages.
 pub fn settle(messages: [Message]) -> Ledger {
+  proved require are_distinct_and_in_order(messages)
+  claim are_what_stands(result.entries, messages)
+
   versions = messages.chunks_by(sent => sent.number)
   undisputed = versions.filter(group => group.size == 1).map(group => group[0])
-  corrections = Set.of(undisputed.filter(is_correction).map(sent => sent.number))
-  latest = last_words(undisputed.filter(sent => not corrections.has(subject(sent))))
+  proof lone_versions_are_undisputed(messages, undisputed)
+
+  corrections = correction_numbers(undisputed)
+  proof corrections_are_found(messages, undisputed, corrections)
+
+  usable = undisputed.filter(sent => not corrections.has(subject(sent)))
+  latest = last_words(usable)
+  proof last_words_are_found(messages, undisputed, corrections, usable, latest)
 
   // A correction stands in for the message that it names, so that one is no longer needed.
   known = Set.of(undisputed.map(sent => sent.number) + latest.keys())
   disputed = versions.map(group => group[0].number).filter(number => not known.has(number))
 
+  prove every number, _ in latest { known.has(number) }
+  standing_entries = entries(known.keys().sorted(), latest)
+  proof entries_are_what_stands(messages, known.keys().sorted(), latest, standing_entries)
+
   Ledger {
-    entries: entries(known.keys().sorted(), latest),
+    entries: standing_entries,
     missing: gaps((known.keys() + disputed).sorted()),
     disputed,
     misdirected: undisputed.filter(sent => corrections.has(subject(sent))).map(sent => sent.number),
   }
 }
 
-fn is_correction(sent: Message) -> Bool { sent.content is not :report(_) }
+fn correction_numbers(messages: [Message]) -> Set<Number> {
+  claim are_correction_numbers(result, messages)
+
+  Set.of(messages.filter(sent => sent.content is not :report(_)).map(sent => sent.number))
+}
 
 // Returns the number of the movement that a message is about.
 fn subject(sent: Message) -> Number {
@@ -64,8 +121,17 @@ fn last_words(messages: [Message]) -> Map<Number, Message> {
 }
 
 fn entries(known: [Number], latest: Map<Number, Message>) -> List<Entry> {
+  proved require every j in 0..known.size {
+    every i in 0..j { known[i] < known[j] }
+  }
+
+  claim quote_the_latest(result, known, latest)
+
   var found = List<Entry>(), previous = 0, lost_before = 0
-  for number in known {
+  for at, number in known {
+    invariant previous == if at == 0 { 0 } else { known[at - 1] }
+    invariant every entry in found { entry.number <= previous }
+
     lost_before += number - previous - 1
     previous = number
 

@@ -16,6 +16,8 @@ test "the highest-numbered correction wins, though it came first" {
   expect ledger.entries.map(entry => (entry.number, entry.corrected_by)) == [(1, none), (2, 4)]
 }
 
+expect last_words(sent(["4 CNL 2", "3 COR 2 ON U21 081000 ORY", on]))[2].number == 4
+
 test "a correction stands in for a message that never came" {
   ledger = settled([off, "3 COR 2 ON U21 081000 ORY"])
   expect ledger.airports() == ["LHR", "ORY"] and ledger.missing.is_empty()

@@ -29,6 +29,15 @@ pub data Movement {
 pub type Content = report(Movement) | correct(Number, Movement) | cancel(Number)
 
 pub data Message { aircraft: Text, number: Number, content: Content }
+  where names_an_earlier(content, number)
+
+// A correction comes after the message that it names.
+fn names_an_earlier(content: Content, own: Number) -> Bool {
+  match content {
+    :report(_) => true
+    :correct(target, _) | :cancel(target) => target < own
+  }
+}
 
 pub table Unreadable | reason: LogLine {
   not_text           | "the line isn't UTF-8 text"

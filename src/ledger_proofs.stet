@@ -1,0 +1,118 @@
+// Ties each stage of `settle` to the rules in standing.stet.
+part of ledger
+
+spec fn are_the_undisputed(undisputed: [Message], received: [Message]) -> Bool {
+  (every sent in undisputed { is_undisputed(received, sent) and received.has(sent) })
+    and (every sent in received {
+      if is_undisputed(received, sent) { undisputed.has(sent) }
+    })
+}
+
+proof fn lone_versions_are_undisputed(received: [Message], undisputed: [Message]) {
+  spec versions = received.chunks_by(sent => sent.number)
+
+  require are_distinct_and_in_order(received)
+  require undisputed == versions.filter(group => group.size == 1).map(group => group[0])
+
+  claim are_the_undisputed(undisputed, received)
+
+  runs.are_groups(received, sent => sent.number)
+  runs.keep_order(received, sent => sent.number, (a, b) => a != b)
+  prove every group in versions {
+    received.has(group[0]) and is_undisputed(received, group[0]) == (group.size == 1)
+  } by {
+    if group.size > 1 {
+      prove received.has(group[1]) and group[0] != group[1] and group[1].number == group[0].number
+    }
+  }
+
+  prove every group in versions {
+    if group.size == 1 { undisputed.has(group[0]) }
+  }
+
+  prove every sent in received {
+    if is_undisputed(received, sent) {
+      any group in versions { group[0] == sent }
+    }
+  }
+}
+
+spec fn are_correction_numbers(numbers: Set<Number>, messages: [Message]) -> Bool {
+  (every sent in messages {
+    if sent.content is not :report(_) { numbers.has(sent.number) }
+  })
+    and (every number: Number {
+      if numbers.has(number) {
+        any sent in messages { sent.number == number and sent.content is not :report(_) }
+      }
+    })
+}
+
+proof fn corrections_are_found(
+  received: [Message],
+  undisputed: [Message],
+  corrections: Set<Number>,
+) {
+  require are_the_undisputed(undisputed, received), are_correction_numbers(corrections, undisputed)
+  claim every number: Number { corrections.has(number) == is_a_correction(received, number) }
+}
+
+spec fn are_the_last_words(latest: Map<Number, Message>, received: [Message]) -> Bool {
+  (every number, word in latest { received.has(word) and is_last_word(received, word, number) })
+    and (every sent in received {
+      every number: Number {
+        if is_last_word(received, sent, number) { latest.get(number) == sent }
+      }
+    })
+}
+
+proof fn last_words_are_found(
+  received: [Message],
+  undisputed: [Message],
+  corrections: Set<Number>,
+  usable: [Message],
+  latest: Map<Number, Message>,
+) {
+  require are_the_undisputed(undisputed, received)
+  require every number: Number { corrections.has(number) == is_a_correction(received, number) }
+  require usable == undisputed.filter(sent => not corrections.has(subject(sent)))
+  require every number, word in latest { usable.has(word) and subject(word) == number }
+  require every sent in usable {
+    latest.get(subject(sent)) is some(word) and word.number >= sent.number
+  }
+
+  claim are_the_last_words(latest, received)
+
+  prove every sent in usable {
+    received.has(sent) and is_usable(received, sent, subject(sent))
+  }
+
+  prove every sent in received {
+    if is_usable(received, sent, subject(sent)) { usable.has(sent) }
+  }
+}
+
+spec fn quote_the_latest(found: [Entry], known: [Number], latest: Map<Number, Message>) -> Bool {
+  (every j in 0..found.size {
+    every i in 0..j { found[i].number < found[j].number }
+  })
+    and (every entry in found {
+      latest.get(entry.number) is some(word) and quotes(entry, word)
+    })
+    and (every number in known {
+      if latest.get(number) is some(word) and word.content is not :cancel(_) {
+        any entry in found { entry.number == number }
+      }
+    })
+}
+
+proof fn entries_are_what_stands(
+  received: [Message],
+  known: [Number],
+  latest: Map<Number, Message>,
+  found: [Entry],
+) {
+  require are_the_last_words(latest, received), quote_the_latest(found, known, latest)
+  require every number, _ in latest { known.has(number) }
+  claim are_what_stands(found, received)
+}

@@ -1,0 +1,39 @@
+// Which of one aircraft's messages stand. These are NOTES.md's rules for the claims to use, so they
+// share nothing with the ledger's code, and ignore the order of `received`.
+import ./message { Message }
+
+// It was received, and no different message came with its number.
+pub spec fn is_undisputed(received: [Message], sent: Message) -> Bool {
+  opaque
+  received.has(sent) and every other in received {
+    if other.number == sent.number { other == sent }
+  }
+}
+
+// It reports the movement with this number, corrects it or cancels it.
+pub spec fn is_about(sent: Message, number: Int) -> Bool {
+  match sent.content {
+    :report(_) => sent.number == number
+    :correct(target, _) | :cancel(target) => target == number
+  }
+}
+
+// The number belongs to a COR or a CNL, and so not to a movement.
+pub spec fn is_a_correction(received: [Message], number: Int) -> Bool {
+  opaque
+  any sent in received {
+    sent.number == number and sent.content is not :report(_) and is_undisputed(received, sent)
+  }
+}
+
+pub spec fn is_usable(received: [Message], sent: Message, number: Int) -> Bool {
+  is_undisputed(received, sent) and is_about(sent, number) and not is_a_correction(received, number)
+}
+
+// Of the usable messages about the movement with this number, it's the highest-numbered.
+pub spec fn is_last_word(received: [Message], sent: Message, number: Int) -> Bool {
+  opaque
+  is_usable(received, sent, number) and every other in received {
+    if is_usable(received, other, number) { other.number <= sent.number }
+  }
+}
