@@ -3,7 +3,10 @@ part ledger_proofs
 
 import ./message { Message, Movement, Number }
 import ./runs { pairwise }
-import ./standing { is_a_correction, is_last_word, is_undisputed, is_usable }
+import ./standing {
+  is_a_correction, is_disputed, is_last_word, is_misdirected, is_missing, has_come, is_settled,
+  is_undisputed, is_usable,
+}
 
 // A movement as it stands after corrections.
 pub data Entry {
@@ -50,6 +53,18 @@ pub spec fn are_what_stands(entries: [Entry], received: [Message]) -> Bool {
     })
 }
 
+// No span is empty, and each begins more than one above the last, so none overlap or could be
+// joined.
+pub spec fn are_apart(spans: [Span]) -> Bool {
+  every j, span in spans {
+    span.first <= span.last and every i in 0..j { spans[i].last + 1 < span.first }
+  }
+}
+
+pub spec fn cover(spans: [Span], number: Int) -> Bool {
+  any span in spans { span.first <= number <= span.last }
+}
+
 pub spec fn are_distinct_and_in_order(messages: [Message]) -> Bool {
   every j in 0..messages.size {
     every i in 0..j {
@@ -62,6 +77,15 @@ pub spec fn are_distinct_and_in_order(messages: [Message]) -> Bool {
 pub fn settle(messages: [Message]) -> Ledger {
   proved require are_distinct_and_in_order(messages)
   claim are_what_stands(result.entries, messages)
+  claim are_apart(result.missing)
+  claim every number: Number {
+    cover(result.missing, number) == is_missing(messages, number)
+  }
+
+  claim every number: Number { result.disputed.has(number) == is_disputed(messages, number) }
+  claim every number: Number {
+    result.misdirected.has(number) == is_misdirected(messages, number)
+  }
 
   versions = messages.chunks_by(sent => sent.number)
   undisputed = versions.filter(group => group.size == 1).map(group => group[0])
@@ -76,18 +100,44 @@ pub fn settle(messages: [Message]) -> Ledger {
 
   // A correction stands in for the message that it names, so that one is no longer needed.
   known = Set.of(undisputed.map(sent => sent.number) + latest.keys())
-  disputed = versions.map(group => group[0].number).filter(number => not known.has(number))
+  proof known_is_settled(messages, undisputed, latest, known)
 
-  prove every number, _ in latest { known.has(number) }
-  standing_entries = entries(known.keys().sorted(), latest)
-  proof entries_are_what_stands(messages, known.keys().sorted(), latest, standing_entries)
+  numbers = versions.map(group => group[0].number)
+  proof versions_have_come(messages, numbers)
 
-  Ledger {
-    entries: standing_entries,
-    missing: gaps((known.keys() + disputed).sorted()),
-    disputed,
-    misdirected: undisputed.filter(sent => corrections.has(subject(sent))).map(sent => sent.number),
+  disputed = numbers.filter(number => not known.has(number))
+  proof disputes_are_found(messages, numbers, known, disputed)
+
+  standing_entries = entries(ascending(known), latest)
+  proof entries_are_what_stands(messages, ascending(known), latest, standing_entries)
+
+  accounted_for = merged(known, disputed)
+  missing = gaps(accounted_for)
+  proof gaps_are_missing(messages, accounted_for, missing)
+
+  misdirected = undisputed.filter(sent => corrections.has(subject(sent))).map(sent => sent.number)
+  proof misdirections_are_found(messages, undisputed, corrections, misdirected)
+
+  Ledger { entries: standing_entries, missing, disputed, misdirected }
+}
+
+fn ascending(numbers: Set<Number>) -> List<Number> {
+  claim every number: Number { result.has(number) == numbers.has(number) }
+  claim every j in 0..result.size {
+    every i in 0..j { result[i] < result[j] }
   }
+
+  numbers.keys().sorted()
+}
+
+fn merged(numbers: Set<Number>, more: [Number]) -> List<Number> {
+  claim every number: Number {
+    result.has(number) == (numbers.has(number) or more.has(number))
+  }
+
+  claim every number in result { number <= (result.last() else 1) }
+
+  (numbers.keys() + more).sorted()
 }
 
 fn correction_numbers(messages: [Message]) -> Set<Number> {
@@ -161,8 +211,13 @@ fn gaps(numbers: [Number]) -> List<Span> {
     numbers.has(number) or any span in result { span.first <= number <= span.last }
   }
 
+  claim are_apart(result) and every span in result { span.last < (numbers.last() else 1) }
+
   var spans = List<Span>(), previous = 0
-  for number in numbers {
+  for at, number in numbers {
+    invariant previous == if at == 0 { 0 } else { numbers[at - 1] }
+    invariant every span in spans { span.last < previous }
+
     if number - 1 > previous { spans.push(Span { first: previous + 1, last: number - 1 }) }
     previous = number
   }

@@ -113,6 +113,90 @@ proof fn entries_are_what_stands(
   found: [Entry],
 ) {
   require are_the_last_words(latest, received), quote_the_latest(found, known, latest)
-  require every number, _ in latest { known.has(number) }
+  require every number: Number { known.has(number) == is_settled(received, number) }
   claim are_what_stands(found, received)
+}
+
+proof fn known_is_settled(
+  received: [Message],
+  undisputed: [Message],
+  latest: Map<Number, Message>,
+  known: Set<Number>,
+) {
+  require are_the_undisputed(undisputed, received), are_the_last_words(latest, received)
+  require every sent in undisputed { known.has(sent.number) and known.has(subject(sent)) }
+  require every number: Number {
+    if known.has(number) {
+      latest.has(number) or any sent in undisputed { sent.number == number }
+    }
+  }
+
+  claim every number: Number { known.has(number) == is_settled(received, number) }
+}
+
+proof fn versions_have_come(received: [Message], numbers: [Number]) {
+  require are_distinct_and_in_order(received)
+  require numbers == received.chunks_by(sent => sent.number).map(group => group[0].number)
+  claim every number: Number { numbers.has(number) == has_come(received, number) }
+
+  runs.are_groups(received, sent => sent.number)
+  prove every sent in received { numbers.has(sent.number) }
+  prove every number in numbers { has_come(received, number) }
+}
+
+proof fn disputes_are_found(
+  received: [Message],
+  numbers: [Number],
+  known: Set<Number>,
+  disputed: [Number],
+) {
+  require every number: Number { numbers.has(number) == has_come(received, number) }
+  require every number: Number { known.has(number) == is_settled(received, number) }
+  require disputed == numbers.filter(number => not known.has(number))
+  claim every number: Number { disputed.has(number) == is_disputed(received, number) }
+}
+
+proof fn gaps_are_missing(received: [Message], numbers: [Number], spans: [Span]) {
+  require every number: Number {
+    numbers.has(number) == (is_settled(received, number) or has_come(received, number))
+  }
+
+  require every number in numbers { number <= (numbers.last() else 1) }
+  require every span in spans { span.last < (numbers.last() else 1) }
+  require every span in spans {
+    every number in numbers { not (span.first <= number <= span.last) }
+  }
+
+  require every number in 1..(numbers.last() else 1) { numbers.has(number) or cover(spans, number) }
+  claim every number: Number { cover(spans, number) == is_missing(received, number) }
+
+  prove every sent in received { numbers.has(sent.number) }
+
+  if numbers.last() is some(highest) {
+    prove numbers.has(highest)
+    prove any sent in received { highest <= sent.number }
+  }
+}
+
+proof fn misdirections_are_found(
+  received: [Message],
+  undisputed: [Message],
+  corrections: Set<Number>,
+  misdirected: [Number],
+) {
+  spec wrong = undisputed.filter(sent => corrections.has(subject(sent)))
+
+  require are_the_undisputed(undisputed, received)
+  require every number: Number { corrections.has(number) == is_a_correction(received, number) }
+  require misdirected == wrong.map(sent => sent.number)
+
+  claim every number: Number { misdirected.has(number) == is_misdirected(received, number) }
+
+  prove every sent in wrong {
+    sent.content is not :report(_) and is_misdirected(received, sent.number)
+  }
+
+  prove every sent in undisputed {
+    if corrections.has(subject(sent)) { misdirected.has(sent.number) }
+  }
 }

@@ -37,3 +37,37 @@ pub spec fn is_last_word(received: [Message], sent: Message, number: Int) -> Boo
     if is_usable(received, other, number) { other.number <= sent.number }
   }
 }
+
+// An undisputed message has this number, or stands in for it.
+pub spec fn is_settled(received: [Message], number: Int) -> Bool {
+  opaque
+  any sent in received {
+    is_undisputed(received, sent) and (sent.number == number or is_about(sent, number))
+  }
+}
+
+pub spec fn has_come(received: [Message], number: Int) -> Bool {
+  any sent in received { sent.number == number }
+}
+
+// A later message came, but this one didn't, and no correction stands in for it.
+pub spec fn is_missing(received: [Message], number: Int) -> Bool {
+  (any later in received { number < later.number })
+    and not has_come(received, number)
+    and not is_settled(received, number)
+}
+
+// Different messages came with this number, and no correction has settled it.
+pub spec fn is_disputed(received: [Message], number: Int) -> Bool {
+  has_come(received, number) and not is_settled(received, number)
+}
+
+// The message with this number names a correction, and not a movement.
+pub spec fn is_misdirected(received: [Message], number: Int) -> Bool {
+  any sent in received {
+    sent.number == number
+      and is_undisputed(received, sent)
+      and (sent.content is :correct(target, _) | :cancel(target))
+      and is_a_correction(received, target)
+  }
+}
