@@ -5,7 +5,7 @@ import ./message { Message, Movement, Number }
 import ./runs { pairwise }
 import ./standing {
   is_a_correction, is_disputed, is_last_word, is_misdirected, is_missing, has_come, is_settled,
-  is_undisputed, is_usable,
+  is_undisputed, is_usable, lost_between,
 }
 
 // A movement as it stands after corrections.
@@ -53,6 +53,17 @@ pub spec fn are_what_stands(entries: [Entry], received: [Message]) -> Bool {
     })
 }
 
+// Each entry says how many numbers are missing or disputed between it and the entry before.
+pub spec fn count_losses(entries: [Entry], received: [Message]) -> Bool {
+  every at, entry in entries {
+    entry.lost_before == lost_between(received, number_before(entries, at), entry.number)
+  }
+}
+
+spec fn number_before(entries: [Entry], at: Int) -> Int {
+  if entries.get(at - 1) is some(entry) { entry.number } else { 0 }
+}
+
 // No span is empty, and each begins more than one above the last, so none overlap or could be
 // joined.
 pub spec fn are_apart(spans: [Span]) -> Bool {
@@ -76,7 +87,7 @@ pub spec fn are_distinct_and_in_order(messages: [Message]) -> Bool {
 // Takes one aircraft's messages.
 pub fn settle(messages: [Message]) -> Ledger {
   proved require are_distinct_and_in_order(messages)
-  claim are_what_stands(result.entries, messages)
+  claim are_what_stands(result.entries, messages) and count_losses(result.entries, messages)
   claim are_apart(result.missing)
   claim every number: Number {
     cover(result.missing, number) == is_missing(messages, number)
@@ -110,6 +121,7 @@ pub fn settle(messages: [Message]) -> Ledger {
 
   standing_entries = entries(ascending(known), latest)
   proof entries_are_what_stands(messages, ascending(known), latest, standing_entries)
+  proof losses_are_counted(messages, ascending(known), standing_entries)
 
   accounted_for = merged(known, disputed)
   missing = gaps(accounted_for)
@@ -175,13 +187,16 @@ fn entries(known: [Number], latest: Map<Number, Message>) -> List<Entry> {
     every i in 0..j { known[i] < known[j] }
   }
 
-  claim quote_the_latest(result, known, latest)
+  claim quote_the_latest(result, known, latest) and count_skips(result, known)
 
   var found = List<Entry>(), previous = 0, lost_before = 0
   for at, number in known {
     invariant previous == if at == 0 { 0 } else { known[at - 1] }
     invariant every entry in found { entry.number <= previous }
+    invariant count_skips(found, known)
+    invariant lost_before == skipped(known, number_before(found, found.size), previous + 1)
 
+    proof skips_add_up(known, at, number_before(found, found.size), previous)
     lost_before += number - previous - 1
     previous = number
 

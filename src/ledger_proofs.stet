@@ -200,3 +200,64 @@ proof fn misdirections_are_found(
     if corrections.has(subject(sent)) { misdirected.has(sent.number) }
   }
 }
+
+// How many of the numbers between these two the list lacks.
+spec fn skipped(known: [Number], low: Int, high: Int) -> Int {
+  opaque
+  range_list(low + 1, high).count(number => not any other in known { other == number })
+}
+
+spec fn count_skips(found: [Entry], known: [Number]) -> Bool {
+  every at, entry in found {
+    entry.lost_before == skipped(known, number_before(found, at), entry.number)
+  }
+}
+
+proof fn skips_add_up(known: [Number], at: Int, low: Int, previous: Int) {
+  require every j in 0..known.size {
+    every i in 0..j { known[i] < known[j] }
+  }
+
+  require 0 <= at < known.size, low <= previous, previous == if at == 0 { 0 } else { known[at - 1] }
+  claim skipped(known, low, known[at])
+    == skipped(known, low, previous + 1) + known[at] - previous - 1
+  claim skipped(known, low, known[at] + 1) == skipped(known, low, known[at])
+  claim skipped(known, known[at], known[at] + 1) == 0
+
+  prove every other in known { other <= previous or other >= known[at] }
+
+  all_are_skipped(known, low, previous, known[at])
+}
+
+proof fn all_are_skipped(known: [Number], low: Int, previous: Int, high: Int) {
+  require low <= previous < high, every other in known { other <= previous or other >= high }
+  decreases high - previous
+  claim skipped(known, low, high) == skipped(known, low, previous + 1) + high - previous - 1
+
+  if high > previous + 1 { all_are_skipped(known, low, previous, high - 1) }
+}
+
+proof fn losses_are_counted(received: [Message], known: [Number], found: [Entry]) {
+  require every number: Number { known.has(number) == is_settled(received, number) }
+  require count_skips(found, known)
+  claim count_losses(found, received)
+
+  prove every at, entry in found {
+    skipped(known, number_before(found, at), entry.number)
+      == lost_between(received, number_before(found, at), entry.number)
+  } by {
+    skips_are_losses(received, known, number_before(found, at), entry.number)
+  }
+}
+
+proof fn skips_are_losses(received: [Message], known: [Number], low: Int, high: Int) {
+  require every number: Number { known.has(number) == is_settled(received, number) }
+  require low >= 0, high <= Int.max_value()
+  decreases max(high - low, 0)
+  claim skipped(known, low, high) == lost_between(received, low, high)
+
+  if high > low + 1 {
+    prove known.has(high - 1) == is_settled(received, high - 1)
+    skips_are_losses(received, known, low, high - 1)
+  }
+}

@@ -71,3 +71,8 @@ pub spec fn is_misdirected(received: [Message], number: Int) -> Bool {
       and is_a_correction(received, target)
   }
 }
+
+// How many of the numbers between these two are missing or disputed.
+pub spec fn lost_between(received: [Message], low: Int, high: Int) -> Int {
+  range_list(low + 1, high).count(number => not is_settled(received, number))
+}
