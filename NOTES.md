@@ -12,6 +12,8 @@
   `--today` before the log's end, can date the movements before them a month early.
 - **Can a flight last more than 24 hours?** We assume not, and take it for a wrong day. Its minutes
   are shown as unknown until it's corrected.
+- **Can an aircraft land and take off again without parking?** We assume that it can. So if two or
+  more numbers are lost between an OFF and an ON, they aren't paired, and the minutes are unknown.
 
 ## Rules that must always hold
 1. An aircraft is never shown on two journeys at once.

@@ -73,7 +73,7 @@ fn continues(event: Event, next: Event) -> Bool {
 table fewest_to_start_again(from: Stage, to: Stage, is_same_airport: Bool) -> Int {
   :left_gate | :landed | _     => 3  // IN OUT OFF
   :left_gate | :parked | false => 4  // IN OUT OFF ON
-  :took_off  | :landed | _     => 4  // ON IN OUT OFF
+  :took_off  | :landed | _     => 2  // ON OFF, at a stop with no gate
   :took_off  | :parked | _     => 3  // ON IN OUT
   _          | _       | _     => 2  // IN OUT
 }

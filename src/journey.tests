@@ -42,9 +42,17 @@ test "it isn't called a gate return if an OFF and an ON could have been lost" {
 }
 
 test "a takeoff isn't paired with what may be another flight's landing" {
-  expect results([out, off, each("7 ON U21 081955 CDG", "3 ON U22 081955 CDG")])
-    == [(:departed, none), (:arrived, none)]
-  expect results([out, off, "6 ON U21 080955 CDG"]) == [(:as_planned, 55)]
+  expect results([
+    out,
+    off,
+    each(
+      "5 ON U21 081955 CDG",
+      "6 ON U21 081955 CDG",
+      "7 ON U21 081955 CDG",
+      "3 ON U22 081955 CDG",
+    ),
+  ]) == [(:departed, none), (:arrived, none)]
+  expect results([out, off, "4 ON U21 080955 CDG"]) == [(:as_planned, 55)]
 }
 
 test "a flight doesn't take the IN of what may be a later gate return" {
