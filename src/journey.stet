@@ -1,4 +1,6 @@
 // A journey runs from one gate to the next, whether or not the aircraft flew.
+part journey_rules
+
 import ./message { Stage }
 import ./timeline { Event, is_no_later, run_forward }
 
@@ -7,6 +9,7 @@ const longest_flight = 24h
 
 pub type Journey { pub readonly events: List<Event> } where events.size > 0
   claim stages_advance(@events) and run_forward(@events)
+  claim every at in 1..@events.size { belong_together(@events[at - 1], @events[at]) }
 
 pub table Outcome | text: Str {
   departed        | "no arrival reported"
@@ -41,17 +44,32 @@ pub fn assemble(events: [Event]) -> List<Journey> {
   claim never_overlap(result)
 
   // Each movement is in exactly one journey.
-  claim result.flat_map(journey => journey.events) == events
+  claim movements_of(result) == events
+  claim are_whole(result) and show_gate_returns(result, events)
+  claim result.sum(journey => minutes_in_air(journey.events)) == minutes_in_air(events)
 
   var journeys = List<Journey>(), start = 0
   for at, event in events {
     invariant 0 <= start <= at and (at < events.size or start == at)
-    invariant journeys.flat_map(journey => journey.events) == events[..start]
+    invariant movements_of(journeys) == events[..start]
+    invariant every i in start + 1..min(at + 1, events.size) {
+      belong_together(events[i - 1], events[i])
+    }
+
+    invariant if 0 < start < events.size { not belong_together(events[start - 1], events[start]) }
+    invariant if journeys.last() is some(journey) {
+      start > 0 and journey.events[journey.events.size - 1] == events[start - 1]
+    }
+
+    invariant are_whole(journeys) and show_gate_returns(journeys, events[..start])
+    invariant journeys.sum(journey => minutes_in_air(journey.events))
+      == minutes_in_air(events[..start])
 
     // Each finished journey is over before any of the remaining movements, so none can overlap it.
     invariant every journey in journeys { all_before(journey.events, events[start..]) }
 
     if events.get(at + 1) is some(next) and continues(event, next) { continue }
+    proof minutes_add_up(events[..start], events[start..at + 1])
     journeys.push(Journey { events: events[start..at + 1] })
     start = at + 1
   }
@@ -60,6 +78,8 @@ pub fn assemble(events: [Event]) -> List<Journey> {
 }
 
 fn continues(event: Event, next: Event) -> Bool {
+  claim result == belong_together(event, next)
+
   is_same_airport = event.airport() == next.airport()
   is_same_end = event.stage().is_departure == next.stage().is_departure
   Int(event.stage()) < Int(next.stage())
@@ -84,6 +104,12 @@ pub fn Journey.flight(self) -> Str { @first().flight() }
 pub fn Journey.has(self, stage: Stage) -> Bool { @events.any(event => event.stage() == stage) }
 
 pub fn Journey.time(self, stage: Stage) -> Moment? {
+  claim every event in @events {
+    if event.entry.movement.stage == stage { result == event.time }
+  }
+
+  claim result is none or any event in @events { event.entry.movement.stage == stage }
+
   @events.first_where(event => event.stage() == stage)?.time
 }
 
@@ -104,6 +130,8 @@ fn Journey.surely_flew(self) -> Bool {
 }
 
 pub fn Journey.outcome(self) -> Outcome {
+  claim (result is :gate_return) == (@events is [out, back] and is_gate_return(out, back))
+
   arrival = @arrival() else return :departed
   if not @surely_flew() {
     return if @has(:left_gate) { :gate_return } else { :unclear }
@@ -117,6 +145,7 @@ pub fn Journey.outcome(self) -> Outcome {
 // Returns the minutes from takeoff to landing, or none if the messages don't tell.
 pub fn Journey.minutes_flown(self) -> Int? {
   claim if result is some(minutes) { minutes >= 0 }
+  claim (result else 0) == minutes_in_air(@events)
 
   // Returning to the gate without taking off adds no flying time.
   claim if not @has(:took_off) { result is none or result == 0 }
