@@ -1,11 +1,13 @@
 // Builds each aircraft's history from messages in any order.
 import time { Date }
 import ./inbox { are_same_set }
-import ./journey { Journey, assemble, never_overlap }
-import ./ledger { Entry, Ledger, Span }
+import ./journey {
+  Journey, are_whole, assemble, minutes_in_air, movements_of, never_overlap, show_gate_returns,
+}
+import ./ledger { Entry, Span, are_what_stands, count_losses }
 import ./message { Message, Movement, Number, Stage }
 import ./runs
-import ./timeline
+import ./timeline { could_mean, keep_their_stamps, run_forward, show }
 
 // Something for a controller to chase.
 pub type Problem =
@@ -21,12 +23,55 @@ pub type History {
   pub readonly aircraft: Text,
   pub readonly journeys: List<Journey>,
   pub readonly problems: List<Problem>,
+  pub readonly received: ProofOnly<List<Message>>,  // All that came from this aircraft.
 }
   // An aircraft is never on two journeys at once.
   claim never_overlap(@journeys)
+  // Its journeys hold every movement that stands, once each and in order, and nothing else.
+  claim are_what_stands(entries_of(@journeys), @received)
+  claim count_losses(entries_of(@journeys), @received)
+  claim are_whole(@journeys) and show_gate_returns(@journeys, movements_of(@journeys))
+  claim @journeys.sum(trip => minutes_in_air(trip.events))
+    == minutes_in_air(movements_of(@journeys))
 
-// Returns the histories in order of aircraft. No message is dated after `today`.
+spec fn entries_of(journeys: [Journey]) -> [Entry] {
+  movements_of(journeys).map(event => event.entry)
+}
+
+// The history was made from all of its aircraft's messages, and no others.
+spec fn is_made_from(found: History, arrivals: [Message]) -> Bool {
+  (every sent in found.received { arrivals.has(sent) and sent.aircraft == found.aircraft })
+    and (every sent in arrivals {
+      if sent.aircraft == found.aircraft { found.received.has(sent) }
+    })
+    and found.received.size > 0
+}
+
+// Each time is its own message's, and none is dated after `today`. With no wrong day and no long
+// silence, each is on its real date, and is withheld only if it contradicts another.
+spec fn is_dated(found: History, today: Date) -> Bool {
+  events = movements_of(found.journeys)
+  keep_their_stamps(events, today) and every meant: List<Moment> {
+    if could_mean(entries_of(found.journeys), meant, today) { show(events, meant) }
+  }
+}
+
+// Each aircraft that sent anything has exactly one history, and they're in order of aircraft.
+spec fn cover_fleet(fleet: [History], arrivals: [Message]) -> Bool {
+  (every sent in arrivals {
+    any found in fleet { found.aircraft == sent.aircraft }
+  })
+    and every j in 0..fleet.size {
+      every i in 0..j { fleet[i].aircraft < fleet[j].aircraft }
+    }
+}
+
 pub fn of_fleet(arrivals: [Message], today: Date) -> List<History> {
+  claim if succeeds { cover_fleet(result, arrivals) }
+  claim if succeeds {
+    every found in result { is_made_from(found, arrivals) and is_dated(found, today) }
+  }
+
   by_aircraft(inbox.in_order(arrivals), today)
 }
 
@@ -41,21 +86,29 @@ pub proof fn arrival_order_is_ignored(a: [Message], b: [Message], today: Date) {
 
 fn by_aircraft(messages: [Message], today: Date) -> List<History> {
   proved require inbox.are_in_order(messages)
+  claim if succeeds { cover_fleet(result, messages) }
+  claim if succeeds {
+    every found in result { is_made_from(found, messages) and is_dated(found, today) }
+  }
 
   proof runs.are_groups(messages, sent => sent.aircraft)
   proof runs.keep_order(messages, sent => sent.aircraft, inbox.comes_before)
-  messages
-    .chunks_by(sent => sent.aircraft)
-    .map(own => History(own[0].aircraft, ledger.settle(own), today))
+  messages.chunks_by(sent => sent.aircraft).map(own => History(own[0].aircraft, own, today))
 }
 
-fn History.new(aircraft: Str, settled: Ledger, today: Date) -> History {
+fn History.new(aircraft: Str, own: [Message], today: Date) -> History {
+  proved require ledger.are_distinct_and_in_order(own)
+  claim if succeeds {
+    result.aircraft == aircraft and result.received == own and is_dated(result, today)
+  }
+
+  settled = ledger.settle(own)
   journeys = assemble(timeline.dated(settled.entries, today))
   problems = settled.missing.map(span => Problem.missing(span))
     + settled.disputed.map(number => Problem.disputed(number))
     + settled.misdirected.map(number => Problem.misdirected(number))
     + journey_problems(journeys)
-  History { aircraft, journeys, problems }
+  History { aircraft, journeys, problems, received: proof_only(own) }
 }
 
 fn journey_problems(journeys: [Journey]) -> List<Problem> {
@@ -82,7 +135,16 @@ fn journey_problems(journeys: [Journey]) -> List<Problem> {
 
 // Adds up the journeys whose flying time is known. `untimed_journeys` counts the rest.
 pub fn History.minutes_flown(self) -> Int {
-  @journeys.filter_map(trip => trip.minutes_flown()).sum()
+  claim result == minutes_in_air(movements_of(@journeys))
+
+  var total = 0
+  for at, trip in @journeys {
+    invariant total == @journeys[..at].sum(done => minutes_in_air(done.events))
+
+    total += trip.minutes_flown() else 0
+  }
+
+  total
 }
 
 pub fn History.untimed_journeys(self) -> Int {
