@@ -4,9 +4,10 @@ import ./inbox { are_same_set }
 import ./journey {
   Journey, are_whole, assemble, minutes_in_air, movements_of, never_overlap, show_gate_returns,
 }
-import ./ledger { Entry, Span, are_what_stands, count_losses }
+import ./ledger { Entry, Ledger, Span, are_apart, are_what_stands, count_losses, cover }
 import ./message { Message, Movement, Number, Stage }
 import ./runs
+import ./standing { is_disputed, is_misdirected, is_missing }
 import ./timeline { could_mean, keep_their_stamps, run_forward, show }
 
 // Something for a controller to chase.
@@ -33,6 +34,28 @@ pub type History {
   claim are_whole(@journeys) and show_gate_returns(@journeys, movements_of(@journeys))
   claim @journeys.sum(trip => minutes_in_air(trip.events))
     == minutes_in_air(movements_of(@journeys))
+  // It lists just the numbers that are missing, disputed or not applied, and each doubted time.
+  claim list_numbers(@problems, @received) and list_doubts(@problems, @journeys)
+
+spec fn list_numbers(problems: [Problem], received: [Message]) -> Bool {
+  are_apart(missing_spans(problems)) and every number: Number {
+    cover(missing_spans(problems), number) == is_missing(received, number)
+      and problems.has(:disputed(number)) == is_disputed(received, number)
+      and problems.has(:misdirected(number)) == is_misdirected(received, number)
+  }
+}
+
+spec fn missing_spans(problems: [Problem]) -> [Span] {
+  problems.filter_map(problem => if problem is :missing(span) { some(span) } else { none })
+}
+
+spec fn list_doubts(problems: [Problem], journeys: [Journey]) -> Bool {
+  every trip in journeys {
+    every event in trip.events {
+      if event.time is none { problems.has(:doubted(event.entry)) }
+    }
+  }
+}
 
 spec fn entries_of(journeys: [Journey]) -> [Entry] {
   movements_of(journeys).map(event => event.entry)
@@ -104,14 +127,44 @@ fn History.new(aircraft: Str, own: [Message], today: Date) -> History {
 
   settled = ledger.settle(own)
   journeys = assemble(timeline.dated(settled.entries, today))
-  problems = settled.missing.map(span => Problem.missing(span))
-    + settled.disputed.map(number => Problem.disputed(number))
-    + settled.misdirected.map(number => Problem.misdirected(number))
-    + journey_problems(journeys)
+  problems = all_problems(settled, journeys)
   History { aircraft, journeys, problems, received: proof_only(own) }
 }
 
+fn all_problems(settled: Ledger, journeys: [Journey]) -> List<Problem> {
+  claim missing_spans(result) == settled.missing and list_doubts(result, journeys)
+  claim every number: Number {
+    result.has(:disputed(number)) == settled.disputed.has(number)
+      and result.has(:misdirected(number)) == settled.misdirected.has(number)
+  }
+
+  missing = settled.missing.map(span => Problem.missing(span))
+  others = settled.disputed.map(number => Problem.disputed(number))
+    + settled.misdirected.map(number => Problem.misdirected(number))
+    + journey_problems(journeys)
+  proof spans_are_listed(settled.missing, others)
+  missing + others
+}
+
+proof fn spans_are_listed(spans: [Span], others: [Problem]) {
+  require every problem in others { problem is not :missing(_) }
+  decreases spans.size + others.size
+  claim missing_spans(spans.map(span => Problem.missing(span)) + others) == spans
+
+  if others.size > 0 {
+    spans_are_listed(spans, others[..others.size - 1])
+  } else if spans.size > 0 {
+    spans_are_listed(spans[..spans.size - 1], others)
+  }
+}
+
 fn journey_problems(journeys: [Journey]) -> List<Problem> {
+  claim every problem in result {
+    problem is :doubted(_) | :unreported(_, _) | :too_long(_) | :jumped(_, _)
+  }
+
+  claim list_doubts(result, journeys)
+
   var problems = List<Problem>()
   for at, trip in journeys {
     if at > 0 and trip.origin() is some(origin) {
