@@ -2,17 +2,13 @@
 import time
 import ./history { History }
 import ./journey { Journey }
-import ./message { Number }
+import ./lines { Lines }
 import ./old_module { Flight, OldModule }
 import ./report { date_and_time }
 
-// Each message as it was received, by aircraft and number. The old reader gets these, so that a
-// mistake in the new parser can't reach both sides.
-pub type Lines = Map<(Text, Number), Text>
-
 pub data Comparison { agreed: Int = 0, differences: List<Text> = [], not_compared: Int = 0 }
 
-pub fn compare(fleet: [History], lines: Lines) -> Comparison {
+pub fn compare(fleet: [History], originals: Lines) -> Comparison {
   var comparison = Comparison {}
   for found in fleet {
     for trip in found.journeys {
@@ -21,7 +17,10 @@ pub fn compare(fleet: [History], lines: Lines) -> Comparison {
         continue
       }
 
-      received = trip.events.map(event => lines[(found.aircraft, event.entry.number)])
+      received = trip.events.map(
+        event => originals.get(found.aircraft, event.entry.number)
+          else panic("every message has its line")
+      )
       if difference(ours, received) is some(text) {
         comparison.differences.push(
           "{ours.aircraft} {ours.name} (#{trip.first().entry.number}): {text}"

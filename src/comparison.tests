@@ -1,11 +1,12 @@
 import glue
+import ./message { Number }
 import ./samples { today }
 
 fn compared(received: [Text], last_day: time.Date) -> Comparison {
   messages = received.map(line => message.parse(line))
-  var lines: Lines = Map()
-  for at, sent in messages { lines[(sent.aircraft, sent.number)] = received[at] }
-  compare(history.of_fleet(messages, last_day), lines)
+  var originals = Lines()
+  for at, sent in messages { originals.add(sent, received[at]) }
+  compare(history.of_fleet(messages, last_day), originals)
 }
 
 fn planned(left_gate: Moment, taxi: Int, flying: Int) -> Flight {

@@ -6,6 +6,7 @@ import io
 import time
 import ./comparison
 import ./history
+import ./lines { Lines }
 import ./message { Message }
 import ./report
 
@@ -23,7 +24,7 @@ Options is cli.Cli { today as "--today DATE", command as "COMMAND" }
 
 data Input {
   messages: List<Message> = [],
-  lines: comparison.Lines = Map(),  // Only a comparison needs these.
+  lines: Lines = Lines(),  // Only a comparison needs these.
   has_bad_lines: Bool = false,
 }
 
@@ -43,10 +44,7 @@ fn read_input(command: Command) -> Input {
       return
     }
 
-    if command is :compare(_) {
-      input.lines[(sent.aircraft, sent.number)] = line.utf8_lossy()
-    }
-
+    if command is :compare(_) { input.lines.add(sent, line.utf8_lossy()) }
     input.messages.push(sent)
   })
 
