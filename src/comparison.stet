@@ -1,10 +1,11 @@
 // Checks that the old reader and the new one agree about ordinary flights.
 import time
 import ./history { History }
-import ./journey { Journey }
+import ./journey { Journey, minutes_in_air }
 import ./lines { Lines }
 import ./old_module { Flight, OldModule }
 import ./report { date_and_time }
+import ./timeline { Event }
 
 pub data Comparison { agreed: Int = 0, differences: List<Text> = [], not_compared: Int = 0 }
 
@@ -35,7 +36,30 @@ pub fn compare(fleet: [History], originals: Lines) -> Comparison {
 }
 
 // A flight is ordinary if it went as planned, and all four of its messages stand as they were sent.
+spec fn is_ordinary(events: [Event]) -> Bool {
+  [out, off, on, back] = events else return false
+  (some(took_off), some(landed)) = (off.time, on.time) else return false
+  out.entry.movement.bound_for == back.entry.movement.airport
+    and landed - took_off <= 24h
+    and every event in events { event.time is not none and event.entry.corrected_by is none }
+}
+
 fn ordinary_flight(aircraft: Str, trip: Journey) -> Flight? {
+  claim (result is not none) == is_ordinary(trip.events)
+
+  // What's compared is what the history shows.
+  claim if result is some(flight) and trip.events is [out, off, on, back] {
+    flight.aircraft == aircraft
+      and flight.name == out.entry.movement.flight
+      and flight.origin == out.entry.movement.airport
+      and flight.destination == back.entry.movement.airport
+      and out.time == flight.left_gate
+      and off.time == flight.took_off
+      and on.time == flight.landed
+      and back.time == flight.parked
+      and flight.minutes_flown == minutes_in_air(trip.events)
+  }
+
   if trip.outcome() is not :as_planned { return none }
   if trip.events.any(event => event.entry.corrected_by is not none) { return none }
 
