@@ -1,0 +1,91 @@
+// Reads what's printed back into times and numbers, as a controller would.
+import random
+import ./history
+import ./message
+import ./samples { sent, today }
+
+fn printed(lines: [Str]) -> List<Text> {
+  histories(history.of_fleet(sent(lines), today)).lines().map(line => line.words().list().join(" "))
+}
+
+// Stages and times mostly advance, over weeks and into a new year, but any may jump.
+fn untidy_history(seed: u64) -> History {
+  var rng = random.new(seed), arrivals = List<message.Message>(), position = 0
+  var now = today.start_of_day() - 24h * 20
+  for number in 1..=24 {
+    position += if rng.below(5) == 0 { rng.below(4) } else { 1 }
+    now += 1m * rng.below(if rng.below(8) == 0 { 4_000 } else { 400 })
+    at = if rng.below(8) == 0 { now - 5h } else { now }
+    stamp = message.Stamp {
+      day: time.date(at).day,
+      hour: time.time_of_day(at).hour,
+      minute: time.time_of_day(at).minute,
+    }
+
+    stage = Stage.all[position % 4]
+    airport = if rng.below(6) == 0 { "AMS" } else { "LHR" }
+    plan = if stage is :left_gate { "CDG" } else { "" }
+    if number > 1 and rng.below(8) == 0 { continue }
+    arrivals.push(message.parse("N12 {number} {stage.code} U21 {stamp} {airport} {plan}"))
+  }
+
+  history.of_fleet(arrivals, time.date(now))[0]
+}
+
+// Reads a cell such as 00:45+1, in a row with this date.
+fn read_time(date: Str, cell: Str) -> Moment? {
+  (clock_time, days) = cell.cut('+')
+  (try time.parse("{date}T{clock_time}:00Z")) + 24h * (try (days else "0").to_int())
+}
+
+test "the table reads back as the history, and its times never run backward" (seed: u64) {
+  found = untidy_history(seed)
+  lines = one_aircraft(found).lines()
+  var times = List<Moment>(), total = 0
+  for at, trip in found.journeys {
+    cells = lines[at + 2].words().list()
+    [date, flight, from, plan, to, ..] = cells else panic("a short row")
+    first = trip.events[0].entry.movement
+    last = trip.events[trip.events.size - 1].entry.movement
+    expect flight == first.flight and plan == (first.bound_for else "-")
+    expect from == if first.stage is :left_gate | :took_off { first.airport } else { "-" }
+    expect to == if last.stage is :landed | :parked { last.airport } else { "-" }
+
+    for column, stage in [Stage.left_gate, :took_off, :landed, :parked] {
+      cell = cells[5 + column]
+      event = trip.events.first_where(each => each.entry.movement.stage == stage) else {
+        expect cell == "-"
+        continue
+      }
+
+      expect read_time(date, cell) == event.time and (cell == "?") == (event.time is none)
+      if read_time(date, cell) is some(shown) { times.push(shown) }
+    }
+
+    expect cells[9].to_int() == trip.minutes_flown()
+    total += cells[9].to_int() else 0
+  }
+
+  expect times.is_sorted()
+  expect lines[found.journeys.size + 2].starts_with("  {total.with_commas()} minute")
+}
+
+test "a doubted last movement gives the place, and no time" {
+  lines = [
+    "1 OUT U21 080850 LHR CDG",
+    "2 OFF U21 080900 LHR",
+    "3 ON U21 081000 CDG",
+    "4 IN U21 080855 CDG",
+  ]
+  expect printed(lines)[0] == "N12: parked at CDG"
+}
+
+test "a journey with no believed time has no date" {
+  expect printed(["1 OUT U21 080850 LHR CDG", "2 IN U21 080840 LHR"])[2]
+    == "? U21 LHR CDG LHR ? - - ? 0 returned to gate"
+}
+
+test "corrections are listed in order of number" {
+  expect printed(["3 COR 2 IN U21 080900 LHR", "4 COR 1 OUT U21 080850 LHR CDG"])[2]
+    == "2027-01-08 U21 LHR CDG LHR 08:50 - - 09:00 0 returned to gate, corrected by #3 #4"
+}
