@@ -45,6 +45,44 @@ test "a correction has to name an earlier message" {
   expect parse("N12 5 {rest}") fails :bad_target
 }
 
+const capitals = "ABCDEFGHIJKLMNOPQRSTUVWXYZ"
+
+test "each code takes its own characters, and no others" {
+  for byte in 33..127 {
+    c = Char(u8(byte))
+    is_capital = capitals.contains("{c}")
+    is_digit = "0123456789".contains("{c}")
+    expect is_read("N{c}2 1 OFF U21 010900 LHR") == (is_capital or is_digit or c == '-')
+    expect is_read("N12 1 OFF U{c}1 010900 LHR") == (is_capital or is_digit)
+    expect is_read("N12 1 OFF U21 010900 L{c}R") == is_capital
+  }
+
+  expect parse(each("N12 1 OFF U21 010900 LH", "N12 1 OUT U21 010900 LHR C")) fails :bad_airport
+}
+
+fn is_read(line: Str) -> Bool {
+  (some(parse(line)) catch _ { none }) is not none
+}
+
+test "any movement reads back, alone or in a correction" (
+  stage: Stage,
+  stamp: Stamp,
+  a: Number,
+  b: Number,
+) {
+  bound_for: Text? = if stage is :left_gate { "ZRH" } else { none }
+  movement = Movement { stage, flight: "Z90", stamp, airport: "AMS", bound_for }
+  text = "{stage.code} Z90 {stamp} AMS {bound_for else ""}"
+  expect parse("9H-AZ {a} {text}")
+    == Message { aircraft: "9H-AZ", number: a, content: :report(movement) }
+  if b < a {
+    expect parse("9H-AZ {a} COR {b} {text}").content == :correct(b, movement)
+    expect parse("9H-AZ {a} CNL {b}").content == :cancel(b)
+  } else {
+    expect parse("9H-AZ {a} COR {b} {text}") fails :bad_target
+  }
+}
+
 test "a damaged line is read or refused, and never panics" (position: u8, new_byte: u8?) {
   var line = copy "G-EUPA 12 COR 3 OUT BA304 310930 LHR CDG".bytes
   at = Int(position) % line.size
