@@ -19,6 +19,15 @@ test "where it lands decides the outcome" {
     == [(outcome, 55)]
 }
 
+test "a flight that was meant to come back went as planned" {
+  expect results(["1 OUT U21 080850 LHR LHR", off, "3 ON U21 080955 LHR"]) == [(:as_planned, 55)]
+}
+
+test "a flight with no OUT has no plan, but can be seen to fly back" {
+  expect results([off, "3 ON U21 080955 LHR"]) == [(:air_return, 55)]
+  expect results([off, "3 ON U21 080955 CDG"]) == [(:arrived, 55)]
+}
+
 test "a gate return is a journey of its own, with no flying time" {
   expect results([
     out,
@@ -76,6 +85,7 @@ test "a movement is unreported only if it must have happened" {
   expect journeys([out, off])[0].unreported(false) == []
   expect journeys([out, off])[0].unreported(true) == [:landed, :parked]
   expect journeys([out])[0].unreported(true) == [:parked]
+  expect journeys(["2 IN U21 081005 LHR"])[0].unreported(false) == [:left_gate]
   expect journeys([off])[0].unreported(false) == [:left_gate]
   expect journeys([out, "2 IN U21 081005 LHR"])[0].unreported(true) == []
   expect journeys([out, "4 IN U21 081005 CDG"])[0].unreported(false) == [:took_off, :landed]
