@@ -67,6 +67,26 @@ test "a difference shows both readings" {
   ]
 }
 
+test "the readers have to agree on every field, and find just one flight" {
+  flight = planned(today.start_of_day(), 10, 50)
+  other = flight.parked + 1m
+  theirs: List<Flight> = match each(0..9) {
+    0 => [Flight { ..flight, aircraft: "N13" }]
+    1 => [Flight { ..flight, name: "U22" }]
+    2 => [Flight { ..flight, origin: "AMS" }]
+    3 => [Flight { ..flight, destination: "AMS" }]
+    4 => [Flight { ..flight, left_gate: other }]
+    5 => [Flight { ..flight, took_off: other }]
+    6 => [Flight { ..flight, landed: other }]
+    7 => [Flight { ..flight, parked: other }]
+    else => [flight, flight]
+  }
+
+  OldModule.read.answer_next(theirs)
+  comparison = compared(OldModule.write(flight, 1), today)
+  expect comparison.agreed == 0 and comparison.differences.size == 1
+}
+
 test "a flight that the old reader loses is a difference" {
   OldModule.read.answer_next([])
   expect compared(OldModule.write(planned(today.start_of_day(), 10, 50), 1), today).differences

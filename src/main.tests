@@ -110,6 +110,17 @@ test "a garbled line is reported, and the rest is still shown" with scenarios {
   })
 }
 
+test "compare reports a garbled line too" with scenarios {
+  with_tool(() => {
+    expect run_command("compare --today 2027-01-01", input: "N1 x OFF\n{example}")
+      == CommandResult {
+        exit_code: 1,
+        stdout: "Ordinary flights: 1 the same, 0 different. Other journeys, not compared: 4.\n",
+        stderr: "movements: line 1: a message number is a whole number from 1\n",
+      }
+  })
+}
+
 test "the date defaults to the clock's" with scenarios {
   with_tool(() => {
     today = time.date(Clock.now())
