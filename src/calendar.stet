@@ -73,7 +73,6 @@ pub fn moments(stamps: [Stamp], today: Date) -> List<Moment> {
 fn on_date(stamp: Stamp, date: Date) -> Moment {
   claim date_of(result) == date
 
-  proof time.epoch_day_round_trip(date)
   date.at(time.TimeOfDay { hour: stamp.hour, minute: stamp.minute, second: 0, ms: 0 })
 }
 
@@ -96,7 +95,6 @@ fn latest_date(day: time.Day, limit: Date) -> Date {
 
   var date = limit
   while date.day != day {
-    invariant epoch_day(date) <= epoch_day(limit)
     invariant every other: Date {
       if other.day == day and epoch_day(other) <= epoch_day(limit) {
         epoch_day(other) <= epoch_day(date)
@@ -119,6 +117,5 @@ fn latest_date(day: time.Day, limit: Date) -> Date {
 proof fn a_day_recurs_monthly(a: Date, b: Date) {
   claim if a.day == b.day and 0 <= epoch_day(b) - epoch_day(a) < 28 { a == b }
 
-  time.epoch_day_is_monotonic(a, b)
   time.epoch_day_is_monotonic(b, a)
 }

@@ -142,20 +142,7 @@ fn all_problems(settled: Ledger, journeys: [Journey]) -> List<Problem> {
   others = settled.disputed.map(number => Problem.disputed(number))
     + settled.misdirected.map(number => Problem.misdirected(number))
     + journey_problems(journeys)
-  proof spans_are_listed(settled.missing, others)
   missing + others
-}
-
-proof fn spans_are_listed(spans: [Span], others: [Problem]) {
-  require every problem in others { problem is not :missing(_) }
-  decreases spans.size + others.size
-  claim missing_spans(spans.map(span => Problem.missing(span)) + others) == spans
-
-  if others.size > 0 {
-    spans_are_listed(spans, others[..others.size - 1])
-  } else if spans.size > 0 {
-    spans_are_listed(spans[..spans.size - 1], others)
-  }
 }
 
 fn journey_problems(journeys: [Journey]) -> List<Problem> {

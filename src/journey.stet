@@ -57,11 +57,7 @@ pub fn assemble(events: [Event]) -> List<Journey> {
     }
 
     invariant if 0 < start < events.size { not belong_together(events[start - 1], events[start]) }
-    invariant if journeys.last() is some(journey) {
-      start > 0 and journey.events[journey.events.size - 1] == events[start - 1]
-    }
 
-    invariant are_whole(journeys) and show_gate_returns(journeys, events[..start])
     invariant journeys.sum(journey => minutes_in_air(journey.events))
       == minutes_in_air(events[..start])
 

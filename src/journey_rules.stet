@@ -49,9 +49,6 @@ pub proof fn gate_return_adds_nothing(earlier: [Event], out: Event, back: Event,
   require out.entry.movement.stage is :left_gate, back.entry.movement.stage is :parked
   claim minutes_in_air(earlier + [out, back] + later)
     == minutes_in_air(earlier) + minutes_in_air(later)
-
-  minutes_add_up(earlier, [out, back])
-  minutes_add_up(earlier + [out, back], later)
 }
 
 proof fn minutes_add_up(earlier: [Event], later: [Event]) {

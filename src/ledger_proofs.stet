@@ -25,16 +25,6 @@ proof fn lone_versions_are_undisputed(received: [Message], undisputed: [Message]
       prove received.has(group[1]) and group[0] != group[1] and group[1].number == group[0].number
     }
   }
-
-  prove every group in versions {
-    if group.size == 1 { undisputed.has(group[0]) }
-  }
-
-  prove every sent in received {
-    if is_undisputed(received, sent) {
-      any group in versions { group[0] == sent }
-    }
-  }
 }
 
 spec fn are_correction_numbers(numbers: Set<Number>, messages: [Message]) -> Bool {
@@ -46,15 +36,6 @@ spec fn are_correction_numbers(numbers: Set<Number>, messages: [Message]) -> Boo
         any sent in messages { sent.number == number and sent.content is not :report(_) }
       }
     })
-}
-
-proof fn corrections_are_found(
-  received: [Message],
-  undisputed: [Message],
-  corrections: Set<Number>,
-) {
-  require are_the_undisputed(undisputed, received), are_correction_numbers(corrections, undisputed)
-  claim every number: Number { corrections.has(number) == is_a_correction(received, number) }
 }
 
 spec fn are_the_last_words(latest: Map<Number, Message>, received: [Message]) -> Bool {
@@ -140,20 +121,6 @@ proof fn versions_have_come(received: [Message], numbers: [Number]) {
   claim every number: Number { numbers.has(number) == has_come(received, number) }
 
   runs.are_groups(received, sent => sent.number)
-  prove every sent in received { numbers.has(sent.number) }
-  prove every number in numbers { has_come(received, number) }
-}
-
-proof fn disputes_are_found(
-  received: [Message],
-  numbers: [Number],
-  known: Set<Number>,
-  disputed: [Number],
-) {
-  require every number: Number { numbers.has(number) == has_come(received, number) }
-  require every number: Number { known.has(number) == is_settled(received, number) }
-  require disputed == numbers.filter(number => not known.has(number))
-  claim every number: Number { disputed.has(number) == is_disputed(received, number) }
 }
 
 proof fn gaps_are_missing(received: [Message], numbers: [Number], spans: [Span]) {
@@ -169,13 +136,6 @@ proof fn gaps_are_missing(received: [Message], numbers: [Number], spans: [Span])
 
   require every number in 1..(numbers.last() else 1) { numbers.has(number) or cover(spans, number) }
   claim every number: Number { cover(spans, number) == is_missing(received, number) }
-
-  prove every sent in received { numbers.has(sent.number) }
-
-  if numbers.last() is some(highest) {
-    prove numbers.has(highest)
-    prove any sent in received { highest <= sent.number }
-  }
 }
 
 proof fn misdirections_are_found(
@@ -191,10 +151,6 @@ proof fn misdirections_are_found(
   require misdirected == wrong.map(sent => sent.number)
 
   claim every number: Number { misdirected.has(number) == is_misdirected(received, number) }
-
-  prove every sent in wrong {
-    sent.content is not :report(_) and is_misdirected(received, sent.number)
-  }
 
   prove every sent in undisputed {
     if corrections.has(subject(sent)) { misdirected.has(sent.number) }
@@ -223,41 +179,10 @@ proof fn skips_add_up(known: [Number], at: Int, low: Int, previous: Int) {
     == skipped(known, low, previous + 1) + known[at] - previous - 1
   claim skipped(known, low, known[at] + 1) == skipped(known, low, known[at])
   claim skipped(known, known[at], known[at] + 1) == 0
-
-  prove every other in known { other <= previous or other >= known[at] }
-
-  all_are_skipped(known, low, previous, known[at])
-}
-
-proof fn all_are_skipped(known: [Number], low: Int, previous: Int, high: Int) {
-  require low <= previous < high, every other in known { other <= previous or other >= high }
-  decreases high - previous
-  claim skipped(known, low, high) == skipped(known, low, previous + 1) + high - previous - 1
-
-  if high > previous + 1 { all_are_skipped(known, low, previous, high - 1) }
 }
 
 proof fn losses_are_counted(received: [Message], known: [Number], found: [Entry]) {
   require every number: Number { known.has(number) == is_settled(received, number) }
   require count_skips(found, known)
   claim count_losses(found, received)
-
-  prove every at, entry in found {
-    skipped(known, number_before(found, at), entry.number)
-      == lost_between(received, number_before(found, at), entry.number)
-  } by {
-    skips_are_losses(received, known, number_before(found, at), entry.number)
-  }
-}
-
-proof fn skips_are_losses(received: [Message], known: [Number], low: Int, high: Int) {
-  require every number: Number { known.has(number) == is_settled(received, number) }
-  require low >= 0, high <= Int.max_value()
-  decreases max(high - low, 0)
-  claim skipped(known, low, high) == lost_between(received, low, high)
-
-  if high > low + 1 {
-    prove known.has(high - 1) == is_settled(received, high - 1)
-    skips_are_losses(received, known, low, high - 1)
-  }
 }

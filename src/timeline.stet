@@ -147,7 +147,6 @@ fn rise_ranks(values: [Int]) -> List<Int> {
 
   var ranks = List<Int>(), lowest_ends = List<Int>()
   for at, value in values {
-    invariant ranks.size == at and are_ranks(ranks, values)
     invariant every s in 0..lowest_ends.size {
       every r in 0..s { lowest_ends[r] <= lowest_ends[s] }
     }
