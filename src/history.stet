@@ -2,7 +2,8 @@
 import time { Date }
 import ./inbox { are_same_set }
 import ./journey {
-  Journey, are_whole, assemble, minutes_in_air, movements_of, never_overlap, show_gate_returns,
+  Journey, are_whole, assemble, happen_between, minutes_in_air, movements_of, never_overlap,
+  show_gate_returns,
 }
 import ./ledger { Entry, Ledger, Span, are_apart, are_what_stands, count_losses, cover }
 import ./message { Message, Movement, Number, Stage }
@@ -27,7 +28,7 @@ pub type History {
   pub readonly received: ProofOnly<List<Message>>,  // All that came from this aircraft.
 }
   // An aircraft is never on two journeys at once.
-  claim never_overlap(@journeys)
+  claim never_overlap(@journeys) and run_forward(movements_of(@journeys))
   // Its journeys hold every movement that stands, once each and in order, and nothing else.
   claim are_what_stands(entries_of(@journeys), @received)
   claim count_losses(entries_of(@journeys), @received)
@@ -189,4 +190,23 @@ pub fn History.minutes_flown(self) -> Int {
 
 pub fn History.untimed_journeys(self) -> Int {
   @journeys.count(trip => trip.minutes_flown() is none)
+}
+
+// An aircraft that never reported a takeoff has flown no minutes, whatever else it sent.
+pub proof fn no_takeoff_no_minutes(found: History) {
+  require every sent in found.received {
+    if sent.content is :report(movement) | :correct(_, movement) { movement.stage is not :took_off }
+  }
+
+  claim found.minutes_flown() == 0
+
+  prove every entry in entries_of(found.journeys) { entry.movement.stage is not :took_off }
+}
+
+// No minute is counted twice: an aircraft hasn't flown for longer than its history lasts.
+pub proof fn minutes_fit_the_clock(found: History, from: Moment, to: Moment) {
+  require from <= to, happen_between(movements_of(found.journeys), from, to)
+  claim 0 <= found.minutes_flown() * 60_000_000 <= to.micros() - from.micros()
+
+  journey.minutes_fit(movements_of(found.journeys), from, to)
 }

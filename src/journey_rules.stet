@@ -82,3 +82,20 @@ pub spec fn show_gate_returns(journeys: [Journey], events: [Event]) -> Bool {
     }
   }
 }
+
+pub spec fn happen_between(events: [Event], from: Moment, to: Moment) -> Bool {
+  every event in events {
+    if event.time is some(moment) { from <= moment <= to }
+  }
+}
+
+pub proof fn minutes_fit(events: [Event], from: Moment, to: Moment) {
+  require from <= to, run_forward(events), happen_between(events, from, to)
+  decreases events.size
+  claim 0 <= minutes_in_air(events) * 60_000_000 <= to.micros() - from.micros()
+
+  if events.size >= 2 {
+    last = events.size - 1
+    minutes_fit(events[..last], from, events[last - 1].time else to)
+  }
+}
