@@ -1,4 +1,6 @@
 // Builds each aircraft's history from messages in any order.
+part history_rules
+
 import time { Date }
 import ./inbox { are_same_set }
 import ./journey {
@@ -31,65 +33,16 @@ pub type History {
   claim never_overlap(@journeys) and run_forward(movements_of(@journeys))
   // Its journeys hold every movement that stands, once each and in order, and nothing else.
   claim are_what_stands(entries_of(@journeys), @received)
+  // Journeys are divided by the rule, from a true count of the numbers that are lost.
   claim count_losses(entries_of(@journeys), @received)
   claim are_whole(@journeys) and show_gate_returns(@journeys, movements_of(@journeys))
+  // Dividing them neither adds flying time nor loses any.
   claim @journeys.sum(trip => minutes_in_air(trip.events))
     == minutes_in_air(movements_of(@journeys))
   // It lists just the numbers that are missing, disputed or not applied, and each doubted time.
   claim list_numbers(@problems, @received) and list_doubts(@problems, @journeys)
 
-spec fn list_numbers(problems: [Problem], received: [Message]) -> Bool {
-  are_apart(missing_spans(problems)) and every number: Number {
-    cover(missing_spans(problems), number) == is_missing(received, number)
-      and problems.has(:disputed(number)) == is_disputed(received, number)
-      and problems.has(:misdirected(number)) == is_misdirected(received, number)
-  }
-}
-
-spec fn missing_spans(problems: [Problem]) -> [Span] {
-  problems.filter_map(problem => if problem is :missing(span) { some(span) } else { none })
-}
-
-spec fn list_doubts(problems: [Problem], journeys: [Journey]) -> Bool {
-  every trip in journeys {
-    every event in trip.events {
-      if event.time is none { problems.has(:doubted(event.entry)) }
-    }
-  }
-}
-
-spec fn entries_of(journeys: [Journey]) -> [Entry] {
-  movements_of(journeys).map(event => event.entry)
-}
-
-// The history was made from all of its aircraft's messages, and no others.
-spec fn is_made_from(found: History, arrivals: [Message]) -> Bool {
-  (every sent in found.received { arrivals.has(sent) and sent.aircraft == found.aircraft })
-    and (every sent in arrivals {
-      if sent.aircraft == found.aircraft { found.received.has(sent) }
-    })
-    and found.received.size > 0
-}
-
-// Each time is its own message's, and none is dated after `today`. With no wrong day and no long
-// silence, each is on its real date, and is withheld only if it contradicts another.
-spec fn is_dated(found: History, today: Date) -> Bool {
-  events = movements_of(found.journeys)
-  keep_their_stamps(events, today) and every meant: List<Moment> {
-    if could_mean(entries_of(found.journeys), meant, today) { show(events, meant) }
-  }
-}
-
-// Each aircraft that sent anything has exactly one history, and they're in order of aircraft.
-spec fn cover_fleet(fleet: [History], arrivals: [Message]) -> Bool {
-  (every sent in arrivals {
-    any found in fleet { found.aircraft == sent.aircraft }
-  })
-    and every j in 0..fleet.size {
-      every i in 0..j { fleet[i].aircraft < fleet[j].aircraft }
-    }
-}
-
+// Returns the histories in order of aircraft. No message is dated after `today`.
 pub fn of_fleet(arrivals: [Message], today: Date) -> List<History> {
   claim if succeeds { cover_fleet(result, arrivals) }
   claim if succeeds {
@@ -190,23 +143,4 @@ pub fn History.minutes_flown(self) -> Int {
 
 pub fn History.untimed_journeys(self) -> Int {
   @journeys.count(trip => trip.minutes_flown() is none)
-}
-
-// An aircraft that never reported a takeoff has flown no minutes, whatever else it sent.
-pub proof fn no_takeoff_no_minutes(found: History) {
-  require every sent in found.received {
-    if sent.content is :report(movement) | :correct(_, movement) { movement.stage is not :took_off }
-  }
-
-  claim found.minutes_flown() == 0
-
-  prove every entry in entries_of(found.journeys) { entry.movement.stage is not :took_off }
-}
-
-// No minute is counted twice: an aircraft hasn't flown for longer than its history lasts.
-pub proof fn minutes_fit_the_clock(found: History, from: Moment, to: Moment) {
-  require from <= to, happen_between(movements_of(found.journeys), from, to)
-  claim 0 <= found.minutes_flown() * 60_000_000 <= to.micros() - from.micros()
-
-  journey.minutes_fit(movements_of(found.journeys), from, to)
 }

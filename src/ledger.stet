@@ -1,10 +1,10 @@
 // Settles what one aircraft has said: applies its corrections, and finds the numbers that are lost.
-part ledger_proofs
+part ledger_rules, ledger_proofs
 
 import ./message { Message, Movement, Number }
 import ./runs { pairwise }
 import ./standing {
-  is_a_correction, is_disputed, is_last_word, is_misdirected, is_missing, has_come, is_settled,
+  has_come, is_a_correction, is_disputed, is_last_word, is_misdirected, is_missing, is_settled,
   is_undisputed, is_usable, lost_between,
 }
 
@@ -23,65 +23,6 @@ pub data Ledger {
   missing: List<Span>,
   disputed: List<Number>,     // Different messages came with each of these, and none is used.
   misdirected: List<Number>,  // These corrections name another correction, so they aren't used.
-}
-
-// The entry has just what this message says, and names it if it's a correction.
-pub spec fn quotes(entry: Entry, sent: Message) -> Bool {
-  match sent.content {
-    :report(movement) => entry.movement == movement and entry.corrected_by is none
-    :correct(_, movement) => entry.movement == movement and entry.corrected_by == sent.number
-    :cancel(_) => false
-  }
-}
-
-// The entries are the last word on each movement that isn't canceled, once each and in order.
-pub spec fn are_what_stands(entries: [Entry], received: [Message]) -> Bool {
-  (every j in 0..entries.size {
-    every i in 0..j { entries[i].number < entries[j].number }
-  })
-    and (every entry in entries {
-      any sent in received {
-        is_last_word(received, sent, entry.number) and quotes(entry, sent)
-      }
-    })
-    and (every sent in received {
-      every number: Number {
-        if is_last_word(received, sent, number) and sent.content is not :cancel(_) {
-          any entry in entries { entry.number == number }
-        }
-      }
-    })
-}
-
-// Each entry says how many numbers are missing or disputed between it and the entry before.
-pub spec fn count_losses(entries: [Entry], received: [Message]) -> Bool {
-  every at, entry in entries {
-    entry.lost_before == lost_between(received, number_before(entries, at), entry.number)
-  }
-}
-
-spec fn number_before(entries: [Entry], at: Int) -> Int {
-  if entries.get(at - 1) is some(entry) { entry.number } else { 0 }
-}
-
-// No span is empty, and each begins more than one above the last, so none overlap or could be
-// joined.
-pub spec fn are_apart(spans: [Span]) -> Bool {
-  every j, span in spans {
-    span.first <= span.last and every i in 0..j { spans[i].last + 1 < span.first }
-  }
-}
-
-pub spec fn cover(spans: [Span], number: Int) -> Bool {
-  any span in spans { span.first <= number <= span.last }
-}
-
-pub spec fn are_distinct_and_in_order(messages: [Message]) -> Bool {
-  every j in 0..messages.size {
-    every i in 0..j {
-      messages[i] != messages[j] and messages[i].number <= messages[j].number
-    }
-  }
 }
 
 // Takes one aircraft's messages.
@@ -103,7 +44,6 @@ pub fn settle(messages: [Message]) -> Ledger {
   proof lone_versions_are_undisputed(messages, undisputed)
 
   corrections = correction_numbers(undisputed)
-
   usable = undisputed.filter(sent => not corrections.has(subject(sent)))
   latest = last_words(usable)
   proof last_words_are_found(messages, undisputed, corrections, usable, latest)

@@ -1,0 +1,73 @@
+// The terms in the claims about histories, and two harms that those claims rule out.
+part of history
+
+spec fn list_numbers(problems: [Problem], received: [Message]) -> Bool {
+  are_apart(missing_spans(problems)) and every number: Number {
+    cover(missing_spans(problems), number) == is_missing(received, number)
+      and problems.has(:disputed(number)) == is_disputed(received, number)
+      and problems.has(:misdirected(number)) == is_misdirected(received, number)
+  }
+}
+
+spec fn missing_spans(problems: [Problem]) -> [Span] {
+  problems.filter_map(problem => if problem is :missing(span) { some(span) } else { none })
+}
+
+spec fn list_doubts(problems: [Problem], journeys: [Journey]) -> Bool {
+  every trip in journeys {
+    every event in trip.events {
+      if event.time is none { problems.has(:doubted(event.entry)) }
+    }
+  }
+}
+
+spec fn entries_of(journeys: [Journey]) -> [Entry] {
+  movements_of(journeys).map(event => event.entry)
+}
+
+// The history was made from all of its aircraft's messages, and no others.
+spec fn is_made_from(found: History, arrivals: [Message]) -> Bool {
+  (every sent in found.received { arrivals.has(sent) and sent.aircraft == found.aircraft })
+    and (every sent in arrivals {
+      if sent.aircraft == found.aircraft { found.received.has(sent) }
+    })
+    and found.received.size > 0
+}
+
+// Each time is its own message's, and none is dated after `today`. With no wrong day and no long
+// silence, each is on its real date, and is withheld only if it contradicts another.
+spec fn is_dated(found: History, today: Date) -> Bool {
+  events = movements_of(found.journeys)
+  keep_their_stamps(events, today) and every meant: List<Moment> {
+    if could_mean(entries_of(found.journeys), meant, today) { show(events, meant) }
+  }
+}
+
+// Each aircraft that sent anything has exactly one history, and they're in order of aircraft.
+spec fn cover_fleet(fleet: [History], arrivals: [Message]) -> Bool {
+  (every sent in arrivals {
+    any found in fleet { found.aircraft == sent.aircraft }
+  })
+    and every j in 0..fleet.size {
+      every i in 0..j { fleet[i].aircraft < fleet[j].aircraft }
+    }
+}
+
+// An aircraft that never reported a takeoff has flown no minutes, whatever else it sent.
+pub proof fn no_takeoff_no_minutes(found: History) {
+  require every sent in found.received {
+    if sent.content is :report(movement) | :correct(_, movement) { movement.stage is not :took_off }
+  }
+
+  claim found.minutes_flown() == 0
+
+  prove every entry in entries_of(found.journeys) { entry.movement.stage is not :took_off }
+}
+
+// No minute is counted twice: an aircraft hasn't flown for longer than its history lasts.
+pub proof fn minutes_fit_the_clock(found: History, from: Moment, to: Moment) {
+  require from <= to, happen_between(movements_of(found.journeys), from, to)
+  claim 0 <= found.minutes_flown() * 60_000_000 <= to.micros() - from.micros()
+
+  journey.minutes_fit(movements_of(found.journeys), from, to)
+}
