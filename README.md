@@ -59,22 +59,57 @@ counts from 1, in the order that things happen. Times are DDHHMM in UTC.
 NOTES.md has the rules for messages that contradict each other.
 
 ## What's proved
-These hold for every run that produces a history:
-- An aircraft is never on two journeys at once: no time in a journey is later than a time in any
-  journey after it. Times that would break this are withheld. Choosing which is only tested.
-- A journey with no takeoff adds no flying time, and one that's just an OUT and an IN at the same
-  airport counts exactly 0. Minutes come only from a journey's takeoff and landing times, and are
-  never negative. Deciding where one journey ends and the next begins is only tested, as is the total.
+The proofs start from the messages, once they're parsed, and end at the histories, before they're
+printed. They hold for every run that produces a history.
+
+**Movements and corrections**
+- Each aircraft that sent anything has one history, made from all of its messages and no others.
+- Its journeys hold each movement that stands, once and in order of number, and nothing else. What
+  stands is the highest-numbered message about that movement, unless that's a CNL. A message doesn't
+  count if a different one came with its number, or if it names a correction.
 - The same set of messages gives the same histories, in any order and with any repeats.
-- Of the usable messages about a movement, the highest-numbered is chosen. Deciding which are
-  usable, and applying that choice, is only tested.
-- Below the highest number that's accounted for, all the others, and only those, are listed as
-  missing. Collecting the numbers that are accounted for is only tested.
+
+**Times**
+- An aircraft is never on two journeys at once: no time in a journey is later than a time in any
+  journey after it. Times that would break this are withheld, and each is listed as doubted.
+- Any other time has its own message's day, hour and minute, and isn't dated after `--today`.
+- Suppose that an aircraft's days are right and in order, and that no three movements in a row span
+  more than 26 days, with `--today` counted as one more. Then each time is on its real date, and is
+  withheld only if it contradicts another. Which of those are withheld is only tested, and so is the
+  choice of month after a wrong day or a longer silence.
+
+**Journeys and flying time**
+- A journey ends just where NOTES.md says. An OUT that's followed by the same flight's IN at the same
+  airport, with at most one number lost between them, is a journey by itself. It counts 0 minutes,
+  and nothing else is called a gate return.
+- An aircraft's total is exactly the minutes from each OFF to the same flight's ON that follows it,
+  where both times are believed, at most one number is lost between them, and they're at most 24
+  hours apart. So a gate return adds none, though its times, like any others, can affect which times
+  are believed and their month.
+- An aircraft that never reported a takeoff has flown 0 minutes, and no total is longer than the time
+  from the first believed movement to the last.
+
+**Missing messages**
+- A number is listed as missing, once, just if it never came, a higher one did, and no undisputed
+  correction stands in for it. The numbers listed as disputed and as not applied are exact too.
+
+**The comparison**
+- Just the ordinary flights qualify for `compare`, with the times, airports and minutes that the
+  history has. The line that's kept for each number was received, and is the same in any arrival
+  order. Handing those lines to the old reader, and judging its answer, is only tested.
 
 ## What's only tested
-Besides those: parsing, working out months, locations, the other warnings, printing, the Python
-module, and agreement with it. The tests fly made-up aircraft, spoil, lose and shuffle their
-messages, and compare the history with what happened. A script runs a year of 100 aircraft, about
-800,000 messages, which takes a few seconds and under 600 MB.
+Besides those:
+- Reading and parsing the input, the exit codes, and that a log is refused only if it would date from
+  before the year 1.
+- Printing, locations, the other outcomes, and the warnings about unreported movements and flights of
+  over a day. A test reads the printed table back, and compares it with the history.
+- The Python module, and agreement with it. `compare` tells the old reader the date on which each
+  flight parked, so it doesn't check the month.
 
-`compare` tells the old reader the date on which each flight parked, so it doesn't check the month.
+The tests fly made-up aircraft, spoil, lose and shuffle their messages, and compare the history with
+what happened. A script runs a year of 100 aircraft, about 800,000 messages, which takes a few
+seconds and under 600 MB.
+
+It isn't proved that the program never panics. Indexes and sums that the compiler can't prove safe
+are checked at run time, and so is that each compared message has its line.
