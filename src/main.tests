@@ -99,6 +99,30 @@ test "each other problem is explained" with scenarios {
   })
 }
 
+test "a correction that names a disputed correction doesn't add a movement" with scenarios {
+  with_tool(() => {
+    lines = [
+      "1 OUT U21 080850 LHR CDG",
+      "2 OFF U21 080900 LHR",
+      "3 ON U21 080955 CDG",
+      "4 IN U21 081005 CDG",
+      "5 COR 2 OFF U21 080901 LHR",
+      "5 COR 2 OFF U21 080902 LHR",
+      each("6 COR 5 OFF U21 080902 LHR", "6 CNL 5"),
+    ]
+
+    expect history_of(lines) == """
+      N12: parked at CDG since 2027-01-08 10:05
+        date        flight  from  plan  to   out    off    on     in     flown  outcome
+        2027-01-08  U21     LHR   CDG   CDG  08:50  09:00  09:55  10:05     55  as planned
+        55 minutes flown
+        disputed: #5 came in different versions, so none is used
+        not applied: #6 names a correction, and not a movement
+
+      """
+  })
+}
+
 test "a garbled line is reported, and the rest is still shown" with scenarios {
   with_tool(() => {
     expect run_command("history --today 2027-01-01", input: " \nN1 x OFF\n{example}")
