@@ -7,7 +7,9 @@ import ./journey {
   Journey, are_whole, assemble, happen_between, minutes_in_air, movements_of, never_overlap,
   show_gate_returns,
 }
-import ./ledger { Entry, Ledger, Span, are_apart, are_what_stands, count_losses, cover }
+import ./ledger {
+  Entry, Ledger, Span, are_apart, are_what_stands, count_losses, cover, invent_nothing,
+}
 import ./message { Message, Movement, Number, Stage }
 import ./runs
 import ./standing { is_disputed, is_misdirected, is_missing }
@@ -33,6 +35,8 @@ pub type History {
   claim never_overlap(@journeys) and run_forward(movements_of(@journeys))
   // Its journeys hold every movement that stands, once each and in order, and nothing else.
   claim are_what_stands(entries_of(@journeys), @received)
+  // A number that came only as a correction is never shown as a movement.
+  claim invent_nothing(entries_of(@journeys), @received)
   // Journeys are divided by the rule, from a true count of the numbers that are lost.
   claim count_losses(entries_of(@journeys), @received)
   claim are_whole(@journeys) and show_gate_returns(@journeys, movements_of(@journeys))

@@ -29,6 +29,7 @@ pub data Ledger {
 pub fn settle(messages: [Message]) -> Ledger {
   proved require are_distinct_and_in_order(messages)
   claim are_what_stands(result.entries, messages) and count_losses(result.entries, messages)
+  claim invent_nothing(result.entries, messages)
   claim are_apart(result.missing)
   claim every number: Number {
     cover(result.missing, number) == is_missing(messages, number)

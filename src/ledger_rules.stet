@@ -29,6 +29,15 @@ pub spec fn are_what_stands(entries: [Entry], received: [Message]) -> Bool {
     })
 }
 
+// No movement is made up: if anything came with an entry's number, a movement did.
+pub spec fn invent_nothing(entries: [Entry], received: [Message]) -> Bool {
+  every entry in entries {
+    if has_come(received, entry.number) {
+      any sent in received { sent.number == entry.number and sent.content is :report(_) }
+    }
+  }
+}
+
 // Each entry says how many numbers are missing or disputed between it and the entry before.
 pub spec fn count_losses(entries: [Entry], received: [Message]) -> Bool {
   every at, entry in entries {
