@@ -26,6 +26,8 @@
 ## Other rules that a user would notice
 - The latest correction is the one with the highest number. A COR can restore a canceled movement.
 - COR and CNL name the original movement. One that names another correction is reported, not applied.
+- So a number whose versions are all corrections stays disputed. A new correction of the original
+  movement still applies.
 - A message that never came isn't listed as missing once a correction replaces or cancels it.
 - Nothing can show that an aircraft's very last messages were lost.
 - Numbers decide the order of movements, and the last movement gives the location, even if its time

@@ -44,7 +44,7 @@ pub fn settle(messages: [Message]) -> Ledger {
   undisputed = versions.filter(group => group.size == 1).map(group => group[0])
   proof lone_versions_are_undisputed(messages, undisputed)
 
-  corrections = correction_numbers(undisputed)
+  corrections = correction_numbers(messages)
   usable = undisputed.filter(sent => not corrections.has(subject(sent)))
   latest = last_words(usable)
   proof last_words_are_found(messages, undisputed, corrections, usable, latest)
@@ -91,10 +91,12 @@ fn merged(numbers: Set<Number>, more: [Number]) -> List<Number> {
   (numbers.keys() + more).sorted()
 }
 
+// A disputed number is among these if none of its versions is a movement.
 fn correction_numbers(messages: [Message]) -> Set<Number> {
-  claim are_correction_numbers(result, messages)
+  claim every number: Number { result.has(number) == is_a_correction(messages, number) }
 
-  Set.of(messages.filter(sent => sent.content is not :report(_)).map(sent => sent.number))
+  reported = Set.of(messages.filter(sent => sent.content is :report(_)).map(sent => sent.number))
+  Set.of(messages.map(sent => sent.number).filter(number => not reported.has(number)))
 }
 
 // Returns the number of the movement that a message is about.

@@ -49,6 +49,11 @@ test "a correction that names another correction is reported, and not applied" {
   expect ledger.airports() == ["LHR", "ORY"] and ledger.misdirected == [4]
 }
 
+test "a correction settles a disputed number that may have been a movement" {
+  ledger = settled([off, on, "2 CNL 1", "3 COR 2 ON U21 081000 ORY"])
+  expect ledger.airports() == ["LHR", "ORY"] and ledger.disputed == [] and ledger.misdirected == []
+}
+
 test "only missing and disputed numbers count as lost between two movements" {
   ledger = settled([on, "5 CNL 4", "6 CNL 2", "6 CNL 3", "9 IN U21 081010 CDG"])
   expect ledger.entries.map(entry => entry.lost_before) == [1, 4]

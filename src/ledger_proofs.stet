@@ -27,17 +27,6 @@ proof fn lone_versions_are_undisputed(received: [Message], undisputed: [Message]
   }
 }
 
-spec fn are_correction_numbers(numbers: Set<Number>, messages: [Message]) -> Bool {
-  (every sent in messages {
-    if sent.content is not :report(_) { numbers.has(sent.number) }
-  })
-    and (every number: Number {
-      if numbers.has(number) {
-        any sent in messages { sent.number == number and sent.content is not :report(_) }
-      }
-    })
-}
-
 spec fn are_the_last_words(latest: Map<Number, Message>, received: [Message]) -> Bool {
   (every number, word in latest { received.has(word) and is_last_word(received, word, number) })
     and (every sent in received {
@@ -105,7 +94,11 @@ proof fn known_is_settled(
   known: Set<Number>,
 ) {
   require are_the_undisputed(undisputed, received), are_the_last_words(latest, received)
-  require every sent in undisputed { known.has(sent.number) and known.has(subject(sent)) }
+  require every sent in undisputed {
+    known.has(sent.number)
+      and (known.has(subject(sent)) or is_a_correction(received, subject(sent)))
+  }
+
   require every number: Number {
     if known.has(number) {
       latest.has(number) or any sent in undisputed { sent.number == number }

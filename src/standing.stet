@@ -18,11 +18,11 @@ pub spec fn is_about(sent: Message, number: Int) -> Bool {
   }
 }
 
-// The number belongs to a COR or a CNL, and so not to a movement.
+// The number belongs to a COR or a CNL, and so not to a movement, whichever version of it is right.
 pub spec fn is_a_correction(received: [Message], number: Int) -> Bool {
   opaque
-  any sent in received {
-    sent.number == number and sent.content is not :report(_) and is_undisputed(received, sent)
+  has_come(received, number) and every sent in received {
+    if sent.number == number { sent.content is not :report(_) }
   }
 }
 
@@ -42,7 +42,7 @@ pub spec fn is_last_word(received: [Message], sent: Message, number: Int) -> Boo
 pub spec fn is_settled(received: [Message], number: Int) -> Bool {
   opaque
   any sent in received {
-    is_undisputed(received, sent) and (sent.number == number or is_about(sent, number))
+    (sent.number == number and is_undisputed(received, sent)) or is_usable(received, sent, number)
   }
 }
 
