@@ -156,6 +156,18 @@ test "reports an aircraft that leaves from somewhere it never reached" {
     is [:jumped(Entry { number: 2, .. }, Entry { number: 3, .. })]
 }
 
+test "reports an aircraft that parks somewhere other than where it landed" {
+  lines = [
+    "1 OUT U21 080850 LHR CDG",
+    "2 OFF U21 080900 LHR",
+    "3 ON U21 080955 CDG",
+    "4 IN U21 081005 ORY",
+  ]
+
+  expect of_fleet(sent(lines), today)[0].problems
+    .any(problem => problem is :jumped(Entry { number: 3, .. }, Entry { number: 4, .. }))
+}
+
 test "only an aircraft last seen in the air may leave from anywhere" {
   (last_seen, is_jump) = each(
     ("OUT U21 080850 LHR CDG", true),
