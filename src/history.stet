@@ -45,6 +45,8 @@ pub type History {
     == minutes_in_air(movements_of(@journeys))
   // It lists just the numbers that are missing, disputed or not applied, and each doubted time.
   claim list_numbers(@problems, @received) and list_doubts(@problems, @journeys)
+  // It never moves to another airport between journeys without a flight or a warning.
+  claim list_jumps(@problems, @journeys)
 
 // Returns the histories in order of aircraft. No message is dated after `today`.
 pub fn of_fleet(arrivals: [Message], today: Date) -> List<History> {
@@ -90,7 +92,8 @@ fn History.new(aircraft: Str, own: [Message], today: Date) -> History {
 }
 
 fn all_problems(settled: Ledger, journeys: [Journey]) -> List<Problem> {
-  claim missing_spans(result) == settled.missing and list_doubts(result, journeys)
+  claim missing_spans(result) == settled.missing
+  claim list_doubts(result, journeys) and list_jumps(result, journeys)
   claim every number: Number {
     result.has(:disputed(number)) == settled.disputed.has(number)
       and result.has(:misdirected(number)) == settled.misdirected.has(number)
@@ -108,7 +111,7 @@ fn journey_problems(journeys: [Journey]) -> List<Problem> {
     problem is :doubted(_) | :unreported(_, _) | :too_long(_) | :jumped(_, _)
   }
 
-  claim list_doubts(result, journeys)
+  claim list_doubts(result, journeys) and list_jumps(result, journeys)
 
   var problems = List<Problem>()
   for at, trip in journeys {

@@ -21,6 +21,19 @@ spec fn list_doubts(problems: [Problem], journeys: [Journey]) -> Bool {
   }
 }
 
+// An aircraft changes airport only in the air. Where it does so between journeys, with neither a
+// takeoff before nor a landing after, that's listed.
+spec fn list_jumps(problems: [Problem], journeys: [Journey]) -> Bool {
+  every at in 1..journeys.size {
+    earlier = journeys[at - 1].events
+    (from, to) = (earlier[earlier.size - 1].entry, journeys[at].events[0].entry)
+    from.movement.airport == to.movement.airport
+      or from.movement.stage is :took_off
+      or to.movement.stage is :landed
+      or problems.has(:jumped(from, to))
+  }
+}
+
 spec fn entries_of(journeys: [Journey]) -> [Entry] {
   movements_of(journeys).map(event => event.entry)
 }
