@@ -13,7 +13,7 @@ import ./ledger {
 import ./message { Message, Movement, Number, Stage }
 import ./runs
 import ./standing { is_disputed, is_misdirected, is_missing }
-import ./timeline { could_mean, keep_their_stamps, run_forward, show }
+import ./timeline { Event, could_mean, keep_their_stamps, run_forward, show }
 
 // Something for a controller to chase.
 pub type Problem =
@@ -23,7 +23,7 @@ pub type Problem =
   | doubted(Entry)
   | unreported(Entry, List<Stage>)  // The journey that begins with this entry lacks these.
   | too_long(Entry)  // The journey that begins with this entry has an impossible flying time.
-  | jumped(Entry, Entry)  // One journey ends at an airport, and the next leaves another.
+  | jumped(Entry, Entry)  // One journey ends at an airport, and the next begins at another.
 
 pub type History {
   pub readonly aircraft: Text,
@@ -115,11 +115,8 @@ fn journey_problems(journeys: [Journey]) -> List<Problem> {
 
   var problems = List<Problem>()
   for at, trip in journeys {
-    if at > 0 and trip.origin() is some(origin) {
-      left_at = journeys[at - 1].last()
-      if left_at.stage() is not :took_off and left_at.airport() != origin {
-        problems.push(:jumped(left_at.entry, trip.first().entry))
-      }
+    if at > 0 and is_jump(journeys[at - 1].last(), trip.first()) {
+      problems.push(:jumped(journeys[at - 1].last().entry, trip.first().entry))
     }
 
     stages = trip.unreported(at < journeys.size - 1)
@@ -132,6 +129,10 @@ fn journey_problems(journeys: [Journey]) -> List<Problem> {
   }
 
   problems
+}
+
+fn is_jump(from: Event, to: Event) -> Bool {
+  from.stage() is not :took_off and to.stage() is not :landed and from.airport() != to.airport()
 }
 
 // Adds up the journeys whose flying time is known. `untimed_journeys` counts the rest.

@@ -169,13 +169,13 @@ test "reports an aircraft that parks somewhere other than where it landed" {
 }
 
 test "only an aircraft last seen in the air may leave from anywhere" {
-  (last_seen, is_jump) = each(
+  (last_seen, is_listed) = each(
     ("OUT U21 080850 LHR CDG", true),
     ("OFF U21 080850 LHR", false),
     ("ON U21 080850 LHR", true),
   )
   problems = of_fleet(sent(["1 {last_seen}", "2 OUT U22 081200 CDG LHR"]), today)[0].problems
-  expect problems.any(problem => problem is :jumped(_, _)) == is_jump
+  expect problems.any(problem => problem is :jumped(_, _)) == is_listed
 }
 
 test "one garbled time never shifts another" (
