@@ -128,21 +128,30 @@ test "lost messages are listed, and no flying time is made up" (
   }
 }
 
-test "losing any of a flight's messages adds no flying time, though it stopped without parking" {
-  lines = [
-    "1 OUT U21 080850 LHR CDG",
-    "2 OFF U21 080900 LHR",
-    "3 ON U21 080950 LIL",
-    "4 OFF U21 081100 LIL",
-    "5 ON U21 081130 CDG",
-    "6 IN U21 081140 CDG",
-  ]
+const stop_with_no_gate: List<Str> = [
+  "1 OUT U21 080850 LHR CDG",
+  "2 OFF U21 080900 LHR",
+  "3 ON U21 080950 LIL",
+  "4 OFF U21 081100 LIL",
+  "5 ON U21 081130 CDG",
+  "6 IN U21 081140 CDG",
+]
 
-  arrivals = sent(lines).filter(_ => each(true, false))
+test "losing any of a flight's messages adds no flying time, though it stopped without parking" {
+  arrivals = sent(stop_with_no_gate).filter(_ => each(true, false))
   numbers = arrivals.map(kept => kept.number)
   first_leg = if numbers.has(2) and numbers.has(3) { 50 } else { 0 }
   second_leg = if numbers.has(4) and numbers.has(5) { 30 } else { 0 }
   expect of_fleet(arrivals, today).sum(found => found.minutes_flown()) == first_leg + second_leg
+}
+
+test "a stop with no gate leaves nothing to chase" {
+  expect of_fleet(sent(stop_with_no_gate), today)[0].problems == []
+}
+
+test "a flight back whose OFF and ON are lost isn't said to lack an IN and an OUT" {
+  expect of_fleet(sent(["1 OUT U21 080850 LHR CDG", "4 IN U21 081005 LHR"]), today)[0].problems
+    == [:missing(Span { first: 2, last: 3 })]
 }
 
 test "each aircraft has its own numbers and its own history" {
