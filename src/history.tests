@@ -154,6 +154,65 @@ test "a flight back whose OFF and ON are lost isn't said to lack an IN and an OU
     == [:missing(Span { first: 2, last: 3 })]
 }
 
+// A flight with no landings is a gate return, and one with several stops on its way.
+type Landings = Int where 0 <= it <= 3
+data Outing { landings: Landings, has_new_name: Bool }
+
+// Returns the messages, numbered from 1, of flights that all stay at one airport.
+fn circuits(outings: [Outing]) -> List<(Stage, Message)> {
+  var messages = List<(Stage, Message)>(), name = 1
+  for outing in outings {
+    if outing.has_new_name { name += 1 }
+    var stages: List<Stage> = [:left_gate]
+    for _ in 0..outing.landings { stages.extend([:took_off, :landed]) }
+    stages.push(:parked)
+
+    for stage in stages {
+      plan = if stage is :left_gate { "LHR" } else { "" }
+      text = "{stage.code} U{name} 080900 LHR {plan}"
+      messages.push((stage, numbered(messages.size + 1, text)))
+    }
+  }
+
+  messages
+}
+
+fn called_unreported(arrivals: [Message]) -> List<(Entry, List<Stage>)> {
+  of_fleet(arrivals, today)[0].problems.filter_map(problem => {
+    :unreported(first, stages) = problem else return none
+    some((first, stages))
+  })
+}
+
+test "a movement is called unreported only if it was lost, from beside that journey" (
+  first: Outing,
+  rest: List<Outing>,
+  seed: u64,
+) {
+  all = circuits([first] + rest)
+  var rng = random.new(seed)
+  arrivals = all.map(pair => pair.1).filter(sent => sent.number == all.size or rng.below(2) == 0)
+
+  journeys = of_fleet(arrivals, today)[0].journeys
+  for (entry, stages) in called_unreported(arrivals) {
+    at = journeys.find_where(trip => trip.first().entry == entry) else panic("no such journey")
+    after = journeys.get(at - 1).map(trip => trip.last().entry.number) else 0
+    before = journeys.get(at + 1).map(trip => trip.first().entry.number) else (all.size + 1)
+    lost = all[after..before - 1].filter(pair => not arrivals.has(pair.1)).map(pair => pair.0)
+    expect stages.all(stage => lost.has(stage))
+  }
+}
+
+test "when one message is lost, just that movement is called unreported" (
+  first: Outing,
+  rest: List<Outing>,
+  position: u16,
+) {
+  var all = circuits([first] + rest)
+  (stage, _) = all.remove(Int(position) % (all.size - 1))
+  expect called_unreported(all.map(pair => pair.1)).map(pair => pair.1) == [[stage]]
+}
+
 test "each aircraft has its own numbers and its own history" {
   fleet = of_fleet(sent(["1 OUT U21 080850 LHR CDG"]) + [message.parse("G-A 2 CNL 1")], today)
   expect fleet.map(found => (found.aircraft, found.journeys.size)) == [("G-A", 0), ("N12", 1)]
