@@ -37,5 +37,8 @@
 - A journey goes OUT, OFF, ON, IN under one flight name, and doesn't change airport on the ground. A
   movement that doesn't fit begins another, as does a second takeoff with no stop at a gate.
 - Two movements aren't joined if enough numbers are lost between them to end one journey and begin another.
+- An IN or an OUT between two journeys is called unreported only if the other of the two came, or the
+  flight name changed. Otherwise the aircraft may not have parked.
+- A change of airport between journeys is reported, unless an OFF is before it or an ON after it.
 - A flight that lands back where it began counts its minutes. One that's still in the air counts none yet.
 - Codes are in capitals, and airports have three letters. Blank lines and extra spaces are ignored.

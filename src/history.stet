@@ -119,7 +119,7 @@ fn journey_problems(journeys: [Journey]) -> List<Problem> {
       problems.push(:jumped(journeys[at - 1].last().entry, trip.first().entry))
     }
 
-    stages = trip.unreported(at < journeys.size - 1)
+    stages = trip.unreported(journeys.get(at - 1), journeys.get(at + 1))
     if not stages.is_empty() { problems.push(:unreported(trip.first().entry, stages)) }
     if trip.is_too_long() { problems.push(:too_long(trip.first().entry)) }
 

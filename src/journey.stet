@@ -172,11 +172,23 @@ fn Journey.time_in_air(self) -> Duration? {
   landed - took_off
 }
 
-// Returns the movements that must have happened, but that no message reports. `is_over` says that
-// the aircraft has begun another journey since.
-pub fn Journey.unreported(self, is_over: Bool) -> List<Stage> {
+// Returns the movements that must have happened, but that no message reports. `before` and `after`
+// are the aircraft's journeys on either side of this one.
+pub fn Journey.unreported(self, before: read Journey?, after: read Journey?) -> List<Stage> {
   Stage.all.filter(stage => {
-    is_due = is_over or Int(stage) < Int(@last().stage())
-    is_due and not @has(stage) and (@surely_flew() or stage is :left_gate | :parked)
+    is_due = match stage {
+      :left_gate => before.map(earlier => surely_parked_between(earlier, self)) else true
+      :took_off => @surely_flew()
+      :landed => @surely_flew() and (@has(:parked) or after is not none)
+      :parked => after.map(later => surely_parked_between(self, later)) else false
+    }
+
+    is_due and not @has(stage)
   })
+}
+
+// A flight may land and take off again without parking, so it takes an IN, an OUT or a new flight
+// name to show that the aircraft was at a gate.
+fn surely_parked_between(earlier: Journey, later: Journey) -> Bool {
+  earlier.has(:parked) or later.has(:left_gate) or earlier.flight() != later.flight()
 }

@@ -81,12 +81,26 @@ test "an aircraft can't taxi between airports" {
   expect journeys([out, off, "3 ON U21 080955 CDG", "4 IN U21 081005 ORY"]).size == 2
 }
 
+// Returns what the first journey lacks.
+fn lacking(lines: [Str]) -> List<Stage> {
+  all = journeys(lines)
+  all[0].unreported(none, all.get(1))
+}
+
 test "a movement is unreported only if it must have happened" {
-  expect journeys([out, off])[0].unreported(false) == []
-  expect journeys([out, off])[0].unreported(true) == [:landed, :parked]
-  expect journeys([out])[0].unreported(true) == [:parked]
-  expect journeys(["2 IN U21 081005 LHR"])[0].unreported(false) == [:left_gate]
-  expect journeys([off])[0].unreported(false) == [:left_gate]
-  expect journeys([out, "2 IN U21 081005 LHR"])[0].unreported(true) == []
-  expect journeys([out, "4 IN U21 081005 CDG"])[0].unreported(false) == [:took_off, :landed]
+  next = "9 OUT U22 081200 CDG LHR"
+  expect lacking([out, off]) == []
+  expect lacking([out, off, next]) == [:landed, :parked]
+  expect lacking([out, next]) == [:parked]
+  expect lacking(["2 IN U21 081005 LHR"]) == [:left_gate]
+  expect lacking([off]) == [:left_gate]
+  expect lacking([out, "2 IN U21 081005 LHR", next]) == []
+  expect lacking([out, "4 IN U21 081005 CDG"]) == [:took_off, :landed]
+}
+
+test "a new flight name shows that the aircraft was at a gate" {
+  [first, second] = journeys([out, off, "3 ON U21 080955 CDG", "4 OFF U22 081200 CDG"])
+    else panic("expected two journeys")
+  expect first.unreported(none, second) == [:parked]
+  expect second.unreported(first, none) == [:left_gate]
 }
