@@ -259,9 +259,11 @@ test "one garbled time never shifts another" (
 
   garbled = Int(position) % arrivals.size
   if edit arrivals[garbled].content is :report(movement) { movement.stamp = stamp }
-  for at, shown in times_shown(arrivals, time.date(world.now)) {
-    expect at == garbled or shown is none or shown == real[at]
-  }
+  times = times_shown(arrivals, time.date(world.now))
+  for at, shown in times { expect at == garbled or shown is none or shown == real[at] }
+
+  // At worst, it can't be told from one neighbor.
+  expect times.count(shown => shown is none) <= 2
 }
 
 fn times_shown(arrivals: [Message], last_day: Date) -> List<Moment?> {

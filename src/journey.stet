@@ -153,8 +153,8 @@ pub fn Journey.minutes_flown(self) -> Int? {
   // Flying time comes only from a takeoff and a landing whose times are both believed.
   claim if @time(:took_off) is some(off) and @time(:landed) is some(on) {
     if on - off <= 24h { result == (on - off).seconds() / 60 } else { result is none }
-  } else {
-    (result else 0) == 0
+  } else if @outcome() is not :gate_return {
+    result is none
   }
 
   if @outcome() is :gate_return { return 0 }
