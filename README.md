@@ -66,7 +66,8 @@ printed. They hold for every run that produces a history.
 - Each aircraft that sent anything has one history, made from all of its messages and no others.
 - Its journeys hold each movement that stands, once and in order of number, and nothing else. What
   stands is the highest-numbered message about that movement, unless that's a CNL. A message doesn't
-  count if a different one came with its number, or if it names a correction.
+  count if a different one came with its number, or if it names a number that came only as a
+  correction. Such a number is never shown as a movement.
 - The same set of messages gives the same histories, in any order and with any repeats.
 
 **Times**
@@ -75,8 +76,9 @@ printed. They hold for every run that produces a history.
 - Any other time has its own message's day, hour and minute, and isn't dated after `--today`.
 - Suppose that an aircraft's days are right and in order, and that no three movements in a row span
   more than 26 days, with `--today` counted as one more. Then each time is on its real date, and is
-  withheld only if it contradicts another. Which of those are withheld is only tested, and so is the
-  choice of month after a wrong day or a longer silence.
+  withheld only if it contradicts another. Which of those are withheld is only tested. After a wrong
+  day or a longer silence, neither the month nor how many times are withheld is proved, and the
+  month can be wrong with no warning, as NOTES.md explains.
 
 **Journeys and flying time**
 - A journey ends just where NOTES.md says. An OUT that's followed by the same flight's IN at the same
@@ -86,12 +88,14 @@ printed. They hold for every run that produces a history.
   where both times are believed, at most one number is lost between them, and they're at most 24
   hours apart. So a gate return adds none, though its times, like any others, can affect which times
   are believed and their month.
+- A journey with no such OFF and ON has an unknown flying time, and not 0, unless it's a gate return.
 - An aircraft that never reported a takeoff has flown 0 minutes, and no total is longer than the time
   from the first believed movement to the last.
 
 **Missing messages**
 - A number is listed as missing, once, just if it never came, a higher one did, and no undisputed
   correction stands in for it. The numbers listed as disputed and as not applied are exact too.
+- A change of airport between journeys is listed, unless a takeoff is before it or a landing after it.
 
 **The comparison**
 - Just the ordinary flights qualify for `compare`, with the times, airports and minutes that the
@@ -102,8 +106,9 @@ printed. They hold for every run that produces a history.
 Besides those:
 - Reading and parsing the input, the exit codes, and that a log is refused only if it would date from
   before the year 1.
-- Printing, locations, the other outcomes, and the warnings about unreported movements and flights of
-  over a day. A test reads the printed table back, and compares it with the history.
+- Printing, locations, the other outcomes, which of OUT, OFF, ON and IN are called unreported, and the
+  warning about a flight of over a day. A test reads the printed table back, and compares it with
+  the history.
 - The Python module, and agreement with it. `compare` tells the old reader the date on which each
   flight parked, so it doesn't check the month.
 
