@@ -48,6 +48,11 @@ pub type History {
   // It never moves to another airport between journeys without a flight or a warning.
   claim list_jumps(@problems, @journeys)
 
+pub data Location {
+  event: Event,
+  bound_for: Text?,  // The plan of that movement's own journey.
+}
+
 // Returns the histories in order of aircraft. No message is dated after `today`.
 pub fn of_fleet(arrivals: [Message], today: Date) -> List<History> {
   claim if succeeds { cover_fleet(result, arrivals) }
@@ -133,6 +138,11 @@ fn journey_problems(journeys: [Journey]) -> List<Problem> {
 
 fn is_jump(from: Event, to: Event) -> Bool {
   from.stage() is not :took_off and to.stage() is not :landed and from.airport() != to.airport()
+}
+
+pub fn History.location(self) -> Location? {
+  trip = try @journeys.last()
+  Location { event: trip.last(), bound_for: trip.bound_for() }
 }
 
 // Adds up the journeys whose flying time is known. `untimed_journeys` counts the rest.

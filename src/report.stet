@@ -8,7 +8,7 @@ import ./message { Stage }
 pub fn histories(fleet: [History]) -> Text { fleet.map(one_aircraft).join("\n") }
 
 fn one_aircraft(found: History) -> Text {
-  var text = "{found.aircraft}: {location(found.journeys)}\n"
+  var text = "{found.aircraft}: {location(found)}\n"
   for line in journey_table(found.journeys).lines() { text.add("  {line}\n") }
 
   text.add("  {found.minutes_flown().with_noun("minute", "minutes")} flown")
@@ -23,10 +23,10 @@ fn one_aircraft(found: History) -> Text {
   text
 }
 
-fn location(journeys: [Journey]) -> Text {
-  trip = journeys.last() else return "location unknown"
-  event = trip.last()
-  heading = if trip.bound_for() is some(airport) { " for {airport}" } else { "" }
+fn location(found: History) -> Text {
+  place = found.location() else return "location unknown"
+  event = place.event
+  heading = if place.bound_for is some(airport) { " for {airport}" } else { "" }
   since = if event.time is some(at) { " since {date_and_time(at)}" } else { "" }
   match event.stage() {
     :left_gate => "taxiing out at {event.airport()}{heading}{since}"
