@@ -8,11 +8,11 @@ import ./journey {
   show_gate_returns,
 }
 import ./ledger {
-  Entry, Ledger, Span, are_apart, are_what_stands, count_losses, cover, invent_nothing,
+  Entry, Ledger, Span, are_apart, are_what_stands, count_losses, cover, invent_nothing, quotes,
 }
 import ./message { Message, Movement, Number, Stage }
 import ./runs
-import ./standing { is_disputed, is_misdirected, is_missing }
+import ./standing { is_disputed, is_last_word, is_misdirected, is_missing }
 import ./timeline { Event, could_mean, keep_their_stamps, run_forward, show }
 
 // Something for a controller to chase.
@@ -51,6 +51,7 @@ pub type History {
 pub data Location {
   event: Event,
   bound_for: Text?,  // The plan of that movement's own journey.
+  unless: Number?,   // The last movement, if the location comes from an earlier one.
 }
 
 // Returns the histories in order of aircraft. No message is dated after `today`.
@@ -141,8 +142,29 @@ fn is_jump(from: Event, to: Event) -> Bool {
 }
 
 pub fn History.location(self) -> Location? {
+  spec events = movements_of(@journeys)
+  claim (result is none) == (events.size == 0)
+  claim if result is some(place) {
+    is_last_but_for(place.event, events, event => is_stray(event, @received))
+      and has_own_plan(place, @journeys)
+  }
+
+  // It comes from a movement that stands. If that isn't the last one, it names the last.
+  claim if result is some(place) and events.last() is some(last) {
+    (any sent in @received {
+      is_last_word(@received, sent, place.event.entry.number) and quotes(place.event.entry, sent)
+    }) and place.unless == if place.event == last { none } else { some(last.entry.number) }
+  }
+
+  // An aircraft is never placed by old news, when a later movement's time is believed.
+  claim if result is some(place) {
+    every event in events {
+      if event.time is not none { event.entry.number <= place.event.entry.number }
+    }
+  }
+
   trip = try @journeys.last()
-  Location { event: trip.last(), bound_for: trip.bound_for() }
+  Location { event: trip.last(), bound_for: trip.bound_for(), unless: none }
 }
 
 // Adds up the journeys whose flying time is known. `untimed_journeys` counts the rest.

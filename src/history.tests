@@ -266,6 +266,34 @@ test "one garbled time never shifts another" (
   expect times.count(shown => shown is none) <= 2
 }
 
+test "after a number is garbled upward, the heading follows the aircraft's later movements" (
+  first: Trip,
+  rest: List<Trip>,
+  position: u16,
+  leap: u16,
+) {
+  // The flights are all within a month, or a day that's long past could be taken for a recent one.
+  world = fly(([first] + rest).first_items(8).map(trip => Trip { ..trip, rest: 0 }))
+  last_day = time.date(world.now)
+  var arrivals = List.filled_by(world.movements.size, at => numbered(at + 1, world.movements[at]))
+  real_heading = report.histories(of_fleet(arrivals, last_day)).lines()[0]
+  real_times = times_shown(arrivals, last_day).map(shown => shown else panic("a doubted time"))
+
+  garbled = Int(position) % arrivals.size
+  wrong_number = arrivals.size + 3 + leap
+  arrivals[garbled] = numbered(wrong_number, world.movements[garbled])
+  heading = report.histories(of_fleet(arrivals, last_day)).lines()[0]
+
+  unless = ", unless #{wrong_number} is right"
+  match real_times.count(other => other > real_times[garbled]) {
+    // Its time looks in order, so it's taken for the last movement.
+    0 => expect heading.ends_with(" since {report.date_and_time(real_times[garbled])}")
+    // Either it or the real last movement could have the wrong time.
+    1 => expect heading == real_heading.cut_text(" since ").0 + unless
+    else => expect heading == real_heading + unless
+  }
+}
+
 fn times_shown(arrivals: [Message], last_day: Date) -> List<Moment?> {
   of_fleet(arrivals, last_day)[0].journeys.flat_map(trip => trip.events.map(event => event.time))
 }

@@ -34,6 +34,28 @@ spec fn list_jumps(problems: [Problem], journeys: [Journey]) -> Bool {
   }
 }
 
+spec fn is_stray(event: Event, received: [Message]) -> Bool {
+  event.time is none and follows_two_missing(event.entry.number, received)
+}
+
+spec fn follows_two_missing(number: Int, received: [Message]) -> Bool {
+  number > 2 and is_missing(received, number - 1) and is_missing(received, number - 2)
+}
+
+// It's the last movement that isn't skipped, or the last of all if every one is.
+spec fn is_last_but_for(chosen: Event, events: [Event], is_skipped: fn(Event) -> Bool) -> Bool {
+  if every event in events { is_skipped(event) } { return events.last() == chosen }
+  events.has(chosen) and not is_skipped(chosen) and every event in events {
+    if event.entry.number > chosen.entry.number { is_skipped(event) }
+  }
+}
+
+spec fn has_own_plan(place: Location, journeys: [Journey]) -> Bool {
+  any trip in journeys {
+    trip.events.has(place.event) and place.bound_for == trip.events[0].entry.movement.bound_for
+  }
+}
+
 spec fn entries_of(journeys: [Journey]) -> [Entry] {
   movements_of(journeys).map(event => event.entry)
 }
