@@ -4,8 +4,8 @@
 - **What do the real messages look like?** SPEC.md gives no format, so README.md defines one.
 - **Who numbers the messages?** We assume that each aircraft numbers its own from 1, in the order
   that things happen, and never starts again. A log that begins at 57 shows 1-56 as missing.
-- **How is a garbled number withdrawn?** If #2 arrives as #200, it gives the location until the
-  aircraft passes #200, and `6 CNL 200` is refused. A CNL could be allowed to name a later number.
+- **How is a garbled number withdrawn?** If #2 arrives as #200, `6 CNL 200` is refused. A CNL could
+  be allowed to name a later number.
 - **Which of two different messages with one number is right?** Taking the first or the last would
   depend on arrival order, so neither is used until a correction settles it.
 - **Can an aircraft be silent for about a month?** A day of the month can't show that. If three
@@ -36,6 +36,8 @@
 4. The latest correction has the last word, even if it arrives before the message that it corrects.
 5. A message that never came is shown as missing, and no flying time is made up in its place.
 6. An ordinary flight reads the same as it did in the old reader.
+7. The location always comes from a movement that stands. If that isn't the last one, the heading
+   says so.
 
 ## Other rules that a user would notice
 - The latest correction is the one with the highest number. A COR can restore a canceled movement.
@@ -44,8 +46,11 @@
   movement still applies.
 - A message that never came isn't listed as missing once a correction replaces or cancels it.
 - Nothing can show that an aircraft's very last messages were lost.
-- Numbers decide the order of movements, and the last movement gives the location, even if its time
-  is doubted.
+- Numbers decide the order of movements.
+- A movement is stray if its time is doubted, and the two numbers just before its own are both listed
+  as missing.
+- The last movement that isn't stray gives the location, even if its time is doubted, with the plan
+  of its own journey. If every movement is stray, the last one does.
 - As many times are believed as can be in that order. If either of two could be wrong, both are doubted.
 - Equal times are in order, so a journey may begin in the minute that the last one ended.
 - A journey goes OUT, OFF, ON, IN under one flight name, and doesn't change airport on the ground. A

@@ -27,6 +27,11 @@ and the folder tmp/main.foreign, which has to stay beside it.
 
 `-` is something that wasn't reported, `?` a time that's unknown or doubted, and `+1` the next day.
 
+A number that's garbled upward can make an old movement look like the last. So the location passes
+over a *stray* movement, whose time is doubted and which follows two missing numbers. The heading
+then ends with the last movement's number, as in `, unless #200 is right`. A garbled number whose
+time looks in order still gives the location.
+
 `compare` gives each ordinary flight's original lines to the Python reader, and prints any
 difference. A flight is ordinary if it went as planned, with four uncorrected, undoubted messages.
 
@@ -92,6 +97,12 @@ printed. They hold for every run that produces a history.
 - An aircraft that never reported a takeoff has flown 0 minutes, and no total is longer than the time
   from the first believed movement to the last.
 
+**Location**
+- An aircraft has a location just if one of its movements stands. It comes from the last movement
+  that isn't stray, or from the last of all if every one is, with the plan of that movement's journey.
+- It names the last movement just if it comes from another, and no movement after the one that it
+  comes from has a believed time. The heading's wording is only tested.
+
 **Missing messages**
 - A number is listed as missing, once, just if it never came, a higher one did, and no undisputed
   correction stands in for it. The numbers listed as disputed and as not applied are exact too.
@@ -106,7 +117,7 @@ printed. They hold for every run that produces a history.
 Besides those:
 - Reading and parsing the input, the exit codes, and that a log is refused only if it would date from
   before the year 1.
-- Printing, locations, the other outcomes, which of OUT, OFF, ON and IN are called unreported, and the
+- Printing, the other outcomes, which of OUT, OFF, ON and IN are called unreported, and the
   warning about a flight of over a day. A test reads the printed table back, and compares it with
   the history.
 - The Python module, and agreement with it. `compare` tells the old reader the date on which each

@@ -163,8 +163,47 @@ pub fn History.location(self) -> Location? {
     }
   }
 
-  trip = try @journeys.last()
-  Location { event: trip.last(), bound_for: trip.bound_for(), unless: none }
+  after_gaps = @numbers_after_long_gaps()
+  prove every event in events { looks_stray(event, after_gaps) == is_stray(event, @received) }
+
+  locate(@journeys, event => looks_stray(event, after_gaps))
+}
+
+// Chooses the last movement that isn't to be skipped, or else the last of all.
+fn locate(journeys: [Journey], is_skipped: fn(Event) -> Bool) -> Location? {
+  spec events = movements_of(journeys)
+  proved require are_numbered_upward(events)
+  claim (result is none) == (events.size == 0)
+  claim if result is some(place) and events.last() is some(last) {
+    is_last_but_for(place.event, events, is_skipped)
+      and has_own_plan(place, journeys)
+      and place.unless == if place.event == last { none } else { some(last.entry.number) }
+  }
+
+  proof journeys_keep_number_order(journeys)
+  last_trip = try journeys.last()
+  trip = journeys.last_where(each => not each.events.all(is_skipped)) else last_trip
+  chosen = trip.events.last_where(event => not is_skipped(event)) else trip.last()
+  last_number = last_trip.last().entry.number
+  unless = if chosen.entry.number == last_number { none } else { some(last_number) }
+  Location { event: chosen, bound_for: trip.bound_for(), unless }
+}
+
+// A number that's garbled upward leaves a gap before it, and puts its time out of order.
+fn looks_stray(event: Event, after_long_gaps: Set<Number>) -> Bool {
+  event.time is none and after_long_gaps.has(event.entry.number)
+}
+
+// Returns the number that follows each run of two or more that are missing.
+fn History.numbers_after_long_gaps(self) -> Set<Number> {
+  claim every number: Number {
+    if not is_missing(@received, number) {
+      result.has(number) == follows_two_missing(number, @received)
+    }
+  }
+
+  spans = @problems.filter_map(problem => if problem is :missing(span) { some(span) } else { none })
+  Set.of(spans.filter(span => span.first < span.last).map(span => Number(span.last + 1)))
 }
 
 // Adds up the journeys whose flying time is known. `untimed_journeys` counts the rest.

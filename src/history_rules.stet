@@ -60,6 +60,34 @@ spec fn entries_of(journeys: [Journey]) -> [Entry] {
   movements_of(journeys).map(event => event.entry)
 }
 
+spec fn are_numbered_upward(events: [Event]) -> Bool {
+  every j in 0..events.size {
+    every i in 0..j { events[i].entry.number < events[j].entry.number }
+  }
+}
+
+// The order of the movements holds within each journey, and from one journey to another.
+proof fn journeys_keep_number_order(journeys: [Journey]) {
+  require are_numbered_upward(movements_of(journeys))
+  decreases journeys.size
+  claim every trip in journeys { are_numbered_upward(trip.events) }
+  claim every j in 0..journeys.size {
+    every i in 0..j {
+      every a in journeys[i].events {
+        every b in journeys[j].events { a.entry.number < b.entry.number }
+      }
+    }
+  }
+
+  claim if journeys.last() is some(trip) { movements_of(journeys).last() == trip.events.last() }
+
+  if journeys.last() is some(trip) {
+    earlier = journeys[..journeys.size - 1]
+    prove movements_of(journeys) == movements_of(earlier) + trip.events
+    journeys_keep_number_order(earlier)
+  }
+}
+
 // The history was made from all of its aircraft's messages, and no others.
 spec fn is_made_from(found: History, arrivals: [Message]) -> Bool {
   (every sent in found.received { arrivals.has(sent) and sent.aircraft == found.aircraft })

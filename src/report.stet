@@ -28,12 +28,15 @@ fn location(found: History) -> Text {
   event = place.event
   heading = if place.bound_for is some(airport) { " for {airport}" } else { "" }
   since = if event.time is some(at) { " since {date_and_time(at)}" } else { "" }
-  match event.stage() {
-    :left_gate => "taxiing out at {event.airport()}{heading}{since}"
-    :took_off => "airborne from {event.airport()}{heading}{since}"
-    :landed => "taxiing in at {event.airport()}{since}"
-    :parked => "parked at {event.airport()}{since}"
+  unless = if place.unless is some(number) { ", unless #{number} is right" } else { "" }
+  doing = match event.stage() {
+    :left_gate => "taxiing out at {event.airport()}{heading}"
+    :took_off => "airborne from {event.airport()}{heading}"
+    :landed => "taxiing in at {event.airport()}"
+    :parked => "parked at {event.airport()}"
   }
+
+  "{doing}{since}{unless}"
 }
 
 const headings: List<Text> = [

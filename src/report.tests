@@ -80,6 +80,36 @@ test "a doubted last movement gives the place, and no time" {
   expect printed(lines)[0] == "N12: parked at CDG"
 }
 
+const takeoff: List<Str> = ["1 OUT U21 080850 LHR CDG", "2 OFF U21 080900 LHR"]
+
+fn heading_after_takeoff(later: [Str]) -> Text { printed(takeoff + later)[0] }
+
+test "the location can come from earlier in a stray movement's own journey" {
+  expect heading_after_takeoff(["5 IN U21 080800 CDG"])
+    == "N12: airborne from LHR for CDG since 2027-01-08 09:00, unless #5 is right"
+}
+
+test "a movement isn't stray if either number before it is a CNL, disputed or canceled" {
+  other = each(7, 8)
+  came: List<Text> = each(
+    ["{other} CNL 3"],
+    ["{other} ON U21 080950 CDG", "{other} ON U21 080951 CDG"],
+    ["10 CNL {other}"],
+  )
+  expect heading_after_takeoff(came.map(line => line[..]) + ["9 IN U21 080800 CDG"])
+    == "N12: parked at CDG"
+}
+
+test "the heading names a corrected stray by its own number, and not once it's put right" {
+  stray = "9 IN U21 080800 CDG"
+  airborne = "N12: airborne from LHR for CDG since 2027-01-08 09:00"
+  expect heading_after_takeoff([stray, "10 COR 9 IN U21 080801 CDG"])
+    == "{airborne}, unless #9 is right"
+  expect heading_after_takeoff([stray, "10 CNL 9"]) == airborne
+  expect heading_after_takeoff([stray, "10 COR 9 IN U21 081005 CDG"])
+    == "N12: parked at CDG since 2027-01-08 10:05"
+}
+
 test "a journey with no believed time has no date" {
   expect printed(["1 OUT U21 080850 LHR CDG", "2 IN U21 080840 LHR"])[2]
     == "? U21 LHR CDG LHR ? - - ? 0 returned to gate"
