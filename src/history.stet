@@ -22,7 +22,7 @@ pub type Problem =
   | misdirected(Number)
   | doubted(Entry)
   | unreported(Entry, List<Stage>)  // The journey that begins with this entry lacks these.
-  | too_long(Entry)  // The journey that begins with this entry has an impossible flying time.
+  | flew_too_long(Entry)  // The journey that begins with this entry has an impossible flying time.
   | jumped(Entry, Entry)  // One journey ends at an airport, and the next begins at another.
 
 pub type History {
@@ -114,7 +114,7 @@ fn all_problems(settled: Ledger, journeys: [Journey]) -> List<Problem> {
 
 fn journey_problems(journeys: [Journey]) -> List<Problem> {
   claim every problem in result {
-    problem is :doubted(_) | :unreported(_, _) | :too_long(_) | :jumped(_, _)
+    problem is :doubted(_) | :unreported(_, _) | :flew_too_long(_) | :jumped(_, _)
   }
 
   claim list_doubts(result, journeys) and list_jumps(result, journeys)
@@ -127,7 +127,7 @@ fn journey_problems(journeys: [Journey]) -> List<Problem> {
 
     stages = trip.unreported(journeys.get(at - 1), journeys.get(at + 1))
     if not stages.is_empty() { problems.push(:unreported(trip.first().entry, stages)) }
-    if trip.is_too_long() { problems.push(:too_long(trip.first().entry)) }
+    if trip.flew_too_long() { problems.push(:flew_too_long(trip.first().entry)) }
 
     for event in trip.events {
       if event.time is none { problems.push(:doubted(event.entry)) }

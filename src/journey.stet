@@ -158,11 +158,11 @@ pub fn Journey.minutes_flown(self) -> Int? {
   }
 
   if @outcome() is :gate_return { return 0 }
-  if @is_too_long() { return none }
+  if @flew_too_long() { return none }
   (try @time_in_air()).seconds() / 60
 }
 
-pub fn Journey.is_too_long(self) -> Bool {
+pub fn Journey.flew_too_long(self) -> Bool {
   @time_in_air() is some(flown) and flown > longest_flight
 }
 

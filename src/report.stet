@@ -88,7 +88,7 @@ fn describe(problem: Problem) -> Text {
     :disputed(number) => "disputed: #{number} came in different versions, so none is used"
     :misdirected(number) => "not applied: #{number} names a correction, and not a movement"
     :doubted(entry) => "doubted: #{entry.number} says {entry.movement.stamp}, which is out of order"
-    :too_long(first) =>
+    :flew_too_long(first) =>
       "doubted: {first.movement.flight} (see #{first.number}) would have flown for over a day"
     :unreported(first, stages) => {
       codes = stages.map(stage => stage.code).join(", ")
