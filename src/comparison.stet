@@ -35,12 +35,13 @@ pub fn compare(fleet: [History], originals: Lines) -> Comparison {
   comparison
 }
 
-// A flight is ordinary if it went as planned, and all four of its messages stand as they were sent.
+// A flight is ordinary if it went as planned within a day, and all four of its messages stand as
+// they were sent.
 spec fn is_ordinary(events: [Event]) -> Bool {
-  [out, off, on, back] = events else return false
-  (some(took_off), some(landed)) = (off.time, on.time) else return false
+  [out, _, _, back] = events else return false
+  (some(left_gate), some(parked)) = (out.time, back.time) else return false
   out.entry.movement.bound_for == back.entry.movement.airport
-    and landed - took_off <= 24h
+    and parked - left_gate <= 24h
     and every event in events { event.time is not none and event.entry.corrected_by is none }
 }
 

@@ -36,7 +36,9 @@ test "both readers get back the flight that the old writer wrote" (
   flight = planned(Moment.epoch() + 24h * Int(day) + 1m * start, taxi, flying)
   received = OldModule.write(flight, 1)
   expect OldModule.read(received, time.date(flight.parked)) == [flight]
-  expect compared(received.reversed(), time.date(flight.parked)) == Comparison { agreed: 1 }
+  is_within_a_day = taxi + flying + taxi <= 1_440
+  expect compared(received.reversed(), time.date(flight.parked))
+    == if is_within_a_day { Comparison { agreed: 1 } } else { Comparison { not_compared: 1 } }
 }
 
 test "the readers agree across every midnight of a common year and a leap year" {

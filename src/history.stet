@@ -4,8 +4,8 @@ part history_rules
 import time { Date }
 import ./inbox { are_same_set }
 import ./journey {
-  Journey, are_whole, assemble, happen_between, minutes_in_air, movements_of, never_overlap,
-  show_gate_returns,
+  Journey, are_whole, assemble, fit_in_a_day, flies_over_a_day, happen_between, minutes_in_air,
+  movements_of, never_overlap, show_gate_returns,
 }
 import ./ledger {
   Entry, Ledger, Span, are_apart, are_what_stands, count_losses, cover, invent_nothing, quotes,
@@ -23,6 +23,7 @@ pub type Problem =
   | doubted(Entry)
   | unreported(Entry, List<Stage>)  // The journey that begins with this entry lacks these.
   | flew_too_long(Entry)  // The journey that begins with this entry has an impossible flying time.
+  | took_too_long(Entry)  // Its flying time is possible or unknown, but its whole length isn't.
   | jumped(Entry, Entry)  // One journey ends at an airport, and the next begins at another.
 
 pub type History {
@@ -47,6 +48,8 @@ pub type History {
   claim list_numbers(@problems, @received) and list_doubts(@problems, @journeys)
   // It never moves to another airport between journeys without a flight or a warning.
   claim list_jumps(@problems, @journeys)
+  // Just the journeys that fly or last for over a day are doubted for it, and never for both.
+  claim list_overruns(@problems, @journeys)
 
 pub data Location {
   event: Event,
@@ -100,6 +103,7 @@ fn History.new(aircraft: Str, own: [Message], today: Date) -> History {
 fn all_problems(settled: Ledger, journeys: [Journey]) -> List<Problem> {
   claim missing_spans(result) == settled.missing
   claim list_doubts(result, journeys) and list_jumps(result, journeys)
+  claim list_overruns(result, journeys)
   claim every number: Number {
     result.has(:disputed(number)) == settled.disputed.has(number)
       and result.has(:misdirected(number)) == settled.misdirected.has(number)
@@ -114,10 +118,15 @@ fn all_problems(settled: Ledger, journeys: [Journey]) -> List<Problem> {
 
 fn journey_problems(journeys: [Journey]) -> List<Problem> {
   claim every problem in result {
-    problem is :doubted(_) | :unreported(_, _) | :flew_too_long(_) | :jumped(_, _)
+    problem is :doubted(_)
+      | :unreported(_, _)
+      | :flew_too_long(_)
+      | :took_too_long(_)
+      | :jumped(_, _)
   }
 
   claim list_doubts(result, journeys) and list_jumps(result, journeys)
+  claim list_overruns(result, journeys)
 
   var problems = List<Problem>()
   for at, trip in journeys {

@@ -83,14 +83,18 @@ test "recovers what happened, through late corrections, repeats and any order" (
   rng.shuffle(edit arrivals)
 
   [found] = of_fleet(arrivals, time.date(world.now)) else panic("expected one aircraft")
-  expect found.problems == [] and found.journeys.size == world.truths.size
+  expect found.journeys.size == world.truths.size
+  var warnings = List<Problem>()
   expect found.minutes_flown() == world.truths.sum(truth => truth.minutes)
   for at, truth in world.truths {
     trip = found.journeys[at]
     expect trip.outcome() == truth.outcome and trip.minutes_flown() == truth.minutes
     expect trip.time(:left_gate) == truth.left_gate and trip.time(:parked) == truth.parked
     expect trip.last().airport() == truth.airport
+    if truth.parked - truth.left_gate > 24h { warnings.push(:took_too_long(trip.first().entry)) }
   }
+
+  expect found.problems == warnings
 }
 
 test "lost messages are listed, and no flying time is made up" (

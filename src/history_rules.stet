@@ -1,4 +1,4 @@
-// The terms in the claims about histories, and two harms that those claims rule out.
+// The terms in the claims about histories, and three harms that those claims rule out.
 part of history
 
 spec fn list_numbers(problems: [Problem], received: [Message]) -> Bool {
@@ -31,6 +31,19 @@ spec fn list_jumps(problems: [Problem], journeys: [Journey]) -> Bool {
       or from.movement.stage is :took_off
       or to.movement.stage is :landed
       or problems.has(:jumped(from, to))
+  }
+}
+
+spec fn list_overruns(problems: [Problem], journeys: [Journey]) -> Bool {
+  every first: Entry {
+    problems.has(:flew_too_long(first)) == (any trip in journeys {
+      trip.events[0].entry == first and flies_over_a_day(trip.events)
+    })
+      and problems.has(:took_too_long(first)) == (any trip in journeys {
+        trip.events[0].entry == first
+          and not fit_in_a_day(trip.events)
+          and not flies_over_a_day(trip.events)
+      })
   }
 }
 
@@ -133,4 +146,13 @@ pub proof fn minutes_fit_the_clock(found: History, from: Moment, to: Moment) {
   claim 0 <= found.minutes_flown() * 60_000_000 <= to.micros() - from.micros()
 
   journey.minutes_fit(movements_of(found.journeys), from, to)
+}
+
+// No journey is shown as taking more than 24 hours without a warning.
+pub proof fn no_long_journey_goes_unwarned(found: History, trip: Journey, a: Stage, b: Stage) {
+  require found.journeys.has(trip)
+  claim if trip.time(a) is some(from) and trip.time(b) is some(to) and to - from > 24h {
+    first = trip.first().entry
+    found.problems.has(:flew_too_long(first)) or found.problems.has(:took_too_long(first))
+  }
 }

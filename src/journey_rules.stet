@@ -37,6 +37,28 @@ spec fn minutes_between(event: Event, next: Event) -> Int {
   }
 }
 
+// No two believed times are more than 24 hours apart.
+pub spec fn fit_in_a_day(events: [Event]) -> Bool {
+  every a in events {
+    every b in events {
+      if a.time is some(from) and b.time is some(to) { to - from <= 24h }
+    }
+  }
+}
+
+// The believed times of an OFF and an ON are more than 24 hours apart.
+pub spec fn flies_over_a_day(events: [Event]) -> Bool {
+  any off in events {
+    any on in events {
+      off.entry.movement.stage is :took_off
+        and on.entry.movement.stage is :landed
+        and off.time is some(from)
+        and on.time is some(to)
+        and to - from > 24h
+    }
+  }
+}
+
 // The flying time in a row of movements, which doesn't depend on how they're divided into journeys.
 pub spec fn minutes_in_air(events: [Event]) -> Int {
   if events.size < 2 { return 0 }

@@ -90,6 +90,8 @@ fn describe(problem: Problem) -> Text {
     :doubted(entry) => "doubted: #{entry.number} says {entry.movement.stamp}, which is out of order"
     :flew_too_long(first) =>
       "doubted: {first.movement.flight} (see #{first.number}) would have flown for over a day"
+    :took_too_long(first) =>
+      "doubted: {first.movement.flight} (see #{first.number}) would have taken over a day"
     :unreported(first, stages) => {
       codes = stages.map(stage => stage.code).join(", ")
       "unreported: {codes} of {first.movement.flight} (see #{first.number})"

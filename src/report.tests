@@ -70,6 +70,18 @@ test "the table reads back as the history, and its times never run backward" (se
   expect lines[found.journeys.size + 2].starts_with("  {total.with_commas()} minute")
 }
 
+test "a row has one warning if its times span over a day, and otherwise none" (seed: u64) {
+  found = untidy_history(seed)
+  lines = one_aircraft(found).lines()
+  for at, trip in found.journeys {
+    cells = lines[at + 2].words().list()
+    times = cells[5..9].filter_map(cell => read_time(cells[0], cell))
+    is_over_a_day = times.any(from => times.any(to => to - from > 24h))
+    warning = "  doubted: U21 (see #{trip.first().entry.number}) would have "
+    expect lines.count(line => line.starts_with(warning)) == if is_over_a_day { 1 } else { 0 }
+  }
+}
+
 test "a doubted last movement gives the place, and no time" {
   lines = [
     "1 OUT U21 080850 LHR CDG",
