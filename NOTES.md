@@ -17,8 +17,6 @@
 - **Should `compare` check the month?** It doesn't, since the old reader only looks back one month.
   So a flight that's dated a month early counts as the same, though the old reader alone would date
   it rightly. It could leave out the flights that it dates more than a month back.
-- **How long can an aircraft taxi?** There's no limit. So a wrong day in an OUT or an IN is believed
-  if it's still in order, as in an OUT 21 days before its OFF. A limit would have it doubted.
 - **Can a log be read while it's being written?** A last line with no newline is taken as whole. Any
   other cut line is refused, but `CNL 12` cut to `CNL 1` withdraws the wrong message. Such a line
   could be refused, at the cost of logs that end that way.
@@ -38,6 +36,7 @@
 6. An ordinary flight reads the same as it did in the old reader.
 7. The location always comes from a movement that stands. If that isn't the last one, the heading
    says so.
+8. No journey is shown as taking more than 24 hours without a warning.
 
 ## Other rules that a user would notice
 - The latest correction is the one with the highest number. A COR can restore a canceled movement.
@@ -60,4 +59,7 @@
   flight name changed. Otherwise the aircraft may not have parked.
 - A change of airport between journeys is reported, unless an OFF is before it or an ON after it.
 - A flight that lands back where it began counts its minutes. One that's still in the air counts none yet.
+- Any journey whose first and last believed times are more than 24 hours apart "would have taken over
+  a day", unless it's already said that it "would have flown for over a day". The first of those
+  warnings doesn't change the row, the minutes flown, the location or the exit code.
 - Codes are in capitals, and airports have three letters. Blank lines and extra spaces are ignored.

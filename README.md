@@ -33,7 +33,8 @@ then ends with the last movement's number, as in `, unless #200 is right`. A gar
 time looks in order still gives the location.
 
 `compare` gives each ordinary flight's original lines to the Python reader, and prints any
-difference. A flight is ordinary if it went as planned, with four uncorrected, undoubted messages.
+difference. A flight is ordinary if it went as planned, with four uncorrected, undoubted messages,
+and took at most 24 hours from gate to gate.
 
     $ tmp/main compare examples/new-year.log --today 2027-01-01
     Ordinary flights: 1 the same, 0 different. Other journeys, not compared: 4.
@@ -94,6 +95,8 @@ printed. They hold for every run that produces a history.
   hours apart. So a gate return adds none, though its times, like any others, can affect which times
   are believed and their month.
 - A journey with no such OFF and ON has an unknown flying time, and not 0, unless it's a gate return.
+- A journey is doubted for its length just if two of its believed times are more than 24 hours apart.
+  It's said to have flown for over a day if its OFF and ON are, and otherwise to have taken over a day.
 - An aircraft that never reported a takeoff has flown 0 minutes, and no total is longer than the time
   from the first believed movement to the last.
 
@@ -117,9 +120,9 @@ printed. They hold for every run that produces a history.
 Besides those:
 - Reading and parsing the input, the exit codes, and that a log is refused only if it would date from
   before the year 1.
-- Printing, the other outcomes, which of OUT, OFF, ON and IN are called unreported, and the
-  warning about a flight of over a day. A test reads the printed table back, and compares it with
-  the history.
+- Printing, the other outcomes, which of OUT, OFF, ON and IN are called unreported, the order of the
+  warnings, and that a journey's length is doubted only once. A test reads the printed table back,
+  and compares it with the history.
 - The Python module, and agreement with it. `compare` tells the old reader the date on which each
   flight parked, so it doesn't check the month.
 

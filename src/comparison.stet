@@ -61,7 +61,7 @@ fn ordinary_flight(aircraft: Str, trip: Journey) -> Flight? {
       and flight.minutes_flown == minutes_in_air(trip.events)
   }
 
-  if trip.outcome() is not :as_planned { return none }
+  if trip.outcome() is not :as_planned or trip.took_too_long() { return none }
   if trip.events.any(event => event.entry.corrected_by is not none) { return none }
 
   Flight {

@@ -136,7 +136,11 @@ fn journey_problems(journeys: [Journey]) -> List<Problem> {
 
     stages = trip.unreported(journeys.get(at - 1), journeys.get(at + 1))
     if not stages.is_empty() { problems.push(:unreported(trip.first().entry, stages)) }
-    if trip.flew_too_long() { problems.push(:flew_too_long(trip.first().entry)) }
+    if trip.flew_too_long() {
+      problems.push(:flew_too_long(trip.first().entry))
+    } else if trip.took_too_long() {
+      problems.push(:took_too_long(trip.first().entry))
+    }
 
     for event in trip.events {
       if event.time is none { problems.push(:doubted(event.entry)) }

@@ -7,6 +7,9 @@ import ./timeline { Event, is_no_later, run_forward }
 // No airliner stays up this long, so more means that a day of the month is wrong.
 const longest_flight = 24h
 
+// The same goes for a whole journey, with its taxiing.
+const longest_journey = 24h
+
 pub type Journey { pub readonly events: List<Event> } where events.size > 0
   claim stages_advance(@events) and run_forward(@events)
   claim every at in 1..@events.size { belong_together(@events[at - 1], @events[at]) }
@@ -163,7 +166,17 @@ pub fn Journey.minutes_flown(self) -> Int? {
 }
 
 pub fn Journey.flew_too_long(self) -> Bool {
+  claim result == flies_over_a_day(@events)
+
   @time_in_air() is some(flown) and flown > longest_flight
+}
+
+pub fn Journey.took_too_long(self) -> Bool {
+  claim result == not fit_in_a_day(@events)
+
+  began = @events.first_where(event => event.time is not none)?.time else return false
+  ended = @events.last_where(event => event.time is not none)?.time else return false
+  ended - began > longest_journey
 }
 
 fn Journey.time_in_air(self) -> Duration? {
