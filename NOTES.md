@@ -1,32 +1,5 @@
 # Notes
 
-## Open questions for the owner
-- **What do the real messages look like?** SPEC.md gives no format, so README.md defines one.
-- **Who numbers the messages?** We assume that each aircraft numbers its own from 1, in the order
-  that things happen, and never starts again. A log that begins at 57 shows 1-56 as missing.
-- **How is a garbled number withdrawn?** If #2 arrives as #200, `6 CNL 200` is refused. A CNL could
-  be allowed to name a later number.
-- **Which of two different messages with one number is right?** Taking the first or the last would
-  depend on arrival order, so neither is used until a correction settles it.
-- **Can an aircraft be silent for about a month?** A day of the month can't show that. If three
-  movements in a row (or the last two and `--today`) span 27 days or more, the earlier ones may be
-  doubted, or dated a month late with no warning. Likewise, two or more wrong days in a row, or a
-  `--today` before the log's end, can date the movements before them a month early. One wrong day
-  can date them a month late, if it's in a gate return with weeks of rest on both sides. The cure is
-  a month in the messages, or a date of receipt in the log.
-- **Should `compare` check the month?** It doesn't, since the old reader only looks back one month.
-  So a flight that's dated a month early counts as the same, though the old reader alone would date
-  it rightly. It could leave out the flights that it dates more than a month back.
-- **Can a log be read while it's being written?** A last line with no newline is taken as whole. Any
-  other cut line is refused, but `CNL 12` cut to `CNL 1` withdraws the wrong message. Such a line
-  could be refused, at the cost of logs that end that way.
-- **Can a correction name a correction?** We assume not. If one does, and the correction that it
-  names never came, a COR is shown as a new movement, since nothing says that it isn't one.
-- **Can a flight last more than 24 hours?** We assume not, and take it for a wrong day. Its minutes
-  are shown as unknown until it's corrected.
-- **Can an aircraft land and take off again without parking?** We assume that it can. So if two or
-  more numbers are lost between an OFF and an ON, they aren't paired, and the minutes are unknown.
-
 ## Rules that must always hold
 1. An aircraft is never shown on two journeys at once.
 2. Returning to the gate without taking off adds no flying time.

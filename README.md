@@ -29,8 +29,7 @@ and the folder tmp/main.foreign, which has to stay beside it.
 
 A number that's garbled upward can make an old movement look like the last. So the location passes
 over a *stray* movement, whose time is doubted and which follows two missing numbers. The heading
-then ends with the last movement's number, as in `, unless #200 is right`. A garbled number whose
-time looks in order still gives the location.
+then ends with the last movement's number, as in `, unless #200 is right`.
 
 `compare` gives each ordinary flight's original lines to the Python reader, and prints any
 difference. A flight is ordinary if it went as planned, with four uncorrected, undoubted messages,
@@ -62,7 +61,31 @@ counts from 1, in the order that things happen. Times are DDHHMM in UTC.
 | `G-EUPA 5 COR 3 ON BA304 311842 CDG` | This is what message 3 should have said |
 | `G-EUPA 6 CNL 4` | Message 4 is withdrawn |
 
-NOTES.md has the rules for messages that contradict each other.
+- An aircraft never starts its numbers again. A log that begins at 57 shows 1 to 56 as missing.
+- Of two different messages with one number, neither is used until a correction settles it.
+- COR and CNL name a movement, and only by an earlier number. `6 CNL 200` is refused, since it would
+  one day withdraw the real #200.
+- No flight lasts over 24 hours. One that seems to is doubted, and its minutes are unknown. A journey
+  that takes over 24 hours with its taxiing is doubted too, but keeps its minutes.
+- An aircraft may land and take off again without parking. So if two or more numbers are lost between
+  an OFF and an ON, they aren't paired, and the minutes are unknown.
+
+NOTES.md has the other rules for messages that contradict each other.
+
+## Limits
+- A garbled number whose time looks in order still gives the location. That can happen a month later,
+  when its day comes round again. One that doesn't follow two missing numbers gives the location too.
+- A day of the month can't show a silence of about a month. If three movements in a row (or the last
+  two and `--today`) span 27 days or more, the earlier ones may be doubted, or dated a month late
+  with no warning.
+- Two or more wrong days in a row, or a `--today` before the log's end, can date the movements before
+  them a month early. So can two garbled numbers, once the aircraft has flown on for some days. One
+  wrong day can date them a month late, if it's in a gate return with weeks of rest on both sides.
+- `compare` doesn't check the month. The old reader only looks back one month, so it's told the date
+  on which each flight parked, and a flight that's dated a month early counts as the same.
+- A COR that names a lost correction is taken for a movement, since nothing says that it isn't one.
+- A log must hold whole lines. A last line with no newline is read as whole, so `CNL 12` cut to
+  `CNL 1` withdraws the wrong message.
 
 ## What's proved
 The proofs start from the messages, once they're parsed, and end at the histories, before they're
@@ -84,7 +107,7 @@ printed. They hold for every run that produces a history.
   more than 26 days, with `--today` counted as one more. Then each time is on its real date, and is
   withheld only if it contradicts another. Which of those are withheld is only tested. After a wrong
   day or a longer silence, neither the month nor how many times are withheld is proved, and the
-  month can be wrong with no warning, as NOTES.md explains.
+  month can be wrong with no warning, as "Limits" explains.
 
 **Journeys and flying time**
 - A journey ends just where NOTES.md says. An OUT that's followed by the same flight's IN at the same
@@ -123,8 +146,7 @@ Besides those:
 - Printing, the other outcomes, which of OUT, OFF, ON and IN are called unreported, the order of the
   warnings, and that a journey's length is doubted only once. A test reads the printed table back,
   and compares it with the history.
-- The Python module, and agreement with it. `compare` tells the old reader the date on which each
-  flight parked, so it doesn't check the month.
+- The Python module, and agreement with it.
 
 The tests fly made-up aircraft, spoil, lose and shuffle their messages, and compare the history with
 what happened. A script runs a year of 100 aircraft, about 800,000 messages, which takes a few
