@@ -51,6 +51,7 @@ pub type History {
   // Just the journeys that fly or last for over a day are doubted for it, and never for both.
   claim list_overruns(@problems, @journeys)
 
+// Where an aircraft is taken to be.
 pub data Location {
   event: Event,
   bound_for: Text?,  // The plan of that movement's own journey.

@@ -34,6 +34,8 @@ spec fn list_jumps(problems: [Problem], journeys: [Journey]) -> Bool {
   }
 }
 
+// Each journey of over a day is listed by its first movement: for its flying time if that's over a
+// day too, and otherwise for its whole length.
 spec fn list_overruns(problems: [Problem], journeys: [Journey]) -> Bool {
   every first: Entry {
     problems.has(:flew_too_long(first)) == (any trip in journeys {
@@ -94,11 +96,7 @@ proof fn journeys_keep_number_order(journeys: [Journey]) {
 
   claim if journeys.last() is some(trip) { movements_of(journeys).last() == trip.events.last() }
 
-  if journeys.last() is some(trip) {
-    earlier = journeys[..journeys.size - 1]
-    prove movements_of(journeys) == movements_of(earlier) + trip.events
-    journeys_keep_number_order(earlier)
-  }
+  if journeys.size > 0 { journeys_keep_number_order(journeys[..journeys.size - 1]) }
 }
 
 // The history was made from all of its aircraft's messages, and no others.
