@@ -5,11 +5,16 @@
 2. Returning to the gate without taking off adds no flying time.
 3. The same set of numbered messages gives the same history in any arrival order.
 4. The latest correction has the last word, even if it arrives before the message that it corrects.
-5. A message that never came is shown as missing, and no flying time is made up in its place.
+5. A message that never came is shown as missing, and no flying time is made up in its place. The
+   board leaves that warning out only if it's old or still to come.
 6. An ordinary flight reads the same as it did in the old reader.
 7. The location always comes from a movement that stands. If that isn't the last one, the heading
-   says so.
+   says so. The board does the same, with the movements that aren't still to come.
 8. No journey is shown as taking more than 24 hours without a warning.
+9. Once the board's moment reaches an aircraft's last believed time, its location is history's heading.
+10. An aircraft's `flown` on the board at 23:59, added over all days, is its total in history.
+11. An aircraft whose location has it airborne for over 24 hours, or taxiing for over an hour, is
+    always overdue.
 
 ## Other rules that a user would notice
 - The latest correction is the one with the highest number. A COR can restore a canceled movement.
@@ -36,3 +41,12 @@
   a day", unless it's already said that it "would have flown for over a day". The first of those
   warnings doesn't change the row, the minutes flown, the location or the exit code.
 - Codes are in capitals, and airports have three letters. Blank lines and extra spaces are ignored.
+- An aircraft's first movement with a believed time after the board's moment, and all higher numbers,
+  are still to come. A doubted movement with a lower number counts at any moment.
+- The board's `flown` has `+?` if a journey that history marks `?` has a believed time on the moment's
+  date, by the moment. The journey that the location shows taxiing out or airborne doesn't count.
+- A route's usual time is the median of the known minutes of the whole fleet's "as planned" flights on
+  it, in that direction, that landed by the moment. Of two middle values, it's the higher.
+- The board judges a warning by the highest number that it names. That's old if it's no higher than
+  the last movement of a journey, and that movement's believed time is over 24 hours before the moment.
+- `--at` comes after the word `board`. The board's numbers have no commas.
