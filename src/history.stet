@@ -155,8 +155,20 @@ fn is_jump(from: Event, to: Event) -> Bool {
   from.stage() is not :took_off and to.stage() is not :landed and from.airport() != to.airport()
 }
 
-pub fn History.location(self) -> Location? {
-  spec events = movements_of(@journeys)
+// Returns the number of the first movement whose believed time is after the moment.
+pub fn History.first_to_come(self, moment: Moment) -> Number? {
+  trip = try @journeys.first_where(each => each.events.any(event => event.is_after(moment)))
+  trip.events.first_where(event => event.is_after(moment))?.entry.number
+}
+
+// That movement and all higher numbers are still to come.
+pub fn is_to_come(number: Number, first_to_come: Number?) -> Bool {
+  first_to_come is some(first) and number >= first
+}
+
+// It goes by the movements that aren't still to come, which by default is all of them.
+pub fn History.location(self, first_to_come: Number? = none) -> Location? {
+  spec events = movements_before(@journeys, first_to_come)
   claim (result is none) == (events.size == 0)
   claim if result is some(place) {
     is_last_but_for(place.event, events, event => is_stray(event, @received))
@@ -180,13 +192,13 @@ pub fn History.location(self) -> Location? {
   after_gaps = @numbers_after_long_gaps()
   prove every event in events { looks_stray(event, after_gaps) == is_stray(event, @received) }
 
-  locate(@journeys, event => looks_stray(event, after_gaps))
+  locate(@journeys, first_to_come, event => looks_stray(event, after_gaps))
 }
 
-// Chooses the last movement that isn't to be skipped, or else the last of all.
-fn locate(journeys: [Journey], is_skipped: fn(Event) -> Bool) -> Location? {
-  spec events = movements_of(journeys)
-  proved require are_numbered_upward(events)
+// Of the movements so far, chooses the last that isn't to be skipped, or else the last of all.
+fn locate(journeys: [Journey], first_to_come: Number?, is_skipped: fn(Event) -> Bool) -> Location? {
+  spec events = movements_before(journeys, first_to_come)
+  proved require are_numbered_upward(movements_of(journeys))
   claim (result is none) == (events.size == 0)
   claim if result is some(place) and events.last() is some(last) {
     is_last_but_for(place.event, events, is_skipped)
@@ -195,12 +207,23 @@ fn locate(journeys: [Journey], is_skipped: fn(Event) -> Bool) -> Location? {
   }
 
   proof journeys_keep_number_order(journeys)
-  last_trip = try journeys.last()
-  trip = journeys.last_where(each => not each.events.all(is_skipped)) else last_trip
-  chosen = trip.events.last_where(event => not is_skipped(event)) else trip.last()
-  last_number = last_trip.last().entry.number
-  unless = if chosen.entry.number == last_number { none } else { some(last_number) }
-  Location { event: chosen, bound_for: trip.bound_for(), unless }
+  last = try last_movement(journeys, event => not is_to_come(event.entry.number, first_to_come))
+  last_number = last.event.entry.number
+  chosen = last_movement(
+    journeys,
+    event => event.entry.number <= last_number and not is_skipped(event),
+  ) else last
+  unless = if chosen.event.entry.number == last_number { none } else { some(last_number) }
+  Location { ..chosen, unless }
+}
+
+fn last_movement(journeys: [Journey], is_wanted: fn(Event) -> Bool) -> Location? {
+  trip = try journeys.last_where(each => each.events.any(is_wanted))
+  Location {
+    event: try trip.events.last_where(is_wanted),
+    bound_for: trip.bound_for(),
+    unless: none,
+  }
 }
 
 // A number that's garbled upward leaves a gap before it, and puts its time out of order.

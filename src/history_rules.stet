@@ -57,6 +57,11 @@ spec fn follows_two_missing(number: Int, received: [Message]) -> Bool {
   number > 2 and is_missing(received, number - 1) and is_missing(received, number - 2)
 }
 
+spec fn movements_before(journeys: [Journey], limit: Number?) -> [Event] {
+  first = limit else return movements_of(journeys)
+  movements_of(journeys).filter(event => event.entry.number < first)
+}
+
 // It's the last movement that isn't skipped, or the last of all if every one is.
 spec fn is_last_but_for(chosen: Event, events: [Event], is_skipped: fn(Event) -> Bool) -> Bool {
   if every event in events { is_skipped(event) } { return events.last() == chosen }

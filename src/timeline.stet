@@ -10,6 +10,7 @@ pub data Event { entry: Entry, time: Moment? }
 pub fn Event.stage(self) -> Stage { @entry.movement.stage }
 pub fn Event.flight(self) -> Str { @entry.movement.flight }
 pub fn Event.airport(self) -> Str { @entry.movement.airport }
+pub fn Event.is_after(self, moment: Moment) -> Bool { @time is some(at) and at > moment }
 
 pub spec fn is_no_later(a: Moment?, b: Moment?) -> Bool {
   if a is some(first) and b is some(second) { first <= second } else { true }
