@@ -1,13 +1,16 @@
 // movements history|compare [FILE] [--today DATE]
+// movements board [FILE] [--today DATE] [--at MOMENT]
 //
 // Reads movement messages from the file, or from standard input. README.md has the exit codes.
 import cli
 import io
 import time
+import ./board
 import ./comparison
 import ./history
 import ./lines { Lines }
 import ./message { Message }
+import ./minute { Minute }
 import ./report
 
 // Reads aircraft movement messages.
@@ -19,8 +22,14 @@ data Options {
 type Command =
   | history(file: cli.File?)  // show each aircraft's journeys, location and missing messages
   | compare(file: cli.File?)  // check ordinary flights against the old Python reader
+  | board(file: cli.File?, BoardOptions)  // show where each aircraft is, and who is overdue
+
+data BoardOptions {
+  at: Minute?,  // the moment in UTC, as 2027-01-08T14:30 (default: 23:59 on --today, or else now)
+}
 
 Options is cli.Cli { today as "--today DATE", command as "COMMAND" }
+BoardOptions is cli.Cli { at as "--at MOMENT" }
 
 data Input {
   messages: List<Message> = [],
@@ -31,7 +40,7 @@ data Input {
 // A garbled line is reported and left out, so that it can't hide the rest of the fleet.
 fn read_input(command: Command) -> Input {
   file = match command {
-    :history(named) | :compare(named) => named
+    :history(named) | :compare(named) | :board(named, _) => named
   }
 
   var input = Input {}, line_number = 0
@@ -56,7 +65,8 @@ fn main() -> u8 {
   input = read_input(options.command) catch e { return io.report(2, "movements: {e}") }
 
   // The clock is read after the input, so that it's no earlier than any message.
-  today = options.today else time.date(Clock.now())
+  now = Clock.now()
+  today = options.today else time.date(now)
   fleet = history.of_fleet(input.messages, today) catch _ {
     return io.report(2, "movements: the messages would date from before the year 1")
   }
@@ -66,6 +76,10 @@ fn main() -> u8 {
     :compare(_) => {
       compared = comparison.compare(fleet, input.lines)
       (compared.report(), not compared.differences.is_empty())
+    }
+    :board(_, asked) => {
+      moment = (asked.at else options.today.map(minute.last_of) else minute.containing(now)).start()
+      (report.fleet_board(board.rows(fleet, moment), moment), false)
     }
   }
 

@@ -478,3 +478,52 @@ test "the other exit codes" with scenarios {
     expect process.wait_for_exit(1m) == 3
   })
 }
+
+test "the board shows each aircraft's location at the moment" with scenarios {
+  with_tool(() => {
+    expect run_command("board log --today 2027-01-01 --at 2026-12-31T21:00") == CommandResult {
+      stdout: """
+        Fleet at 2026-12-31 21:00: 2 aircraft
+        aircraft  flight  location
+        G-EUPA    BA305   taxiing out at CDG for LHR since 2026-12-31 21:00
+        N512UA    -       location unknown
+
+        """,
+    }
+  })
+}
+
+test "the moment defaults to the end of --today, and otherwise to the clock's minute"
+    with scenarios {
+  with_tool(() => {
+    expect output_of("board", "").starts_with("Fleet at 2027-01-08 23:59: ")
+    expect run_command("board").stdout.starts_with("Fleet at {report.date_and_time(Clock.now())}: ")
+  })
+}
+
+test "--at doesn't date the messages" with scenarios {
+  with_tool(() => {
+    expect output_of("board --at 2027-02-09T00:00", "N12 1 IN U21 080900 LHR")
+      .lines()[2]
+      .ends_with("parked at LHR since 2027-01-08 09:00")
+
+    today = time.date(Clock.now())
+    log = "N12 1 IN U21 {today.day.zero_pad(2)}0000 LHR"
+    expect run_command("board --at 9999-12-31T23:59", input: log).stdout
+      .lines()[2]
+      .ends_with("parked at LHR since {today} 00:00")
+  })
+}
+
+test "--at is refused at 24:00, and by the other commands" with scenarios {
+  with_tool(() => {
+    command = each(
+      "board --today 2027-01-08 --at 2027-01-08T24:00",
+      "history --at 2027-01-08T14:30",
+      "compare --at 2027-01-08T14:30",
+      "--at 2027-01-08T14:30 history",
+    )
+    ran = run_command(command, input: "N1 1 OUT UA1 080800 ORD EWR\n")
+    expect ran.exit_code == 2 and ran.stdout == ""
+  })
+}

@@ -1,14 +1,15 @@
-// Writes histories out for a controller to read.
+// Writes histories and the fleet board out for a controller to read.
 import time { Date }
 import unicode
-import ./history { History, Problem }
+import ./board { Row }
+import ./history { History, Location, Problem }
 import ./journey { Journey }
 import ./message { Stage }
 
 pub fn histories(fleet: [History]) -> Text { fleet.map(one_aircraft).join("\n") }
 
 fn one_aircraft(found: History) -> Text {
-  var text = "{found.aircraft}: {location(found)}\n"
+  var text = "{found.aircraft}: {location(found.location())}\n"
   for line in journey_table(found.journeys).lines() { text.add("  {line}\n") }
 
   text.add("  {found.minutes_flown().with_noun("minute", "minutes")} flown")
@@ -23,8 +24,8 @@ fn one_aircraft(found: History) -> Text {
   text
 }
 
-fn location(found: History) -> Text {
-  place = found.location() else return "location unknown"
+fn location(found: Location?) -> Text {
+  place = found else return "location unknown"
   event = place.event
   heading = if place.bound_for is some(airport) { " for {airport}" } else { "" }
   since = if event.time is some(at) { " since {date_and_time(at)}" } else { "" }
@@ -39,15 +40,19 @@ fn location(found: History) -> Text {
   "{doing}{since}{unless}"
 }
 
-const headings: List<Text> = [
+const journey_headings: List<Text> = [
   "date", "flight", "from", "plan", "to", "out", "off", "on", "in", "flown", "outcome",
 ]
 
 fn journey_table(journeys: [Journey]) -> Text {
   if journeys.is_empty() { return "" }
+  format_table(journey_headings, journeys.map(journey_row))
+}
+
+fn format_table(headings: List<Text>, take rows: List<List<Text>>) -> Text {
   alignments =
     headings.map(name => if name == "flown" { unicode.Align.right } else { unicode.Align.left })
-  unicode.format_table([headings] + journeys.map(journey_row), alignments)
+  unicode.format_table([headings] + rows, alignments)
 }
 
 fn journey_row(trip: Journey) -> List<Text> {
@@ -72,6 +77,19 @@ fn time_cell(trip: Journey, stage: Stage, row_date: Date?) -> Text {
   (some(at), some(date)) = (trip.time(stage), row_date) else return "?"
   days_later = time.days_between(date, time.date(at))
   if days_later == 0 { clock(at) } else { "{clock(at)}+{days_later}" }
+}
+
+const board_headings: List<Text> = ["aircraft", "flight", "location"]
+
+pub fn fleet_board(rows: [Row], moment: Moment) -> Text {
+  var text = "Fleet at {date_and_time(moment)}: {rows.size} aircraft\n"
+  if rows.is_empty() { return text }
+  text.add(format_table(board_headings, rows.map(board_row)))
+  text
+}
+
+fn board_row(row: Row) -> List<Text> {
+  [row.aircraft, row.location?.event.flight() else "-", location(row.location)]
 }
 
 pub fn date_and_time(at: Moment) -> Text { "{time.date(at)} {clock(at)}" }
