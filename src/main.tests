@@ -479,14 +479,14 @@ test "the other exit codes" with scenarios {
   })
 }
 
-test "the board shows each aircraft's location at the moment" with scenarios {
+test "the board shows each aircraft at the moment" with scenarios {
   with_tool(() => {
-    expect run_command("board log --today 2027-01-01 --at 2026-12-31T21:00") == CommandResult {
+    expect run_command("board log --today 2027-01-01 --at 2026-12-31T23:30") == CommandResult {
       stdout: """
-        Fleet at 2026-12-31 21:00: 2 aircraft
-        aircraft  flight  location
-        G-EUPA    BA305   taxiing out at CDG for LHR since 2026-12-31 21:00
-        N512UA    -       location unknown
+        Fleet at 2026-12-31 23:30: 2 aircraft
+        aircraft  flight  flown  location
+        G-EUPA    BA305      55  taxiing out at CDG for LHR since 2026-12-31 23:20
+        N512UA    UA90      0+?  parked at EWR since 2026-12-31 23:15
 
         """,
     }

@@ -79,7 +79,7 @@ fn time_cell(trip: Journey, stage: Stage, row_date: Date?) -> Text {
   if days_later == 0 { clock(at) } else { "{clock(at)}+{days_later}" }
 }
 
-const board_headings: List<Text> = ["aircraft", "flight", "location"]
+const board_headings: List<Text> = ["aircraft", "flight", "flown", "location"]
 
 pub fn fleet_board(rows: [Row], moment: Moment) -> Text {
   var text = "Fleet at {date_and_time(moment)}: {rows.size} aircraft\n"
@@ -89,7 +89,9 @@ pub fn fleet_board(rows: [Row], moment: Moment) -> Text {
 }
 
 fn board_row(row: Row) -> List<Text> {
-  [row.aircraft, row.location?.event.flight() else "-", location(row.location)]
+  flight = row.location?.event.flight() else "-"
+  flown = "{row.flown.minutes}{if row.flown.may_be_more { "+?" } else { "" }}"
+  [row.aircraft, flight, flown, location(row.location)]
 }
 
 pub fn date_and_time(at: Moment) -> Text { "{time.date(at)} {clock(at)}" }
