@@ -2,19 +2,42 @@
 import time
 import ./history { History, Location }
 import ./journey { Journey }
+import ./usual { Route }
 
-pub data Row { aircraft: Text, location: Location?, flown: Flown }
+const usual_taxi = 30m
+
+pub data Row { aircraft: Text, location: Location?, flown: Flown, due: Due }
 
 // The flying on the moment's date, up to the moment.
 pub data Flown { minutes: Int, may_be_more: Bool }
 
+// When the next movement is expected.
+pub type Due = nothing | unknown | at(Moment)
+
 pub fn rows(fleet: [History], moment: Moment) -> List<Row> {
-  fleet.map(found => row(found, moment))
+  usual_minutes = usual.minutes_by_route(fleet, moment)
+  fleet.map(found => row(found, usual_minutes, moment))
 }
 
-fn row(found: History, moment: Moment) -> Row {
+fn row(found: History, usual_minutes: Map<Route, Int>, moment: Moment) -> Row {
   location = found.location(found.first_to_come(moment))
-  Row { aircraft: found.aircraft, location, flown: flown(found.journeys, location, moment) }
+  due = next_due(location, usual_minutes)
+  Row { aircraft: found.aircraft, location, flown: flown(found.journeys, location, moment), due }
+}
+
+fn next_due(location: Location?, usual_minutes: Map<Route, Int>) -> Due {
+  place = location else return :nothing
+  wait = match place.event.stage() {
+    :parked => return :nothing
+    :left_gate | :landed => usual_taxi
+    :took_off => {
+      to = place.bound_for else return :unknown
+      1m * (usual_minutes.get(Route { from: place.event.airport(), to }) else return :unknown)
+    }
+  }
+
+  since = place.event.time else return :unknown
+  :at(since + wait)
 }
 
 fn flown(journeys: [Journey], location: Location?, moment: Moment) -> Flown {

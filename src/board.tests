@@ -35,3 +35,33 @@ test "a gate return adds no minutes and no mark" {
   expect row_at(["1 OUT U21 080850 LHR CDG", "2 IN U21 080920 LHR"], today_at("12:00")).flown
     == Flown { minutes: 0, may_be_more: false }
 }
+
+const out = "1 OUT U21 080850 LHR CDG"
+const off = "2 OFF U21 080900 LHR"
+const on = "3 ON U21 080955 CDG"
+
+test "taxiing is due to end in 30 minutes, and nothing is due from a parked aircraft" {
+  lines = [out, off, on, "4 IN U21 081005 CDG"]
+  expect row_at(lines, today_at("08:49")).due == :nothing
+  expect row_at(lines, today_at("08:50")).due == :at(today_at("09:20"))
+  expect row_at(lines, today_at("09:55")).due == :at(today_at("10:25"))
+  expect row_at(lines, today_at("10:05")).due == :nothing
+}
+
+test "a landing is due after the usual time, if there's a plan and the route has been flown" {
+  (departure, due) = each(
+    ("5 OUT U22 081150 LHR CDG", Due.at(today_at("12:55"))),
+    ("5 OUT U22 081150 LHR ORY", Due.unknown),
+    ("5 CNL 4", Due.unknown),
+  )
+  expect row_at([out, off, on, departure, "6 OFF U22 081200 LHR"], today_at("12:00")).due == due
+}
+
+test "a doubted time leaves what's due unknown, unless the aircraft is parked" {
+  (doubted, due) = each(
+    ("4 IN U21 080100 CDG", Due.nothing),
+    ("4 OUT U22 080100 CDG LHR", Due.unknown),
+    ("4 ON U22 080100 LHR", Due.unknown),
+  )
+  expect row_at([out, off, on, doubted], today_at("12:00")).due == due
+}

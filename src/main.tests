@@ -484,9 +484,9 @@ test "the board shows each aircraft at the moment" with scenarios {
     expect run_command("board log --today 2027-01-01 --at 2026-12-31T23:30") == CommandResult {
       stdout: """
         Fleet at 2026-12-31 23:30: 2 aircraft
-        aircraft  flight  flown  location
-        G-EUPA    BA305      55  taxiing out at CDG for LHR since 2026-12-31 23:20
-        N512UA    UA90      0+?  parked at EWR since 2026-12-31 23:15
+        aircraft  flight  flown  due               location
+        G-EUPA    BA305      55  2026-12-31 23:50  taxiing out at CDG for LHR since 2026-12-31 23:20
+        N512UA    UA90      0+?  -                 parked at EWR since 2026-12-31 23:15
 
         """,
     }

@@ -79,7 +79,7 @@ fn time_cell(trip: Journey, stage: Stage, row_date: Date?) -> Text {
   if days_later == 0 { clock(at) } else { "{clock(at)}+{days_later}" }
 }
 
-const board_headings: List<Text> = ["aircraft", "flight", "flown", "location"]
+const board_headings: List<Text> = ["aircraft", "flight", "flown", "due", "location"]
 
 pub fn fleet_board(rows: [Row], moment: Moment) -> Text {
   var text = "Fleet at {date_and_time(moment)}: {rows.size} aircraft\n"
@@ -91,7 +91,13 @@ pub fn fleet_board(rows: [Row], moment: Moment) -> Text {
 fn board_row(row: Row) -> List<Text> {
   flight = row.location?.event.flight() else "-"
   flown = "{row.flown.minutes}{if row.flown.may_be_more { "+?" } else { "" }}"
-  [row.aircraft, flight, flown, location(row.location)]
+  due: Text = match row.due {
+    :nothing => "-"
+    :unknown => "?"
+    :at(moment) => date_and_time(moment)
+  }
+
+  [row.aircraft, flight, flown, due, location(row.location)]
 }
 
 pub fn date_and_time(at: Moment) -> Text { "{time.date(at)} {clock(at)}" }
