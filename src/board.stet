@@ -1,12 +1,13 @@
 // Shows where the whole fleet is at one moment, and what needs chasing.
 import time
 import ./history { History, Location }
-import ./journey { Journey }
+import ./journey { Journey, longest_flight }
 import ./usual { Route }
 
 const usual_taxi = 30m
+const grace = 30m
 
-pub data Row { aircraft: Text, location: Location?, flown: Flown, due: Due }
+pub data Row { aircraft: Text, location: Location?, flown: Flown, due: Due, alert: Alert }
 
 // The flying on the moment's date, up to the moment.
 pub data Flown { minutes: Int, may_be_more: Bool }
@@ -14,15 +15,28 @@ pub data Flown { minutes: Int, may_be_more: Bool }
 // When the next movement is expected.
 pub type Due = nothing | unknown | at(Moment)
 
+// The rows come in this order.
+pub table Alert | text: Str {
+  overdue       | "overdue"
+  check         | "check"
+  clear         | "-"
+}
+
 pub fn rows(fleet: [History], moment: Moment) -> List<Row> {
   usual_minutes = usual.minutes_by_route(fleet, moment)
-  fleet.map(found => row(found, usual_minutes, moment))
+  fleet.map(found => row(found, usual_minutes, moment)).sorted_by(shown => Int(shown.alert))
 }
 
 fn row(found: History, usual_minutes: Map<Route, Int>, moment: Moment) -> Row {
   location = found.location(found.first_to_come(moment))
   due = next_due(location, usual_minutes)
-  Row { aircraft: found.aircraft, location, flown: flown(found.journeys, location, moment), due }
+  Row {
+    aircraft: found.aircraft,
+    location,
+    flown: flown(found.journeys, location, moment),
+    due,
+    alert: alert(location, due, moment),
+  }
 }
 
 fn next_due(location: Location?, usual_minutes: Map<Route, Int>) -> Due {
@@ -38,6 +52,14 @@ fn next_due(location: Location?, usual_minutes: Map<Route, Int>) -> Due {
 
   since = place.event.time else return :unknown
   :at(since + wait)
+}
+
+fn alert(location: Location?, due: Due, moment: Moment) -> Alert {
+  place = location else return :clear
+  since = place.event.time else return :check
+  is_late = due is :at(expected) and moment - expected > grace
+  is_up_too_long = place.event.stage() is :took_off and moment - since > longest_flight
+  if is_late or is_up_too_long { :overdue } else { :clear }
 }
 
 fn flown(journeys: [Journey], location: Location?, moment: Moment) -> Flown {

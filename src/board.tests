@@ -65,3 +65,21 @@ test "a doubted time leaves what's due unknown, unless the aircraft is parked" {
   )
   expect row_at([out, off, on, doubted], today_at("12:00")).due == due
 }
+
+test "a doubted location is to be checked, and is never overdue" {
+  doubted = each("3 IN U21 080100 CDG", "3 OFF U22 080100 CDG")
+  expect row_at([out, off, doubted], today_at("12:00") + 72h).alert == :check
+}
+
+test "24 hours in the air is overdue, even on a route that usually takes that long" {
+  lines = [
+    "1 OUT U21 060850 LHR SYD",
+    "2 OFF U21 060900 LHR",
+    "3 ON U21 070900 SYD",
+    "4 OUT U21 080850 LHR SYD",
+    "5 OFF U21 080900 LHR",
+  ]
+  due = today_at("09:00") + 24h
+  expect row_at(lines, due).due == :at(due) and row_at(lines, due).alert == :clear
+  expect row_at(lines, due + 1m).alert == :overdue
+}

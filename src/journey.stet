@@ -5,7 +5,7 @@ import ./message { Stage }
 import ./timeline { Event, is_no_later, run_forward }
 
 // No airliner stays up this long, so more means that a day of the month is wrong.
-const longest_flight = 24h
+pub const longest_flight = 24h
 
 // The same goes for a whole journey, with its taxiing.
 const longest_journey = 24h

@@ -483,10 +483,10 @@ test "the board shows each aircraft at the moment" with scenarios {
   with_tool(() => {
     expect run_command("board log --today 2027-01-01 --at 2026-12-31T23:30") == CommandResult {
       stdout: """
-        Fleet at 2026-12-31 23:30: 2 aircraft
-        aircraft  flight  flown  due               location
-        G-EUPA    BA305      55  2026-12-31 23:50  taxiing out at CDG for LHR since 2026-12-31 23:20
-        N512UA    UA90      0+?  -                 parked at EWR since 2026-12-31 23:15
+        Fleet at 2026-12-31 23:30: 2 aircraft, 0 overdue
+        aircraft  flight  flown  due               alert  location
+        G-EUPA    BA305      55  2026-12-31 23:50  -      taxiing out at CDG for LHR since 2026-12-31 23:20
+        N512UA    UA90      0+?  -                 -      parked at EWR since 2026-12-31 23:15
 
         """,
     }
@@ -525,5 +525,52 @@ test "--at is refused at 24:00, and by the other commands" with scenarios {
     )
     ran = run_command(command, input: "N1 1 OUT UA1 080800 ORD EWR\n")
     expect ran.exit_code == 2 and ran.stdout == ""
+  })
+}
+
+test "an aircraft is overdue from the minute after its limit, and comes first" with scenarios {
+  with_tool(() => {
+    log = """
+      N1 1 OUT UA1 081330 ORD EWR
+      N2 1 OUT UA2 081329 ORD EWR
+      N3 1 OUT UA3 071400 SFO SYD
+      N3 2 OFF UA3 071430 SFO
+      N4 1 OUT UA4 071400 SFO SYD
+      N4 2 OFF UA4 071429 SFO
+      N5 1 OUT UA5 081100 ORD EWR
+      N5 2 OFF UA5 081110 ORD
+      N5 3 ON UA5 081300 EWR
+      N6 1 OUT UA6 081200 ORD EWR
+      N6 2 OFF UA6 081210 ORD
+      N7 1 OUT UA7 081200 ORD EWR
+      N7 2 OFF UA7 081209 ORD
+      N8 1 OUT UA8 020800 ORD EWR
+      N8 2 IN UA8 020820 ORD
+      """
+
+    expect output_of("board --at 2027-01-08T14:30", log) == """
+      Fleet at 2027-01-08 14:30: 8 aircraft, 4 overdue
+      aircraft  flight  flown  due               alert    location
+      N2        UA2         0  2027-01-08 13:59  overdue  taxiing out at ORD for EWR since 2027-01-08 13:29
+      N4        UA4         0  ?                 overdue  airborne from SFO for SYD since 2027-01-07 14:29
+      N5        UA5       110  2027-01-08 13:30  overdue  taxiing in at EWR since 2027-01-08 13:00
+      N7        UA7         0  2027-01-08 13:59  overdue  airborne from ORD for EWR since 2027-01-08 12:09
+      N1        UA1         0  2027-01-08 14:00  -        taxiing out at ORD for EWR since 2027-01-08 13:30
+      N3        UA3         0  ?                 -        airborne from SFO for SYD since 2027-01-07 14:30
+      N6        UA6         0  2027-01-08 14:00  -        airborne from ORD for EWR since 2027-01-08 12:10
+      N8        UA8         0  -                 -        parked at ORD since 2027-01-02 08:20
+
+      """
+  })
+}
+
+test "a board with no aircraft is one line, and reports a garbled line too" with scenarios {
+  with_tool(() => {
+    expect run_command("board --today 2027-01-08 --at 2027-01-08T14:30", input: "N1 1 LOST\n")
+      == CommandResult {
+        exit_code: 1,
+        stdout: "Fleet at 2027-01-08 14:30: 0 aircraft, 0 overdue\n",
+        stderr: "movements: line 1: expected AIRCRAFT NUMBER CODE FLIGHT DDHHMM AIRPORT\n",
+      }
   })
 }

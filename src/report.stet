@@ -79,10 +79,11 @@ fn time_cell(trip: Journey, stage: Stage, row_date: Date?) -> Text {
   if days_later == 0 { clock(at) } else { "{clock(at)}+{days_later}" }
 }
 
-const board_headings: List<Text> = ["aircraft", "flight", "flown", "due", "location"]
+const board_headings: List<Text> = ["aircraft", "flight", "flown", "due", "alert", "location"]
 
 pub fn fleet_board(rows: [Row], moment: Moment) -> Text {
-  var text = "Fleet at {date_and_time(moment)}: {rows.size} aircraft\n"
+  overdue = rows.count(row => row.alert is :overdue)
+  var text = "Fleet at {date_and_time(moment)}: {rows.size} aircraft, {overdue} overdue\n"
   if rows.is_empty() { return text }
   text.add(format_table(board_headings, rows.map(board_row)))
   text
@@ -97,7 +98,7 @@ fn board_row(row: Row) -> List<Text> {
     :at(moment) => date_and_time(moment)
   }
 
-  [row.aircraft, flight, flown, due, location(row.location)]
+  [row.aircraft, flight, flown, due, row.alert.text, location(row.location)]
 }
 
 pub fn date_and_time(at: Moment) -> Text { "{time.date(at)} {clock(at)}" }
