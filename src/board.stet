@@ -1,13 +1,22 @@
 // Shows where the whole fleet is at one moment, and what needs chasing.
 import time
-import ./history { History, Location }
+import ./history { History, Location, Problem, is_to_come }
 import ./journey { Journey, longest_flight }
+import ./message { Number }
 import ./usual { Route }
 
 const usual_taxi = 30m
 const grace = 30m
+const warning_life = 24h
 
-pub data Row { aircraft: Text, location: Location?, flown: Flown, due: Due, alert: Alert }
+pub data Row {
+  aircraft: Text,
+  location: Location?,
+  flown: Flown,
+  due: Due,
+  alert: Alert,
+  warnings: List<Problem>,
+}
 
 // The flying on the moment's date, up to the moment.
 pub data Flown { minutes: Int, may_be_more: Bool }
@@ -28,7 +37,8 @@ pub fn rows(fleet: [History], moment: Moment) -> List<Row> {
 }
 
 fn row(found: History, usual_minutes: Map<Route, Int>, moment: Moment) -> Row {
-  location = found.location(found.first_to_come(moment))
+  first_to_come = found.first_to_come(moment)
+  location = found.location(first_to_come)
   due = next_due(location, usual_minutes)
   Row {
     aircraft: found.aircraft,
@@ -36,6 +46,7 @@ fn row(found: History, usual_minutes: Map<Route, Int>, moment: Moment) -> Row {
     flown: flown(found.journeys, location, moment),
     due,
     alert: alert(location, due, moment),
+    warnings: current_warnings(found, first_to_come, moment),
   }
 }
 
@@ -83,4 +94,14 @@ fn is_between(believed: Moment?, from: Moment, to: Moment) -> Bool {
 // The location shows this journey taxiing out or airborne, so it has no minutes to count yet.
 fn is_under_way(trip: Journey, location: Location?) -> Bool {
   location is some(place) and place.event.stage().is_departure and trip.events.has(place.event)
+}
+
+fn current_warnings(found: History, first_to_come: Number?, moment: Moment) -> List<Problem> {
+  old_trip =
+    found.journeys.last_where(trip => trip.last().time is some(at) and moment - at > warning_life)
+  found.problems.filter(problem => {
+    number = problem.highest_number()
+    is_old = old_trip is some(trip) and number <= trip.last().entry.number
+    not is_old and not is_to_come(number, first_to_come)
+  })
 }

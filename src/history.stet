@@ -26,6 +26,17 @@ pub type Problem =
   | took_too_long(Entry)  // Its flying time is possible or unknown, but its whole length isn't.
   | jumped(Entry, Entry)  // One journey ends at an airport, and the next begins at another.
 
+// Returns the highest message number that its warning names.
+pub fn Problem.highest_number(self) -> Number {
+  match self {
+    :missing(span) => span.last
+    :disputed(number) | :misdirected(number) => number
+    :doubted(entry) | :unreported(entry, _) | :flew_too_long(entry) | :took_too_long(entry) =>
+      entry.number
+    :jumped(_, to) => to.number
+  }
+}
+
 pub type History {
   pub readonly aircraft: Text,
   pub readonly journeys: List<Journey>,

@@ -488,6 +488,9 @@ test "the board shows each aircraft at the moment" with scenarios {
         G-EUPA    BA305      55  2026-12-31 23:50  -      taxiing out at CDG for LHR since 2026-12-31 23:20
         N512UA    UA90      0+?  -                 -      parked at EWR since 2026-12-31 23:15
 
+        N512UA missing: #3
+        N512UA unreported: ON of UA90 (see #1)
+
         """,
     }
   })
@@ -572,5 +575,175 @@ test "a board with no aircraft is one line, and reports a garbled line too" with
         stdout: "Fleet at 2027-01-08 14:30: 0 aircraft, 0 overdue\n",
         stderr: "movements: line 1: expected AIRCRAFT NUMBER CODE FLIGHT DDHHMM AIRPORT\n",
       }
+  })
+}
+
+test "an aircraft that never lands is overdue, and warnings follow the rows" with scenarios {
+  with_tool(() => {
+    log = """
+      G-EUPB 2 OFF BA306 081300 LHR
+      G-EUPA 1 OUT BA304 080800 LHR CDG
+      G-EUPA 2 OFF BA304 080810 LHR
+      G-EUPA 3 ON BA304 080900 CDG
+      G-EUPA 4 IN BA304 080910 CDG
+      G-EUPA 5 OUT BA305 081000 CDG LHR
+      G-EUPA 6 OFF BA305 081015 CDG
+      G-EUPA 8 IN BA305 081120 LHR
+      G-EUPB 1 OUT BA306 081245 LHR CDG
+      """
+
+    scenarios.write_file("fleet.log", log)
+    expect output_of("board fleet.log --at 2027-01-08T14:30", "") == """
+      Fleet at 2027-01-08 14:30: 2 aircraft, 1 overdue
+      aircraft  flight  flown  due               alert    location
+      G-EUPB    BA306       0  2027-01-08 13:50  overdue  airborne from LHR for CDG since 2027-01-08 13:00
+      G-EUPA    BA305    50+?  -                 -        parked at LHR since 2027-01-08 11:20
+
+      G-EUPA missing: #7
+      G-EUPA unreported: ON of BA305 (see #5)
+
+      """
+  })
+}
+
+test "the usual time is the fleet's median, of corrected flights that landed as planned"
+    with scenarios {
+  with_tool(() => {
+    log = """
+      A1 1 OUT X1 070800 LHR CDG
+      A1 2 OFF X1 070810 LHR
+      A1 3 ON X1 070850 CDG
+      A1 4 IN X1 070900 CDG
+      A1 5 OUT X2 071000 CDG LHR
+      A1 6 OFF X2 071010 CDG
+      A1 7 ON X2 071040 LHR
+      A1 8 IN X2 071050 LHR
+      A1 9 OUT X1 080800 LHR CDG
+      A1 10 OFF X1 080810 LHR
+      A1 11 ON X1 080845 CDG
+      A1 12 IN X1 080920 CDG
+      A1 13 COR 11 ON X1 080910 CDG
+      A2 1 OUT X3 080800 LHR ORY
+      A2 2 OFF X3 080810 LHR
+      A2 3 ON X3 080900 CDG
+      A2 4 IN X3 080910 CDG
+      A3 1 OUT X4 081130 LHR CDG
+      A3 2 OFF X4 081140 LHR
+      A3 3 ON X4 081225 CDG
+      A4 2 OFF X5 081150 LHR
+      """
+
+    expect output_of("board --at 2027-01-08T12:00", log) == """
+      Fleet at 2027-01-08 12:00: 4 aircraft, 0 overdue
+      aircraft  flight  flown  due               alert  location
+      A1        X1         60  -                 -      parked at CDG since 2027-01-08 09:20
+      A2        X3         50  -                 -      parked at CDG since 2027-01-08 09:10
+      A3        X4          0  2027-01-08 12:40  -      airborne from LHR for CDG since 2027-01-08 11:40
+      A4        X5          0  ?                 -      airborne from LHR since 2027-01-08 11:50
+
+      A4 missing: #1
+      A4 unreported: OUT of X5 (see #2)
+
+      """
+  })
+}
+
+test "a past board leaves out what's still to come, but has later corrections" with scenarios {
+  with_tool(() => {
+    log = """
+      G-EUPA 1 OUT BA304 072300 LHR CDG
+      G-EUPA 2 OFF BA304 072320 LHR
+      G-EUPA 3 ON BA304 080015 CDG
+      G-EUPA 4 IN BA304 080025 CDG
+      G-EUPA 5 OUT BA305 080600 CDG LHR
+      G-EUPA 6 IN BA305 080630 CDG
+      G-EUPA 7 OUT BA305 080800 CDG LHR
+      G-EUPA 8 OFF BA305 080815 CDG
+      G-EUPA 10 IN BA305 080925 LGW
+      G-EUPA 11 COR 3 ON BA304 080010 CDG
+      N1 1 OUT UA1 080900 ORD EWR
+      N2 1 OUT UA2 080500 ORD EWR
+      N2 2 OFF UA2 080510 ORD
+      N2 3 ON UA2 080800 EWR
+      N2 4 IN UA2 080801 EWR
+      """
+
+    expect output_of("board --at 2027-01-08T08:00", log) == """
+      Fleet at 2027-01-08 08:00: 3 aircraft, 0 overdue
+      aircraft  flight  flown  due               alert  location
+      G-EUPA    BA305      50  2027-01-08 08:30  -      taxiing out at CDG for LHR since 2027-01-08 08:00
+      N1        -           0  -                 -      location unknown
+      N2        UA2       170  2027-01-08 08:30  -      taxiing in at EWR since 2027-01-08 08:00
+
+      G-EUPA unreported: ON of BA305 (see #7)
+
+      """
+  })
+}
+
+test "the board shows strays, doubts, cancellations and disputes" with scenarios {
+  with_tool(() => {
+    log = """
+      G-EUPA 1 OUT BA304 080800 LHR CDG
+      G-EUPA 200 OFF BA304 080810 LHR
+      G-EUPA 3 ON BA304 080900 CDG
+      G-EUPA 4 IN BA304 080910 CDG
+      N1 1 OUT UA1 080800 ORD EWR
+      N1 2 OFF UA1 080710 ORD
+      N2 1 OUT UA2 080800 ORD EWR
+      N2 2 CNL 1
+      N3 1 OUT UA3 082200 ORD EWR
+      N3 2 OFF UA3 082210 ORD
+      N3 2 OFF UA3 082211 ORD
+      """
+
+    expect output_of("board", log) == """
+      Fleet at 2027-01-08 23:59: 4 aircraft, 1 overdue
+      aircraft  flight  flown  due               alert    location
+      N3        UA3         0  2027-01-08 22:30  overdue  taxiing out at ORD for EWR since 2027-01-08 22:00
+      N1        UA1         0  ?                 check    airborne from ORD for EWR
+      G-EUPA    BA304     0+?  -                 -        parked at CDG since 2027-01-08 09:10, unless #200 is right
+      N2        -           0  -                 -        location unknown
+
+      N3 disputed: #2 came in different versions, so none is used
+      N1 doubted: #1 says 080800, which is out of order
+      N1 doubted: #2 says 080710, which is out of order
+      G-EUPA missing: #2
+      G-EUPA missing: #5 to #199
+      G-EUPA unreported: OFF of BA304 (see #1)
+      G-EUPA unreported: how it got from CDG (#4) to LHR (#200)
+      G-EUPA unreported: OUT of BA304 (see #200)
+      G-EUPA doubted: #200 says 080810, which is out of order
+
+      """
+  })
+}
+
+test "a warning is left out once its journey has been over for more than 24 hours" with scenarios {
+  with_tool(() => {
+    log = """
+      N1 57 OUT UA1 072200 ORD EWR
+      N1 58 OFF UA1 072210 ORD
+      N1 60 IN UA1 080059 EWR
+      N1 62 OFF UA2 080900 EWR
+      N1 63 ON UA2 081100 ORD
+      N1 64 IN UA2 081110 ORD
+      N2 1 OUT UA3 072200 ORD EWR
+      N2 2 OFF UA3 072210 ORD
+      N2 4 IN UA3 080100 EWR
+      """
+
+    expect output_of("board --at 2027-01-09T01:00", log) == """
+      Fleet at 2027-01-09 01:00: 2 aircraft, 0 overdue
+      aircraft  flight  flown  due  alert  location
+      N1        UA2         0  -    -      parked at ORD since 2027-01-08 11:10
+      N2        UA3         0  -    -      parked at EWR since 2027-01-08 01:00
+
+      N1 missing: #61
+      N1 unreported: OUT of UA2 (see #62)
+      N2 missing: #3
+      N2 unreported: ON of UA3 (see #1)
+
+      """
   })
 }

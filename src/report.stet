@@ -86,6 +86,12 @@ pub fn fleet_board(rows: [Row], moment: Moment) -> Text {
   var text = "Fleet at {date_and_time(moment)}: {rows.size} aircraft, {overdue} overdue\n"
   if rows.is_empty() { return text }
   text.add(format_table(board_headings, rows.map(board_row)))
+
+  if rows.any(row => not row.warnings.is_empty()) { text.add("\n") }
+  for row in rows {
+    for problem in row.warnings { text.add("{row.aircraft} {describe(problem)}\n") }
+  }
+
   text
 }
 
