@@ -1,3 +1,7 @@
+import random
+import ./board_model
+import ./message { Stage, Stamp }
+import ./report
 import ./samples { sent, today, today_at }
 
 fn row_at(lines: [Str], moment: Moment) -> Row {
@@ -82,4 +86,73 @@ test "24 hours in the air is overdue, even on a route that usually takes that lo
   due = today_at("09:00") + 24h
   expect row_at(lines, due).due == :at(due) and row_at(lines, due).alert == :clear
   expect row_at(lines, due + 1m).alert == :overdue
+}
+
+// A few aircraft shuttle between two airports for some days. Anything may go wrong, with a flight
+// or with a message. Times are on the half hour, so that many tie, or are exactly a day apart.
+fn untidy_fleet(seed: u64) -> List<History> {
+  var rng = random.new(seed), lines = List<Text>(), end = today.start_of_day()
+  airports = ["LHR", "CDG"]
+  for aircraft in ["N1", "N2", "N3"] {
+    var now = today.start_of_day() - 24h * 9, position = 0
+    for number in 1..=2 + rng.below(24) {
+      now += 30m * rng.below(if rng.below(10) == 0 { 60 } else { 6 })
+      end = max(end, now)
+      at = if rng.below(10) == 0 { now - 7h } else { now }
+      clock = time.time_of_day(at)
+      stamp = Stamp { day: time.date(at).day, hour: clock.hour, minute: clock.minute }
+
+      stage = Stage.all[position % 4]
+      airport = if rng.below(15) == 0 { "AMS" } else { airports[(position + 2) / 4 % 2] }
+      plan = if stage is :left_gate { airports[(position / 4 + 1) % 2] } else { "" }
+      movement = "{stage.code} U{position / 8} {stamp} {airport} {plan}"
+      position += if rng.below(10) == 0 { rng.below(4) } else { 1 }
+
+      earlier = 1 + rng.below(max(number - 1, 1))
+      lines += match if number == 1 { 99 } else { rng.below(30) } {
+        0..=3 => []
+        4 => ["{aircraft} {number * 10} {movement}"]
+        5 => ["{aircraft} {number} CNL {earlier}"]
+        6 => ["{aircraft} {number} COR {earlier} {movement}"]
+        7 => ["{aircraft} {number} {movement}", "{aircraft} {number} CNL {earlier}"]
+        else => ["{aircraft} {number} {movement}"]
+      }
+    }
+  }
+
+  history.of_fleet(lines.map(line => message.parse(line)), time.date(end))
+}
+
+fn believed_times(fleet: [History]) -> List<Moment> {
+  fleet
+    .flat_map(found => found.journeys)
+    .flat_map(trip => trip.events.filter_map(each => each.time))
+}
+
+test "the board prints what a plain model does, on and around each limit" (seed: u64) {
+  fleet = untidy_fleet(seed)
+  times = believed_times(fleet)
+  var rng = random.new(seed)
+  for wait in [-1m, 0m, 1m, 60m, 61m, 120m, 121m, 24h, 24h + 1m] {
+    moment = (rng.choice(times) else today.start_of_day()) + wait
+    printed = report.fleet_board(rows(fleet, moment), moment)
+    expect printed.lines().map(line => line.words().list().join(" "))
+      == board_model.board_lines(fleet, moment)
+  }
+}
+
+test "from an aircraft's last believed time, its location is history's heading" (seed: u64) {
+  for found in untidy_fleet(seed) {
+    moment = believed_times([found]).max() else today.start_of_day()
+    heading = report.histories([found]).lines()[0].cut_text(": ").1 else panic("no heading")
+    expect report.fleet_board(rows([found], moment), moment).lines()[2].ends_with("  {heading}")
+  }
+}
+
+test "each day's minutes at 23:59 add up to history's total" (seed: u64) {
+  for found in untidy_fleet(seed) {
+    dates = Set.of(believed_times([found]).map(at => time.date(at))).keys()
+    ends = dates.map(date => date.start_of_day() + 24h - 1m)
+    expect ends.sum(moment => rows([found], moment)[0].flown.minutes) == found.minutes_flown()
+  }
 }

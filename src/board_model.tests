@@ -1,0 +1,124 @@
+// A slow, plain board, written from the ticket's words. It starts from the histories, and shares
+// nothing with the board's code. Its columns are separated by single spaces.
+import time
+import ./history { History }
+import ./journey { Journey }
+import ./report { date_and_time }
+import ./timeline { Event }
+
+data Line { alert: Text, text: Text, warnings: List<Text> }
+
+pub fn board_lines(fleet: [History], moment: Moment) -> List<Text> {
+  all = fleet.map(found => line(fleet, found, moment))
+  rows = ["overdue", "check", "-"].flat_map(alert => all.filter(row => row.alert == alert))
+  overdue = rows.count(row => row.alert == "overdue")
+  var lines: List<Text> = [
+    "Fleet at {date_and_time(moment)}: {rows.size} aircraft, {overdue} overdue",
+    "aircraft flight flown due alert location",
+  ]
+
+  lines += rows.map(row => row.text)
+  warnings = rows.flat_map(row => row.warnings)
+  if not warnings.is_empty() { lines.push("") }
+  lines + warnings
+}
+
+fn line(fleet: [History], found: History, moment: Moment) -> Line {
+  events = found.journeys.flat_map(trip => trip.events)
+  so_far = events.filter(event => not is_to_come(found, event.entry.number, moment))
+  warnings = warning_lines(found, moment)
+  last = so_far.last()
+    else return Line { alert: "-", text: "{found.aircraft} - 0 - - location unknown", warnings }
+
+  event = so_far.last_where(each => not is_stray(found, each)) else last
+  trip = found.journeys.first_where(each => each.events.has(event)) else panic("no journey")
+  plan = trip.bound_for().map(airport => " for {airport}") else ""
+  (doing, wait): (Text, Int?) = match event.stage() {
+    :left_gate => ("taxiing out at {event.airport()}{plan}", 30)
+    :took_off => ("airborne from {event.airport()}{plan}", usual_time(fleet, trip, moment))
+    :landed => ("taxiing in at {event.airport()}", 30)
+    :parked => ("parked at {event.airport()}", none)
+  }
+
+  var location = doing, due: Text = if event.stage() is :parked { "-" } else { "?" }
+  var alert: Text = "check"
+  if event.time is some(since) {
+    location += " since {date_and_time(since)}"
+    alert = if event.stage() is :took_off and moment > since + 24h { "overdue" } else { "-" }
+    if wait is some(minutes) {
+      due = date_and_time(since + 1m * minutes)
+      if moment > since + 1m * (minutes + 30) { alert = "overdue" }
+    }
+  }
+
+  if event != last { location += ", unless #{last.entry.number} is right" }
+  flown = flown_cell(found, event, moment)
+  Line {
+    alert,
+    text: "{found.aircraft} {event.flight()} {flown} {due} {alert} {location}",
+    warnings,
+  }
+}
+
+fn is_to_come(found: History, number: Int, moment: Moment) -> Bool {
+  events = found.journeys.flat_map(trip => trip.events)
+  events.any(event => event.entry.number <= number and event.time is some(at) and at > moment)
+}
+
+fn is_stray(found: History, event: Event) -> Bool {
+  event.time is none
+    and [event.entry.number - 1, event.entry.number - 2].all(
+      number => found.problems.any(
+        each => each is :missing(gap) and gap.first <= number <= gap.last
+      )
+    )
+}
+
+fn is_then(believed: Moment?, moment: Moment) -> Bool {
+  believed is some(at) and time.date(at) == time.date(moment) and at <= moment
+}
+
+fn flown_cell(found: History, located: Event, moment: Moment) -> Text {
+  landed = found.journeys.filter(trip => is_then(trip.time(:landed), moment))
+  minutes = landed.filter_map(trip => trip.minutes_flown()).sum()
+  is_marked = found.journeys.any(trip => {
+    trip.minutes_flown() is none
+      and trip.events.any(event => is_then(event.time, moment))
+      and not (trip.events.has(located) and located.stage() is :left_gate | :took_off)
+  })
+
+  if is_marked { "{minutes}+?" } else { "{minutes}" }
+}
+
+fn usual_time(fleet: [History], own: Journey, moment: Moment) -> Int? {
+  plan = try own.bound_for()
+  alike = fleet.flat_map(found => found.journeys).filter(trip => {
+    trip.outcome() is :as_planned
+      and trip.first().airport() == own.first().airport()
+      and trip.last().airport() == plan
+      and trip.time(:landed) is some(at)
+      and at <= moment
+  })
+
+  var minutes = alike.filter_map(trip => trip.minutes_flown()).sorted()
+  while minutes.size > 2 { minutes = copy minutes[1..minutes.size - 1] }
+  minutes.max()
+}
+
+// Takes the warnings, and the numbers that they name, from what history prints.
+fn warning_lines(found: History, moment: Moment) -> List<Text> {
+  printed = report.histories([found])
+  current = printed.lines().last_items(found.problems.size).filter(warning => {
+    named = warning.split('#')
+      .list()[1..]
+      .filter_map(rest => rest.words().first()?.trim_chars(")").to_int())
+    number = named.max() else panic("a warning names no number")
+    is_old = found.journeys.any(trip => {
+      number <= trip.last().entry.number and trip.last().time is some(at) and at + 24h < moment
+    })
+
+    not is_old and not is_to_come(found, number, moment)
+  })
+
+  current.map(warning => "{found.aircraft} {warning.trim()}")
+}
