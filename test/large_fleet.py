@@ -1,8 +1,10 @@
 #!/usr/bin/env python3
-"""Runs a year of a fleet's messages, from the old writer and shuffled, through both commands."""
+"""Runs a year of a fleet's messages, from the old writer and shuffled, through each command."""
 
 import os
 import random
+import re
+import statistics
 import subprocess
 import sys
 import time
@@ -28,10 +30,12 @@ def year_of_flights(aircraft):
         origin = destination
 
 
-def run(command, lines):
+def run(command, lines, *options):
     started = time.monotonic()
     output = subprocess.check_output(
-        [os.environ["PROGRAM"], command, "--today", "2027-01-08"], input="\n".join(lines), text=True
+        [os.environ["PROGRAM"], command, "--today", "2027-01-08", *options],
+        input="\n".join(lines),
+        text=True,
     )
     print(f"{command}: {len(lines)} messages in {time.monotonic() - started:.1f} s")
     return output
@@ -55,3 +59,20 @@ assert run("history", lines + lines[:1000]) == histories
 assert run("compare", lines) == (
     f"Ordinary flights: {len(lines) // 4} the same, 0 different. Other journeys, not compared: 0.\n"
 )
+
+moment = datetime(2026, 12, 30, 12, tzinfo=timezone.utc)
+landed = [flight for own in fleet for flight in own if flight.landed <= moment]
+title, _, *rows = run("board", lines, "--at", f"{moment:%FT%R}").splitlines()
+board = {cells[0]: cells for cells in (re.split("  +", row) for row in rows)}
+assert len(rows) == AIRCRAFT and title.startswith(f"Fleet at {moment:%F %R}: {AIRCRAFT} aircraft")
+
+for flights in fleet:
+    last = [flight for flight in flights if flight.left_gate <= moment][-1]
+    _, name, flown, due, _, location = board[last.aircraft]
+    that_day = [f for f in flights if f.landed <= moment and f.landed.date() == moment.date()]
+    assert (name, int(flown)) == (last.name, sum(flight.minutes_flown for flight in that_day))
+    assert location.startswith("airborne") == (last.took_off <= moment < last.landed)
+    if location.startswith("airborne"):
+        alike = [f for f in landed if (f.origin, f.destination) == (last.origin, last.destination)]
+        usual = statistics.median_high(flight.minutes_flown for flight in alike)
+        assert due == f"{last.took_off + timedelta(minutes=usual):%F %R}"
