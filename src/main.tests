@@ -518,6 +518,15 @@ test "--at doesn't date the messages" with scenarios {
   })
 }
 
+test "a wrong --at is told the right form" with scenarios {
+  with_tool(() => {
+    expect run_command("board --at 14:30") == CommandResult {
+      exit_code: 2,
+      stderr: "movements: --at must be a date and a time in UTC, such as 2027-01-08T14:30 (see --help)\n",
+    }
+  })
+}
+
 test "--at is refused at 24:00, and by the other commands" with scenarios {
   with_tool(() => {
     command = each(

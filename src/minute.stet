@@ -8,7 +8,7 @@ pub Minute is Shown {
 }
 
 pub Minute is FromText {
-  misfit = "a date and a time in UTC, such as 2027-01-08T14:30"
+  misfit = "must be a date and a time in UTC, such as 2027-01-08T14:30"
 
   fn read(text: Str) -> Minute? {
     (date, some(clock)) = text.cut('T') else return none
