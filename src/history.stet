@@ -168,8 +168,21 @@ fn is_jump(from: Event, to: Event) -> Bool {
 
 // Returns the number of the first movement whose believed time is after the moment.
 pub fn History.first_to_come(self, moment: Moment) -> Number? {
+  claim every number: Number {
+    is_to_come(number, result) == is_still_to_come(number, @journeys, moment)
+  }
+
+  proof journeys_keep_number_order(@journeys)
   trip = try @journeys.first_where(each => each.events.any(event => event.is_after(moment)))
-  trip.events.first_where(event => event.is_after(moment))?.entry.number
+  first = try trip.events.first_where(event => event.is_after(moment))
+  prove movements_of(@journeys).has(first)
+  prove every other in @journeys {
+    every event in other.events {
+      if event.is_after(moment) { first.entry.number <= event.entry.number }
+    }
+  }
+
+  first.entry.number
 }
 
 // That movement and all higher numbers are still to come.
@@ -217,7 +230,7 @@ fn locate(journeys: [Journey], first_to_come: Number?, is_skipped: fn(Event) -> 
       and place.unless == if place.event == last { none } else { some(last.entry.number) }
   }
 
-  proof journeys_keep_number_order(journeys)
+  proof filter_keeps_number_order(journeys, first_to_come)
   last = try last_movement(journeys, event => not is_to_come(event.entry.number, first_to_come))
   last_number = last.event.entry.number
   chosen = last_movement(
@@ -229,12 +242,32 @@ fn locate(journeys: [Journey], first_to_come: Number?, is_skipped: fn(Event) -> 
 }
 
 fn last_movement(journeys: [Journey], is_wanted: fn(Event) -> Bool) -> Location? {
-  trip = try journeys.last_where(each => each.events.any(is_wanted))
-  Location {
-    event: try trip.events.last_where(is_wanted),
-    bound_for: trip.bound_for(),
-    unless: none,
+  spec events = movements_of(journeys)
+  proved require are_numbered_upward(events)
+  claim (result is none) == every event in events { not is_wanted(event) }
+  claim if result is some(place) {
+    events.has(place.event)
+      and is_wanted(place.event)
+      and has_own_plan(place, journeys)
+      and every event in events {
+        if is_wanted(event) { event.entry.number <= place.event.entry.number }
+      }
   }
+
+  proof journeys_keep_number_order(journeys)
+  trip = try journeys.last_where(each => each.events.any(is_wanted))
+  chosen = try trip.events.last_where(is_wanted)
+  prove every event in trip.events {
+    if is_wanted(event) { event.entry.number <= chosen.entry.number }
+  }
+
+  prove every other in journeys {
+    every event in other.events {
+      if is_wanted(event) { event.entry.number <= chosen.entry.number }
+    }
+  }
+
+  Location { event: chosen, bound_for: trip.bound_for(), unless: none }
 }
 
 // A number that's garbled upward leaves a gap before it, and puts its time out of order.

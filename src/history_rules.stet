@@ -57,6 +57,13 @@ spec fn follows_two_missing(number: Int, received: [Message]) -> Bool {
   number > 2 and is_missing(received, number - 1) and is_missing(received, number - 2)
 }
 
+// A movement with this number, or a lower one, has a believed time after the moment.
+pub spec fn is_still_to_come(number: Int, journeys: [Journey], moment: Moment) -> Bool {
+  any event in movements_of(journeys) {
+    event.entry.number <= number and event.time is some(at) and at > moment
+  }
+}
+
 spec fn movements_before(journeys: [Journey], limit: Number?) -> [Event] {
   first = limit else return movements_of(journeys)
   movements_of(journeys).filter(event => event.entry.number < first)
@@ -102,6 +109,15 @@ proof fn journeys_keep_number_order(journeys: [Journey]) {
   claim if journeys.last() is some(trip) { movements_of(journeys).last() == trip.events.last() }
 
   if journeys.size > 0 { journeys_keep_number_order(journeys[..journeys.size - 1]) }
+}
+
+proof fn filter_keeps_number_order(journeys: [Journey], limit: Number?) {
+  require are_numbered_upward(movements_of(journeys))
+  claim are_numbered_upward(movements_before(journeys, limit))
+  claim every event: Event {
+    movements_before(journeys, limit).has(event)
+      == (movements_of(journeys).has(event) and not is_to_come(event.entry.number, limit))
+  }
 }
 
 // The history was made from all of its aircraft's messages, and no others.
