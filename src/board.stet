@@ -1,7 +1,9 @@
 // Shows where the whole fleet is at one moment, and what needs chasing.
-import time
-import ./history { History, Location, Problem, is_to_come }
-import ./journey { Journey, longest_flight }
+part board_rules
+
+import time { date_of, epoch_day }
+import ./history { History, Location, Problem, is_still_to_come, is_to_come }
+import ./journey { Journey, longest_flight, minutes_in_air, movements_of }
 import ./message { Number }
 import ./usual { Route }
 
@@ -32,11 +34,25 @@ pub table Alert | text: Str {
 }
 
 pub fn rows(fleet: [History], moment: Moment) -> List<Row> {
+  // Each aircraft has its row, and there are no others.
+  claim result.size == fleet.size
+  claim every found in fleet {
+    result.has(row(found, usual.minutes_by_route(fleet, moment), moment))
+  }
+
+  // They're in order of alert, and then of aircraft, as the histories are.
+  claim if fleet.strictly_sorted((a, b) => a.aircraft < b.aircraft) {
+    result.strictly_sorted((a, b) => is_above(a, b))
+  }
+
   usual_minutes = usual.minutes_by_route(fleet, moment)
   fleet.map(found => row(found, usual_minutes, moment)).sorted_by(shown => Int(shown.alert))
 }
 
 fn row(found: History, usual_minutes: Map<Route, Int>, moment: Moment) -> Row {
+  claim result.location == found.location(found.first_to_come(moment))
+  claim shows(result, found, usual_minutes, moment)
+
   first_to_come = found.first_to_come(moment)
   location = found.location(first_to_come)
   due = next_due(location, usual_minutes)
@@ -51,6 +67,8 @@ fn row(found: History, usual_minutes: Map<Route, Int>, moment: Moment) -> Row {
 }
 
 fn next_due(location: Location?, usual_minutes: Map<Route, Int>) -> Due {
+  claim is_due(result, location, usual_minutes)
+
   place = location else return :nothing
   wait = match place.event.stage() {
     :parked => return :nothing
@@ -74,9 +92,15 @@ fn alert(location: Location?, due: Due, moment: Moment) -> Alert {
 }
 
 fn flown(journeys: [Journey], location: Location?, moment: Moment) -> Flown {
+  claim result.minutes == minutes_landed(journeys, moment)
+  claim result.may_be_more == has_unknown_minutes(journeys, location, moment)
+
   midnight = time.date(moment).start_of_day()
   var minutes = 0, may_be_more = false
-  for trip in journeys {
+  for at, trip in journeys {
+    invariant minutes == minutes_landed(journeys[..at], moment)
+    invariant may_be_more == has_unknown_minutes(journeys[..at], location, moment)
+
     if trip.minutes_flown() is some(known) {
       if is_between(trip.time(:landed), midnight, moment) { minutes += known }
     } else if trip.events.any(event => is_between(event.time, midnight, moment)) {
@@ -97,6 +121,13 @@ fn is_under_way(trip: Journey, location: Location?) -> Bool {
 }
 
 fn current_warnings(found: History, first_to_come: Number?, moment: Moment) -> List<Problem> {
+  proved require every number: Number {
+    is_to_come(number, first_to_come) == is_still_to_come(number, found.journeys, moment)
+  }
+
+  claim result == found.problems.filter(problem => is_current(problem, found.journeys, moment))
+
+  proof history.journeys_keep_number_order(found.journeys)
   old_trip =
     found.journeys.last_where(trip => trip.last().time is some(at) and moment - at > warning_life)
   found.problems.filter(problem => {

@@ -87,14 +87,14 @@ spec fn entries_of(journeys: [Journey]) -> [Entry] {
   movements_of(journeys).map(event => event.entry)
 }
 
-spec fn are_numbered_upward(events: [Event]) -> Bool {
+pub spec fn are_numbered_upward(events: [Event]) -> Bool {
   every j in 0..events.size {
     every i in 0..j { events[i].entry.number < events[j].entry.number }
   }
 }
 
 // The order of the movements holds within each journey, and from one journey to another.
-proof fn journeys_keep_number_order(journeys: [Journey]) {
+pub proof fn journeys_keep_number_order(journeys: [Journey]) {
   require are_numbered_upward(movements_of(journeys))
   decreases journeys.size
   claim every trip in journeys { are_numbered_upward(trip.events) }
