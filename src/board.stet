@@ -1,10 +1,11 @@
 // Shows where the whole fleet is at one moment, and what needs chasing.
 part board_rules
 
-import time { date_of, epoch_day }
+import time { Date, date_of, epoch_day }
 import ./history { History, Location, Problem, is_still_to_come, is_to_come }
-import ./journey { Journey, longest_flight, minutes_in_air, movements_of }
+import ./journey { Journey, happen_between, longest_flight, minutes_in_air, movements_of }
 import ./message { Number }
+import ./timeline { keep_their_stamps }
 import ./usual { Route }
 
 const usual_taxi = 30m

@@ -22,9 +22,11 @@ spec fn is_above(a: Row, b: Row) -> Bool {
 
 // The time is believed, and is on the moment's date, up to and including the moment.
 spec fn is_then(believed: Moment?, moment: Moment) -> Bool {
-  believed is some(at)
-    and epoch_day(date_of(moment)) * 86_400_000_000 <= at.micros() <= moment.micros()
+  believed is some(at) and midnight_before(moment) <= at.micros() <= moment.micros()
 }
+
+// This is in microseconds.
+spec fn midnight_before(moment: Moment) -> Int { epoch_day(date_of(moment)) * 86_400_000_000 }
 
 spec fn lands_then(trip: Journey, moment: Moment) -> Bool {
   any event in trip.events {
@@ -96,4 +98,64 @@ pub proof fn location_catches_up(found: History, usual_minutes: Map<Route, Int>,
   }
 
   claim row(found, usual_minutes, moment).location == found.location()
+}
+
+// An aircraft's minutes at 23:59, added over all days, are its total in history.
+pub proof fn days_add_up(found: History, today: Date, ends: [Moment]) {
+  require keep_their_stamps(movements_of(found.journeys), today)  // This is true of every history.
+  require ends.size > 0, end_days_in_a_row(ends)
+  require happen_between(
+    movements_of(found.journeys),
+    date_of(ends[0]).start_of_day(),
+    ends[ends.size - 1],
+  )
+  claim ends.sum(end => minutes_landed(found.journeys, end)) == found.minutes_flown()
+
+  days_add_up_so_far(found.journeys, ends)
+  sum_same(
+    found.journeys,
+    trip => minutes_by(trip, ends[ends.size - 1].micros()),
+    trip => minutes_in_air(trip.events),
+  )
+}
+
+// Each is 23:59, a day after the one before.
+spec fn end_days_in_a_row(ends: [Moment]) -> Bool {
+  every at, end in ends {
+    end.micros() == midnight_before(end) + 1_439 * 60_000_000
+      and (at == 0 or end.micros() == ends[at - 1].micros() + 86_400_000_000)
+  }
+}
+
+// The journey's minutes, if it had landed by this many microseconds.
+spec fn minutes_by(trip: Journey, limit: Int) -> Int {
+  has_landed = any event in trip.events {
+    event.entry.movement.stage is :landed and event.time is some(at) and at.micros() <= limit
+  }
+
+  if has_landed { minutes_in_air(trip.events) } else { 0 }
+}
+
+proof fn days_add_up_so_far(journeys: [Journey], ends: [Moment]) {
+  require ends.size > 0, end_days_in_a_row(ends)
+  require every trip in journeys {
+    every event in trip.events {
+      if event.time is some(at) {
+        at.micros() >= midnight_before(ends[0]) and at.micros() % 60_000_000 == 0
+      }
+    }
+  }
+
+  decreases ends.size
+
+  spec last = ends[ends.size - 1]
+  claim ends.sum(end => minutes_landed(journeys, end))
+    == journeys.sum(trip => minutes_by(trip, last.micros()))
+
+  if ends.size > 1 { days_add_up_so_far(journeys, ends[..ends.size - 1]) }
+  prove every trip in journeys {
+    minutes_by(trip, last.micros())
+      == minutes_by(trip, last.micros() - 86_400_000_000)
+        + if lands_then(trip, last) { minutes_in_air(trip.events) } else { 0 }
+  }
 }
