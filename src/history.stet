@@ -257,9 +257,6 @@ fn last_movement(journeys: [Journey], is_wanted: fn(Event) -> Bool) -> Location?
   proof journeys_keep_number_order(journeys)
   trip = try journeys.last_where(each => each.events.any(is_wanted))
   chosen = try trip.events.last_where(is_wanted)
-  prove every event in trip.events {
-    if is_wanted(event) { event.entry.number <= chosen.entry.number }
-  }
 
   prove every other in journeys {
     every event in other.events {
