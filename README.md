@@ -2,8 +2,8 @@
 
 Reads the terse messages that aircraft send as they leave the gate, take off, land and park. It
 shows each aircraft's actual journeys, minutes flown, location and missing messages, through gate
-returns, diversions and late corrections. It replaces the reader in legacy/mvt.py, which assumes
-that every flight goes as planned.
+returns, diversions and late corrections, and a board of who is overdue. It replaces the reader in
+legacy/mvt.py, which assumes that every flight goes as planned.
 
 ## Running it
 Build it with `stet build`, which needs Python 3.11 or later and a C compiler. That writes tmp/main,
@@ -38,8 +38,8 @@ and took at most 24 hours from gate to gate.
     $ tmp/main compare examples/new-year.log --today 2027-01-01
     Ordinary flights: 1 the same, 0 different. Other journeys, not compared: 4.
 
-With no file, both read standard input. Messages have no month, so dates are worked back from
-`--today`, which defaults to the date in UTC. For an old log, give the date on which it ends.
+With no file, each command reads standard input. Messages have no month, so dates are worked back
+from `--today`, which defaults to the date in UTC. For an old log, give the date on which it ends.
 
 | Exit code | Meaning |
 |-|-|
@@ -47,6 +47,37 @@ With no file, both read standard input. Messages have no month, so dates are wor
 | 1 | The readers differ, or a line couldn't be read. Such a line is named on standard error and left out |
 | 2 | A wrong option, or input that can't be opened or dated |
 | 3 | The output is incomplete |
+
+## The board
+`board` shows where every aircraft is at one moment, and what needs chasing.
+
+    $ tmp/main board examples/overdue.log --today 2027-01-08 --at 2027-01-08T14:30
+    Fleet at 2027-01-08 14:30: 2 aircraft, 1 overdue
+    aircraft  flight  flown  due               alert    location
+    G-EUPB    BA306       0  2027-01-08 13:50  overdue  airborne from LHR for CDG since 2027-01-08 13:00
+    G-EUPA    BA305    50+?  -                 -        parked at LHR since 2027-01-08 11:20
+
+    G-EUPA missing: #7
+    G-EUPA unreported: ON of BA305 (see #5)
+
+`--at` gives the moment in UTC, in just that form. It defaults to 23:59 on `--today` if that's given,
+and otherwise to the current minute. It doesn't date the messages, so it may be after `--today`, and
+an old log needs `--today` too.
+
+- `location` is what history's heading would say, without the movements that are still to come.
+- `flown` adds up the flights that have landed so far on the moment's date, each whole. `+?` means
+  that a journey that day has unknown minutes, besides one that's shown taxiing out or airborne.
+- `due` is an estimate of the next movement, and not a schedule. It's 30 minutes after taxiing began,
+  or the fleet's median flying time on that route after takeoff. It's `?` if the location's time is
+  doubted, if a flight has no plan, or if no flight has yet been timed on that route as planned. It's
+  `-` for an aircraft that's parked or has no location.
+- `alert` is `overdue` over 30 minutes after `due`, or after over 24 hours in the air. It's `check` if
+  the location's time is doubted, however long ago that may have been. Those rows come first.
+- History's warnings follow, except those that are still to come, and those up to the last movement of
+  a journey, if that was over 24 hours before the moment. `history` still lists them all.
+
+The board is made from the whole log. So a past moment is shown with corrections and warnings that
+came later, and isn't what a controller would have seen at the time.
 
 ## The messages
 There's one on each line, in any order. It starts with the aircraft and a number. Each aircraft
@@ -83,13 +114,16 @@ NOTES.md has the other rules for messages that contradict each other.
   wrong day can date them a month late, if it's in a gate return with weeks of rest on both sides.
 - `compare` doesn't check the month. The old reader only looks back one month, so it's told the date
   on which each flight parked, and a flight that's dated a month early counts as the same.
+- The board has the same dates. An aircraft that's been silent for a month can look recent, or its
+  last movements can seem still to come, and then it may not be shown as overdue.
+- A `due` after the year 9999 is printed as that year's last minute.
 - A COR that names a lost correction is taken for a movement, since nothing says that it isn't one.
 - A log must hold whole lines. A last line with no newline is read as whole, so `CNL 12` cut to
   `CNL 1` withdraws the wrong message.
 
 ## What's proved
-The proofs start from the messages, once they're parsed, and end at the histories, before they're
-printed. They hold for every run that produces a history.
+The proofs start from the messages, once they're parsed, and end at the histories and the board's
+rows, before they're printed. They hold for every run that produces a history.
 
 **Movements and corrections**
 - Each aircraft that sent anything has one history, made from all of its messages and no others.
@@ -134,6 +168,19 @@ printed. They hold for every run that produces a history.
   correction stands in for it. The numbers listed as disputed and as not applied are exact too.
 - A change of airport between journeys is listed, unless a takeoff is before it or a landing after it.
 
+**The board**
+- Each aircraft has one row. Overdue rows come first, then `check`, then the rest, each in history's
+  order.
+- Its location follows the rules above, among just the movements that aren't still to come. Once the
+  moment reaches the aircraft's last believed time, it's the location that history has.
+- `flown`, `+?`, `due` and `alert` follow the rules in "The board" and NOTES.md, and so does each
+  route's usual time.
+- An aircraft's `flown` at 23:59, added over all days, is its total in history.
+- An aircraft whose location has it airborne for over 24 hours, or taxiing for over an hour, is always
+  overdue, and a parked one never is. That needs the location's time to be believed.
+- The warnings are history's, in order, without just those that are old or still to come. Which number
+  each is judged by is only tested.
+
 **The comparison**
 - Just the ordinary flights qualify for `compare`, with the times, airports and minutes that the
   history has. The line that's kept for each number was received, and is the same in any arrival
@@ -146,6 +193,8 @@ Besides those:
 - Printing, the other outcomes, which of OUT, OFF, ON and IN are called unreported, the order of the
   warnings, and that a journey's length is doubted only once. A test reads the printed table back,
   and compares it with the history.
+- Reading `--at` and choosing its default, and printing the board, with its `flight` column and its
+  count of overdue aircraft. A test compares the printed board with a plain model's, on untidy logs.
 - The Python module, and agreement with it.
 
 The tests fly made-up aircraft, spoil, lose and shuffle their messages, and compare the history with
