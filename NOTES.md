@@ -1,5 +1,10 @@
 # Notes
 
+## Open question
+- Of repeats, is the one with the earliest time the right one to use? The ticket asks for "the one that
+  came first". If that means first in the log, it breaks rule 3, which is SPEC.md's. So the earliest
+  time is used, wherever it is in the log. The two differ only if a later time arrives first.
+
 ## Rules that must always hold
 1. An aircraft is never shown on two journeys at once.
 2. Returning to the gate without taking off adds no flying time.
@@ -15,8 +20,13 @@
 10. An aircraft's `flown` on the board at 23:59, added over all days, is its total in history.
 11. An aircraft whose location has it airborne for over 24 hours, or taxiing for over an hour, is
     always overdue.
+12. Every movement's time that's shown is one that its aircraft sent for that movement, and never a
+    blend of two.
+13. Versions of a number that differ in anything but the hour and minute, or by more than 5 minutes,
+    are never settled without a correction.
 
 ## Other rules that a user would notice
+- Of repeats, the earliest is used even if its time is then doubted, and a later one's wouldn't be.
 - The latest correction is the one with the highest number. A COR can restore a canceled movement.
 - COR and CNL name the original movement. One that names another correction is reported, not applied.
 - So a number whose versions are all corrections stays disputed. A new correction of the original
