@@ -19,7 +19,7 @@ pub fn compare(fleet: [History], originals: Lines) -> Comparison {
       }
 
       received = trip.events.map(
-        event => originals.get(found.aircraft, event.entry.number)
+        event => originals.get(found.aircraft, event.entry.number, event.entry.movement.stamp)
           else panic("every message has its line")
       )
       if difference(ours, received) is some(text) {

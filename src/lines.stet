@@ -1,10 +1,11 @@
-// Each message as it was received, by aircraft and number. The old reader gets these, so that a
-// mistake in the new parser can't reach both sides.
-import ./message { Message, Number }
+// Each message as it was received, by aircraft, number and time. The old reader gets these, so that
+// a mistake in the new parser can't reach both sides.
+import ./message { Message, Number, Stamp }
 
-type Id = (Text, Number)
+// The stamp tells apart the repeats of a movement. A COR or a CNL is kept without one.
+type Id = (Text, Number, Stamp?)
 
-// If a number came in several spellings, this keeps the one that sorts first. Keeping the first or
+// If a message came in several spellings, this keeps the one that sorts first. Keeping the first or
 // the last to arrive would let arrival order decide what the old reader gets.
 pub type Lines {
   kept: Map<Id, Text> = Map(),
@@ -16,18 +17,28 @@ pub type Lines {
 pub fn Lines.new() -> Lines { Lines {} }
 
 pub fn Lines.add(edit self, sent: Message, line: Str) {
-  claim @offered == old @offered + [((sent.aircraft, sent.number), line)]
+  spec own_stamp = if sent.content is :report(movement) { some(movement.stamp) } else { none }
+  claim @offered == old @offered + [((sent.aircraft, sent.number, own_stamp), line)]
 
-  edit kept = @kept.get_or_insert((sent.aircraft, sent.number), line)
+  stamp = if sent.content is :report(movement) { some(movement.stamp) } else { none }
+  edit kept = @kept.get_or_insert((sent.aircraft, sent.number, stamp), line)
   if line < kept { kept = line }
-  @offered = proof_only(@offered + [((sent.aircraft, sent.number), line)])
+  @offered = proof_only(@offered + [((sent.aircraft, sent.number, stamp), line)])
 }
 
-pub fn Lines.get(self, aircraft: Str, number: Number) -> Text? { @kept.get((aircraft, number)) }
+pub fn Lines.get(self, aircraft: Str, number: Number, stamp: Stamp?) -> Text? {
+  @kept.get((aircraft, number, stamp))
+}
 
-// The same set of lines leaves the same line under each number, in any order and with any repeats.
-pub proof fn arrival_order_is_ignored(a: Lines, b: Lines, aircraft: Text, number: Number) {
+// The same set of lines leaves the same line for each message, in any order and with any copies.
+pub proof fn arrival_order_is_ignored(
+  a: Lines,
+  b: Lines,
+  aircraft: Text,
+  number: Number,
+  stamp: Stamp?,
+) {
   require every offer in a.offered { b.offered.has(offer) }
   require every offer in b.offered { a.offered.has(offer) }
-  claim a.get(aircraft, number) == b.get(aircraft, number)
+  claim a.get(aircraft, number, stamp) == b.get(aircraft, number, stamp)
 }
