@@ -8,6 +8,8 @@ import ./standing {
   is_undisputed, is_usable, lost_between,
 }
 
+const max_repeat_minutes = 5
+
 // A movement as it stands after corrections.
 pub data Entry {
   number: Number,
@@ -21,7 +23,7 @@ pub data Span { first: Number, last: Number }
 pub data Ledger {
   entries: List<Entry>,
   missing: List<Span>,
-  disputed: List<Number>,     // Different messages came with each of these, and none is used.
+  disputed: List<Number>,     // Each came in versions that aren't repeats, and none is used.
   misdirected: List<Number>,  // These corrections name another correction, so they aren't used.
 }
 
@@ -41,7 +43,7 @@ pub fn settle(messages: [Message]) -> Ledger {
   }
 
   versions = messages.chunks_by(sent => sent.number)
-  undisputed = versions.filter(group => group.size == 1).map(group => group[0])
+  undisputed = versions.filter_map(version_to_use)
   proof lone_versions_are_undisputed(messages, undisputed)
 
   corrections = correction_numbers(messages)
@@ -70,6 +72,24 @@ pub fn settle(messages: [Message]) -> Ledger {
   proof misdirections_are_found(messages, undisputed, corrections, misdirected)
 
   Ledger { entries: standing_entries, missing, disputed, misdirected }
+}
+
+// Takes the versions of one number, and returns the only one, or the earliest if they're repeats.
+// Using the first to arrive would let arrival order decide the history.
+fn version_to_use(versions: [Message]) -> Message? {
+  if versions is [only] { return only }
+
+  // A message has at most five later repeats, so each `all` ends soon, however many versions came.
+  versions.first_where(first => versions.all(other => other == first or repeats(other, first)))
+}
+
+// Both report the same movement on the same day, and `later` is stamped a few minutes afterward.
+fn repeats(later: Message, earlier: Message) -> Bool {
+  (:report(again), :report(first)) = (later.content, earlier.content) else return false
+  minutes = (again.stamp.hour - first.stamp.hour) * 60 + again.stamp.minute - first.stamp.minute
+  again.stamp.day == first.stamp.day
+    and 0 < minutes <= max_repeat_minutes
+    and Movement { ..again, stamp: first.stamp } == first
 }
 
 fn ascending(numbers: Set<Number>) -> List<Number> {

@@ -38,6 +38,27 @@ test "two versions of a number are both set aside, until a correction settles it
   expect closed.airports() == ["LHR", "ORY"] and closed.disputed.is_empty()
 }
 
+test "of repeats, the one with the earliest time is used, though it arrived last" {
+  again = each("2 ON U21 081001 CDG", "2 ON U21 081005 CDG")
+  expect settled([off, again, "2 ON U21 081003 CDG", on]) == settled([off, on])
+}
+
+test "versions stay disputed if any two differ in more than a few minutes, though some are close" {
+  rival = each(
+    "2 ON U21 081006 CDG",
+    "2 ON U21 080957 CDG",
+    "2 ON U21 081101 CDG",
+    "2 ON U21 091001 CDG",
+    "2 IN U21 081001 CDG",
+    "2 ON U22 081001 CDG",
+    "2 ON U21 081001 ORY",
+    "2 COR 1 ON U21 081001 CDG",
+    "2 CNL 1",
+  )
+  ledger = settled([off, on, "2 ON U21 081003 CDG", rival])
+  expect ledger.airports() == ["LHR"] and ledger.disputed == [2]
+}
+
 test "a disputed correction isn't applied" {
   ledger = settled([off, on, "3 CNL 2", "3 CNL 1"])
   expect ledger.airports() == ["LHR", "CDG"] and ledger.disputed == [3]

@@ -321,7 +321,7 @@ test "each other problem is explained" with scenarios {
     lines = [
       "3 ON U21 080955 CDG",
       "4 IN U21 081005 CDG",
-      "4 IN U21 081006 CDG",
+      "4 IN U21 081011 CDG",
       "5 OUT U22 081200 ORY LHR",
       "6 COR 5 OUT U22 081200 AMS LHR",
       "7 CNL 6",
@@ -438,7 +438,7 @@ test "the old reader gets the same lines, however repeats are spelled and ordere
 test "a flight with clashing lines isn't compared, even once that's settled" (seed: u64)
     with scenarios {
   with_tool(() => {
-    rival = each("N12 3 ON U21 080954 CDG", "N12 3 ON U21 080956 CDG", "N12 3 CNL 1")
+    rival = each("N12 3 ON U21 080949 CDG", "N12 3 ON U21 081001 CDG", "N12 3 CNL 1")
     var received = flight + [rival]
     if each(false, true) { received.push("N12 5 COR 3 ON U21 080955 CDG") }
     expect compare_shuffled(received, seed) == CommandResult {
@@ -690,7 +690,7 @@ test "a past board leaves out what's still to come, but has later corrections" w
   })
 }
 
-test "the board shows strays, doubts, cancellations and disputes" with scenarios {
+test "the board shows strays, doubts, cancellations, repeats and disputes" with scenarios {
   with_tool(() => {
     log = """
       G-EUPA 1 OUT BA304 080800 LHR CDG
@@ -707,6 +707,25 @@ test "the board shows strays, doubts, cancellations and disputes" with scenarios
       """
 
     expect output_of("board", log) == """
+      Fleet at 2027-01-08 23:59: 4 aircraft, 0 overdue
+      aircraft  flight  flown  due  alert  location
+      N1        UA1         0  ?    check  airborne from ORD for EWR
+      G-EUPA    BA304     0+?  -    -      parked at CDG since 2027-01-08 09:10, unless #200 is right
+      N2        -           0  -    -      location unknown
+      N3        UA3         0  ?    -      airborne from ORD for EWR since 2027-01-08 22:10
+
+      N1 doubted: #1 says 080800, which is out of order
+      N1 doubted: #2 says 080710, which is out of order
+      G-EUPA missing: #2
+      G-EUPA missing: #5 to #199
+      G-EUPA unreported: OFF of BA304 (see #1)
+      G-EUPA unreported: how it got from CDG (#4) to LHR (#200)
+      G-EUPA unreported: OUT of BA304 (see #200)
+      G-EUPA doubted: #200 says 080810, which is out of order
+
+      """
+
+    expect output_of("board", log.replace("082211", "082216")) == """
       Fleet at 2027-01-08 23:59: 4 aircraft, 1 overdue
       aircraft  flight  flown  due               alert    location
       N3        UA3         0  2027-01-08 22:30  overdue  taxiing out at ORD for EWR since 2027-01-08 22:00
@@ -754,5 +773,183 @@ test "a warning is left out once its journey has been over for more than 24 hour
       N2 unreported: ON of UA3 (see #1)
 
       """
+  })
+}
+
+// Expects the same answer from the log as it is, and with its lines arriving backward.
+fn output_either_way(command: Str, log: Str) -> Text {
+  output = output_of(command, log)
+  expect output_of(command, log.lines().reversed().join("\n")) == output
+  output
+}
+
+test "a landing that's sent again with a fresh time keeps its first time" with scenarios {
+  with_tool(() => {
+    log = """
+      G-EUPA 1 OUT BA304 080730 LHR CDG
+      G-EUPA 2 OFF BA304 080745 LHR
+      G-EUPA 3 ON BA304 080840 CDG
+      G-EUPA 3 ON BA304 080842 CDG
+      G-EUPA 4 IN BA304 080848 CDG
+      """
+
+    expect output_either_way("history", log) == """
+      G-EUPA: parked at CDG since 2027-01-08 08:48
+        date        flight  from  plan  to   out    off    on     in     flown  outcome
+        2027-01-08  BA304   LHR   CDG   CDG  07:30  07:45  08:40  08:48     55  as planned
+        55 minutes flown
+
+      """
+  })
+}
+
+test "repeats may span an hour's end, but not more than 5 minutes" with scenarios {
+  with_tool(() => {
+    log = """
+      G-EUPA 1 OUT BA304 080730 LHR CDG
+      G-EUPA 2 OFF BA304 080758 LHR
+      G-EUPA 2 OFF BA304 080800 LHR
+      G-EUPA 2 OFF BA304 080803 LHR
+      G-EUPA 3 ON BA304 080850 CDG
+      G-EUPA 4 IN BA304 080858 CDG
+      G-EUPB 1 OUT BA306 080730 LHR CDG
+      G-EUPB 2 OFF BA306 080758 LHR
+      G-EUPB 2 OFF BA306 080801 LHR
+      G-EUPB 2 OFF BA306 080804 LHR
+      G-EUPB 3 ON BA306 080850 CDG
+      G-EUPB 4 IN BA306 080858 CDG
+      """
+
+    expect output_either_way("history", log) == """
+      G-EUPA: parked at CDG since 2027-01-08 08:58
+        date        flight  from  plan  to   out    off    on     in     flown  outcome
+        2027-01-08  BA304   LHR   CDG   CDG  07:30  07:58  08:50  08:58     52  as planned
+        52 minutes flown
+
+      G-EUPB: parked at CDG since 2027-01-08 08:58
+        date        flight  from  plan  to   out    off  on     in     flown  outcome
+        2027-01-08  BA306   LHR   CDG   CDG  07:30  -    08:50  08:58      ?  as planned
+        0 minutes flown, not counting 1 journey marked ?
+        disputed: #2 came in different versions, so none is used
+        unreported: OFF of BA306 (see #1)
+
+      """
+  })
+}
+
+test "versions with other airports, or on either side of midnight, stay disputed" with scenarios {
+  with_tool(() => {
+    log = """
+      G-EUPA 1 OUT BA304 080730 LHR CDG
+      G-EUPA 1 OUT BA304 080731 LHR ORY
+      G-EUPA 2 OFF BA304 080745 LHR
+      G-EUPA 3 ON BA304 080840 CDG
+      G-EUPA 3 ON BA304 080841 CDG
+      G-EUPA 3 ON BA304 080841 ORY
+      G-EUPB 1 OUT BA306 072345 LHR CDG
+      G-EUPB 2 OFF BA306 072359 LHR
+      G-EUPB 2 OFF BA306 080001 LHR
+      G-EUPB 3 ON BA306 080050 CDG
+      G-EUPB 4 IN BA306 080058 CDG
+      G-EUPB 4 IN BA306 080100 CDG
+      """
+
+    expect output_either_way("history", log) == """
+      G-EUPA: airborne from LHR since 2027-01-08 07:45
+        date        flight  from  plan  to  out  off    on  in  flown  outcome
+        2027-01-08  BA304   LHR   -     -   -    07:45  -   -       ?  no arrival reported
+        0 minutes flown, not counting 1 journey marked ?
+        disputed: #1 came in different versions, so none is used
+        disputed: #3 came in different versions, so none is used
+        unreported: OUT of BA304 (see #2)
+
+      G-EUPB: parked at CDG since 2027-01-08 00:58
+        date        flight  from  plan  to   out    off  on       in       flown  outcome
+        2027-01-07  BA306   LHR   CDG   CDG  23:45  -    00:50+1  00:58+1      ?  as planned
+        0 minutes flown, not counting 1 journey marked ?
+        disputed: #2 came in different versions, so none is used
+        unreported: OFF of BA306 (see #1)
+
+      """
+  })
+}
+
+test "repeats can be corrected or canceled, but a COR with two times is disputed" with scenarios {
+  with_tool(() => {
+    log = """
+      G-EUPA 1 OUT BA304 080730 LHR CDG
+      G-EUPA 2 OFF BA304 080745 LHR
+      G-EUPA 2 OFF BA304 080746 LHR
+      G-EUPA 3 ON BA304 080840 CDG
+      G-EUPA 3 ON BA304 080842 CDG
+      G-EUPA 4 IN BA304 080848 CDG
+      G-EUPA 4 IN BA304 080849 CDG
+      G-EUPA 5 COR 3 ON BA304 080843 CDG
+      G-EUPA 6 CNL 4
+      G-EUPA 7 COR 2 OFF BA304 080747 LHR
+      G-EUPA 7 COR 2 OFF BA304 080748 LHR
+      """
+
+    expect output_either_way("history", log) == """
+      G-EUPA: taxiing in at CDG since 2027-01-08 08:43
+        date        flight  from  plan  to   out    off    on     in  flown  outcome
+        2027-01-08  BA304   LHR   CDG   CDG  07:30  07:45  08:43  -      58  as planned, corrected by #5
+        58 minutes flown
+        disputed: #7 came in different versions, so none is used
+
+      """
+  })
+}
+
+test "an aircraft whose landing was sent again isn't overdue" with scenarios {
+  with_tool(() => {
+    log = """
+      G-EUPA 1 OUT BA304 080730 LHR CDG
+      G-EUPA 2 OFF BA304 080745 LHR
+      G-EUPA 3 ON BA304 080835 CDG
+      G-EUPA 4 IN BA304 080843 CDG
+      G-EUPB 1 OUT BA306 080930 LHR CDG
+      G-EUPB 2 OFF BA306 080945 LHR
+      G-EUPB 3 ON BA306 081040 CDG
+      G-EUPB 3 ON BA306 081042 CDG
+      G-EUPB 4 IN BA306 081050 CDG
+      G-EUPB 4 IN BA306 081051 CDG
+      """
+
+    expect output_either_way("board --at 2027-01-08T11:10", log) == """
+      Fleet at 2027-01-08 11:10: 2 aircraft, 0 overdue
+      aircraft  flight  flown  due  alert  location
+      G-EUPA    BA304      50  -    -      parked at CDG since 2027-01-08 08:43
+      G-EUPB    BA306      55  -    -      parked at CDG since 2027-01-08 10:50
+
+      """
+  })
+}
+
+test "a flight with repeats is ordinary" with scenarios {
+  with_tool(() => {
+    log = """
+      G-EUPA 1 OUT BA304 080730 LHR CDG
+      G-EUPA 1 OUT BA304 080733 LHR CDG
+      G-EUPA 2 OFF BA304 080745 LHR
+      G-EUPA 3 ON BA304 080840 CDG
+      G-EUPA 3 ON BA304 080842 CDG
+      G-EUPA 4 IN BA304 080848 CDG
+      """
+
+    expect output_either_way("compare", log)
+      == "Ordinary flights: 1 the same, 0 different. Other journeys, not compared: 0.\n"
+  })
+}
+
+test "the old reader gets the earliest repeat's line, though a later one's sorts first" (seed: u64)
+    with scenarios {
+  with_tool(() => {
+    again: List<Text> = ["N12 02 OFF U21 080901 LHR", "N12  3 ON U21 081000 CDG"]
+    expect compare_shuffled(flight + again, seed) == CommandResult {
+      stdout: "Ordinary flights: 1 the same, 0 different. Other journeys, not compared: 0.\n",
+    }
+
+    expect OldModule.read.calls[0].args.lines == flight
   })
 }

@@ -105,7 +105,7 @@ test "a movement isn't stray if either number before it is a CNL, disputed or ca
   other = each(7, 8)
   came: List<Text> = each(
     ["{other} CNL 3"],
-    ["{other} ON U21 080950 CDG", "{other} ON U21 080951 CDG"],
+    ["{other} ON U21 080950 CDG", "{other} ON U21 080956 CDG"],
     ["10 CNL {other}"],
   )
   expect heading_after_takeoff(came.map(line => line[..]) + ["9 IN U21 080800 CDG"])
