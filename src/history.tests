@@ -358,3 +358,59 @@ test "nonsense with clashing numbers prints the same in any order" (seed: u64) {
   rng.shuffle(edit arrivals)
   expect report.histories(of_fleet(arrivals, today)) == printed
 }
+
+// The ticket's rule for repeats, in its own words, on the words of the lines.
+fn are_repeats(versions: [Text]) -> Bool {
+  versions.all(a => versions.all(b => {
+    (one, other) = (a.words().list(), b.words().list())
+    one[0] is "OUT" | "OFF" | "ON" | "IN"
+      and one[..2] == other[..2]
+      and one[2][..2] == other[2][..2]
+      and one[3..] == other[3..]
+      and (minute_of_day(a) - minute_of_day(b)).abs() <= 5
+  }))
+}
+
+fn minute_of_day(movement: Str) -> Int {
+  stamp = movement.words().list()[2].to_int() else panic("not a time")
+  stamp / 100 % 100 * 60 + stamp % 100
+}
+
+test "repeats print as if only the earliest had come, and other versions as any dispute does" (
+  seed: u64,
+) {
+  var rng = random.new(seed), arrivals = List<Message>(), plain = List<Message>()
+
+  // The movements begin shortly before a midnight, so that some versions fall on either side of it.
+  var now = today.start_of_day() - 1m * rng.below(40)
+  for number in 1..=12 {
+    now += 1m * rng.below(12)
+    var versions = List<Text>()
+    for _ in 0..=rng.below(4) {
+      stage = Stage.all[(number + (if rng.below(20) == 0 { 0 } else { 3 })) % 4]
+      airport = if rng.below(20) == 0 { "AMS" } else { "LHR" }
+      plan = if stage is not :left_gate { "" } else if rng.below(8) == 0 { "AMS" } else { "LHR" }
+      var radio = World { now }
+      radio.send(rng.below(8), stage.code, "{airport} {plan}")
+      prefix = if number > 1 and rng.below(12) == 0 {
+        "COR {1 + rng.below(number - 1)} "
+      } else {
+        ""
+      }
+
+      versions.push_unique(prefix + radio.movements[0])
+    }
+
+    arrivals += versions.map(text => numbered(number, text))
+    if are_repeats(versions) {
+      plain.push(numbered(number, versions.sorted_by(text => minute_of_day(text))[0]))
+    } else if versions.all(text => text.starts_with("COR")) {
+      plain += versions.map(text => numbered(number, text))
+    } else {
+      plain += [numbered(number, "ON X8 150000 JFK"), numbered(number, "IN X9 201200 SYD")]
+    }
+  }
+
+  rng.shuffle(edit arrivals)
+  expect report.histories(of_fleet(arrivals, today)) == report.histories(of_fleet(plain, today))
+}

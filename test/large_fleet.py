@@ -1,5 +1,5 @@
 #!/usr/bin/env python3
-"""Runs a year of a fleet's messages, from the old writer and shuffled, through each command."""
+"""Runs a year of the old writer's messages, resent and shuffled, through each command."""
 
 import os
 import random
@@ -30,6 +30,14 @@ def year_of_flights(aircraft):
         origin = destination
 
 
+def sent_again(line):
+    """Stamps a movement up to 5 minutes later, within its own day."""
+    aircraft, number, code, name, stamp, *airports = line.split()
+    minute = min(int(stamp[2:4]) * 60 + int(stamp[4:]) + rng.randint(1, 5), 24 * 60 - 1)
+    fresh = f"{stamp[:2]}{minute // 60:02}{minute % 60:02}"
+    return " ".join([aircraft, number, code, name, fresh, *airports])
+
+
 def run(command, lines, *options):
     started = time.monotonic()
     output = subprocess.check_output(
@@ -54,10 +62,12 @@ for flights, history in zip(fleet, histories.split("\n\n"), strict=True):
     assert [row.split()[0] for row in rows] == [f"{flight.left_gate:%F}" for flight in flights]
     assert total == f"  {sum(flight.minutes_flown for flight in flights):,} minutes flown", total
 
+flight_count = len(lines) // 4
+lines += [sent_again(line) for line in rng.choices(lines, k=10_000)]
 rng.shuffle(lines)
 assert run("history", lines + lines[:1000]) == histories
 assert run("compare", lines) == (
-    f"Ordinary flights: {len(lines) // 4} the same, 0 different. Other journeys, not compared: 0.\n"
+    f"Ordinary flights: {flight_count} the same, 0 different. Other journeys, not compared: 0.\n"
 )
 
 moment = datetime(2026, 12, 30, 12, tzinfo=timezone.utc)
