@@ -4,8 +4,8 @@ part ledger_rules, ledger_proofs
 import ./message { Message, Movement, Number }
 import ./runs { pairwise }
 import ./standing {
-  has_come, is_a_correction, is_disputed, is_last_word, is_misdirected, is_missing, is_settled,
-  is_undisputed, is_usable, lost_between,
+  has_come, is_a_correction, is_disputed, is_last_word, is_later_repeat, is_misdirected, is_missing,
+  is_settled, is_undisputed, is_usable, lost_between,
 }
 
 const max_repeat_minutes = 5
@@ -44,7 +44,7 @@ pub fn settle(messages: [Message]) -> Ledger {
 
   versions = messages.chunks_by(sent => sent.number)
   undisputed = versions.filter_map(version_to_use)
-  proof lone_versions_are_undisputed(messages, undisputed)
+  proof used_versions_are_undisputed(messages, undisputed)
 
   corrections = correction_numbers(messages)
   usable = undisputed.filter(sent => not corrections.has(subject(sent)))
@@ -77,6 +77,11 @@ pub fn settle(messages: [Message]) -> Ledger {
 // Takes the versions of one number, and returns the only one, or the earliest if they're repeats.
 // Using the first to arrive would let arrival order decide the history.
 fn version_to_use(versions: [Message]) -> Message? {
+  claim if result is some(used) { versions.has(used) and stands_for_all(used, versions) }
+  claim every sent in versions {
+    if stands_for_all(sent, versions) { result == sent }
+  }
+
   if versions is [only] { return only }
 
   // A message has at most five later repeats, so each `all` ends soon, however many versions came.
@@ -85,6 +90,8 @@ fn version_to_use(versions: [Message]) -> Message? {
 
 // Both report the same movement on the same day, and `later` is stamped a few minutes afterward.
 fn repeats(later: Message, earlier: Message) -> Bool {
+  claim result == is_later_repeat(later, earlier)
+
   (:report(again), :report(first)) = (later.content, earlier.content) else return false
   minutes = (again.stamp.hour - first.stamp.hour) * 60 + again.stamp.minute - first.stamp.minute
   again.stamp.day == first.stamp.day

@@ -8,21 +8,22 @@ spec fn are_the_undisputed(undisputed: [Message], received: [Message]) -> Bool {
     })
 }
 
-proof fn lone_versions_are_undisputed(received: [Message], undisputed: [Message]) {
+spec fn stands_for_all(sent: Message, versions: [Message]) -> Bool {
+  every other in versions { other == sent or is_later_repeat(other, sent) }
+}
+
+proof fn used_versions_are_undisputed(received: [Message], undisputed: [Message]) {
   spec versions = received.chunks_by(sent => sent.number)
 
   require are_distinct_and_in_order(received)
-  require undisputed == versions.filter(group => group.size == 1).map(group => group[0])
+  require undisputed == versions.filter_map(version_to_use)
 
   claim are_the_undisputed(undisputed, received)
 
   runs.are_groups(received, sent => sent.number)
-  runs.keep_order(received, sent => sent.number, (a, b) => a != b)
   prove every group in versions {
-    received.has(group[0]) and is_undisputed(received, group[0]) == (group.size == 1)
-  } by {
-    if group.size > 1 {
-      prove received.has(group[1]) and group[0] != group[1] and group[1].number == group[0].number
+    every sent in group {
+      received.has(sent) and is_undisputed(received, sent) == stands_for_all(sent, group)
     }
   }
 }
@@ -53,6 +54,7 @@ proof fn last_words_are_found(
 
   claim are_the_last_words(latest, received)
 
+  standing.one_version_counts(received)
   prove every sent in usable {
     received.has(sent) and is_usable(received, sent, subject(sent))
   }

@@ -1,12 +1,43 @@
 // Which of one aircraft's messages stand. These are NOTES.md's rules for the claims to use, so they
 // share nothing with the ledger's code, and ignore the order of `received`.
-import ./message { Message }
+import ./message { Message, Movement }
 
-// It was received, and no different message came with its number.
+// It was received, and any different message that came with its number is a later repeat of it.
 pub spec fn is_undisputed(received: [Message], sent: Message) -> Bool {
   opaque
   received.has(sent) and every other in received {
-    if other.number == sent.number { other == sent }
+    if other.number == sent.number { other == sent or is_later_repeat(other, sent) }
+  }
+}
+
+pub spec fn is_later_repeat(later: Message, earlier: Message) -> Bool {
+  opaque
+  (:report(a), :report(b)) = (later.content, earlier.content) else return false
+  are_close(a, b) and minute_of_day(a) > minute_of_day(b)
+}
+
+// They're alike in everything but the hour and minute, and at most 5 minutes apart.
+pub spec fn are_close(a: Movement, b: Movement) -> Bool {
+  a.stage == b.stage
+    and a.flight == b.flight
+    and a.airport == b.airport
+    and a.bound_for == b.bound_for
+    and a.stamp.day == b.stamp.day
+    and -5 <= minute_of_day(a) - minute_of_day(b) <= 5
+}
+
+pub spec fn minute_of_day(movement: Movement) -> Int {
+  movement.stamp.hour * 60 + movement.stamp.minute
+}
+
+// At most one version of a number is undisputed, since no two are each later than the other.
+pub proof fn one_version_counts(received: [Message]) {
+  claim every a in received {
+    every b in received {
+      if a.number == b.number and is_undisputed(received, a) and is_undisputed(received, b) {
+        a == b
+      }
+    }
   }
 }
 
@@ -57,7 +88,7 @@ pub spec fn is_missing(received: [Message], number: Int) -> Bool {
     and not is_settled(received, number)
 }
 
-// Different messages came with this number, and no correction has settled it.
+// This number came in versions that aren't repeats, and no correction has settled it.
 pub spec fn is_disputed(received: [Message], number: Int) -> Bool {
   has_come(received, number) and not is_settled(received, number)
 }
