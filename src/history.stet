@@ -2,6 +2,7 @@
 part history_rules
 
 import time { Date }
+import ./calendar { agrees_with }
 import ./inbox { are_same_set }
 import ./journey {
   Journey, are_whole, assemble, fit_in_a_day, flies_over_a_day, happen_between, minutes_in_air,
@@ -12,7 +13,7 @@ import ./ledger {
 }
 import ./message { Message, Movement, Number, Stage }
 import ./runs
-import ./standing { is_disputed, is_last_word, is_misdirected, is_missing }
+import ./standing { are_close, is_about, is_disputed, is_last_word, is_misdirected, is_missing }
 import ./timeline { Event, could_mean, keep_their_stamps, run_forward, show }
 
 // Something for a controller to chase.

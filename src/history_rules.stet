@@ -1,4 +1,4 @@
-// The terms in the claims about histories, and three harms that those claims rule out.
+// The terms in the claims about histories, and the harms that those claims rule out.
 part of history
 
 spec fn list_numbers(problems: [Problem], received: [Message]) -> Bool {
@@ -174,4 +174,62 @@ pub proof fn no_long_journey_goes_unwarned(found: History, trip: Journey, a: Sta
     first = trip.first().entry
     found.problems.has(:flew_too_long(first)) or found.problems.has(:took_too_long(first))
   }
+}
+
+// Every time that's shown is one that the aircraft sent for that movement, and never a blend of
+// two.
+pub proof fn no_time_is_blended(arrivals: [Message], today: Date) {
+  claim every found in (of_fleet(arrivals, today) catch _ { [] }) {
+    every event in movements_of(found.journeys) {
+      if event.time is some(shown) {
+        any sent in arrivals {
+          sent.aircraft == found.aircraft
+            and is_about(sent, event.entry.number)
+            and (sent.content is :report(movement) | :correct(_, movement))
+            and agrees_with(shown, movement.stamp, today)
+        }
+      }
+    }
+  }
+}
+
+// Versions that differ in anything but the hour and minute, or by more than 5 minutes, are never
+// settled without a correction. None of them is used, even if some other version is close.
+pub proof fn no_clash_settles_itself(found: History, a: Message, b: Message) {
+  require found.received.has(a), found.received.has(b), a.number == b.number, a != b
+  require not (a.content is :report(one) and b.content is :report(other) and are_close(one, other))
+  claim every entry in entries_of(found.journeys) {
+    (entry.corrected_by else entry.number) != a.number
+  }
+
+  claim found.problems.has(:disputed(a.number)) or is_named(found.received, a.number)
+}
+
+// Repeats need no correction. They're never disputed, and the earliest stands unless one comes.
+pub proof fn repeats_need_no_correction(found: History, earliest: Message, first: Movement) {
+  require found.received.has(earliest), earliest.content == :report(first)
+  require every sent in found.received { sent.aircraft == found.aircraft }
+  require every sent in found.received {
+    if sent.number == earliest.number {
+      sent.content is :report(again)
+        and are_close(again, first)
+        and standing.minute_of_day(first) <= standing.minute_of_day(again)
+    }
+  }
+
+  claim not found.problems.has(:disputed(earliest.number))
+  claim is_named(found.received, earliest.number) or any entry in entries_of(found.journeys) {
+    entry.number == earliest.number and entry.movement == first and entry.corrected_by is none
+  }
+
+  prove standing.is_undisputed(found.received, earliest)
+  prove is_named(found.received, earliest.number)
+    or is_last_word(found.received, earliest, earliest.number)
+
+  standing.one_version_counts(found.received)
+}
+
+// A COR or a CNL names this number.
+spec fn is_named(received: [Message], number: Int) -> Bool {
+  any sent in received { sent.content is not :report(_) and is_about(sent, number) }
 }
