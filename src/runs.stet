@@ -59,6 +59,8 @@ pub proof fn keep_order<T: Equal + Exact, K: Equal + Exact>(
   if items.size > 0 {
     end = runs[0].size
     first_run(items, key, end)
+
+    // Each later run is made of later items, so it follows the first run and has another key.
     are_groups(items[end..], key)
     keep_order(items[end..], key, before)
   }
