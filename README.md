@@ -93,7 +93,13 @@ counts from 1, in the order that things happen. Times are DDHHMM in UTC.
 | `G-EUPA 6 CNL 4` | Message 4 is withdrawn |
 
 - An aircraft never starts its numbers again. A log that begins at 57 shows 1 to 56 as missing.
-- Of two different messages with one number, neither is used until a correction settles it.
+- A radio may send a movement again, under the same number and with a fresh time. The versions of a
+  number are *repeats* if all are OUT, OFF, ON or IN messages, they're alike in everything but the hour
+  and minute, and no two are more than 5 minutes apart. The one with the earliest time is used,
+  wherever it is in the log. Every command answers as if only that one had come, with no warning, and
+  the old reader gets its line. A COR or a CNL of that number applies as usual.
+- Any other number with different versions is disputed, as is a COR that comes with two times. None of
+  them is used, even if some are close, until a correction settles it.
 - COR and CNL name a movement, and only by an earlier number. `6 CNL 200` is refused, since it would
   one day withdraw the real #200.
 - No flight lasts over 24 hours. One that seems to is doubted, and its minutes are unknown. A journey
@@ -116,6 +122,8 @@ NOTES.md has the other rules for messages that contradict each other.
   on which each flight parked, and a flight that's dated a month early counts as the same.
 - The board has the same dates. An aircraft that's been silent for a month can look recent, or its
   last movements can seem still to come, and then it may not be shown as overdue.
+- Versions on either side of midnight, such as 072359 and 080001, aren't repeats, since their days
+  differ. They're disputed, and need a correction.
 - A `due` after the year 9999 is printed as that year's last minute.
 - A COR that names a lost correction is taken for a movement, since nothing says that it isn't one.
 - A log must hold whole lines. A last line with no newline is read as whole, so `CNL 12` cut to
@@ -129,14 +137,18 @@ rows, before they're printed. They hold for every run that produces a history.
 - Each aircraft that sent anything has one history, made from all of its messages and no others.
 - Its journeys hold each movement that stands, once and in order of number, and nothing else. What
   stands is the highest-numbered message about that movement, unless that's a CNL. A message doesn't
-  count if a different one came with its number, or if it names a number that came only as a
-  correction. Such a number is never shown as a movement.
-- The same set of messages gives the same histories, in any order and with any repeats.
+  count if a different one came with its number, unless it's the earliest of repeats. Nor does one that
+  names a number that came only as a correction. Such a number is never shown as a movement.
+- Repeats are never disputed, and the earliest stands if no COR or CNL names their number.
+- If two versions of a number differ in anything but the hour and minute, or by more than 5 minutes,
+  no version is used. The number is listed as disputed if no COR or CNL names it.
+- The same set of messages gives the same histories, in any order and however often each came.
 
 **Times**
 - An aircraft is never on two journeys at once: no time in a journey is later than a time in any
   journey after it. Times that would break this are withheld, and each is listed as doubted.
-- Any other time has its own message's day, hour and minute, and isn't dated after `--today`.
+- Any other time has the day, hour and minute of one message that the aircraft sent for that movement,
+  and so is never a blend of two. It isn't dated after `--today`.
 - Suppose that an aircraft's days are right and in order, and that no three movements in a row span
   more than 26 days, with `--today` counted as one more. Then each time is on its real date, and is
   withheld only if it contradicts another. Which of those are withheld is only tested. After a wrong
@@ -183,8 +195,9 @@ rows, before they're printed. They hold for every run that produces a history.
 
 **The comparison**
 - Just the ordinary flights qualify for `compare`, with the times, airports and minutes that the
-  history has. The line that's kept for each number was received, and is the same in any arrival
-  order. Handing those lines to the old reader, and judging its answer, is only tested.
+  history has. The line that's kept for each movement's number and time was received with them, and is
+  the same in any arrival order. Handing those lines to the old reader, and judging its answer, is only
+  tested.
 
 ## What's only tested
 Besides those:
@@ -195,11 +208,13 @@ Besides those:
   and compares it with the history.
 - Reading `--at` and choosing its default, and printing the board, with its `flight` column and its
   count of overdue aircraft. A test compares the printed board with a plain model's, on untidy logs.
+- That the whole output is the same as if the later repeats had never come. A test compares the two on
+  generated logs, with a plain model of the rule.
 - The Python module, and agreement with it.
 
 The tests fly made-up aircraft, spoil, lose and shuffle their messages, and compare the history with
 what happened. A script runs a year of 100 aircraft, about 800,000 messages, which takes a few
-seconds and under 600 MB.
+seconds and up to about 600 MB.
 
 It isn't proved that the program never panics. Indexes and sums that the compiler can't prove safe
 are checked at run time, and so is that each compared message has its line.
