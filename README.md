@@ -112,9 +112,11 @@ NOTES.md has the other rules for messages that contradict each other.
 ## Limits
 - A garbled number whose time looks in order still gives the location. That can happen a month later,
   when its day comes round again. One that doesn't follow two missing numbers gives the location too.
+  Two garbled numbers can look in order within days. The board may then show an overdue aircraft as
+  parked, with no warning.
 - A day of the month can't show a silence of about a month. If three movements in a row (or the last
   two and `--today`) span 27 days or more, the earlier ones may be doubted, or dated a month late
-  with no warning.
+  with no warning. The movements after the silence may be doubted in their place.
 - Two or more wrong days in a row, or a `--today` before the log's end, can date the movements before
   them a month early. So can two garbled numbers, once the aircraft has flown on for some days. One
   wrong day can date them a month late, if it's in a gate return with weeks of rest on both sides.
@@ -133,12 +135,16 @@ NOTES.md has the other rules for messages that contradict each other.
 The proofs start from the messages, once they're parsed, and end at the histories and the board's
 rows, before they're printed. They hold for every run that produces a history.
 
+A time is *believed* unless it's doubted and shown as `?`. The rules below go by each message's number
+and by the date that it's given. So a garbled number or a wrong month can still make a location, a
+day's minutes or an alert wrong, sometimes with no warning, as "Limits" explains.
+
 **Movements and corrections**
 - Each aircraft that sent anything has one history, made from all of its messages and no others.
-- Its journeys hold each movement that stands, once and in order of number, and nothing else. What
-  stands is the highest-numbered message about that movement, unless that's a CNL. A message doesn't
-  count if a different one came with its number, unless it's the earliest of repeats. Nor does one that
-  names a number that came only as a correction. Such a number is never shown as a movement.
+- Its journeys hold each movement that *stands*, once and in order of number, and nothing else. A
+  movement stands as the highest-numbered message about it says, unless that's a CNL.
+- Disputed messages and later repeats don't count. Nor does a COR or a CNL that names another
+  correction, if that one came. A number that came only as a correction is never shown as a movement.
 - Repeats are never disputed, and the earliest stands if no COR or CNL names their number.
 - If two versions of a number differ in anything but the hour and minute, or by more than 5 minutes,
   no version is used. The number is listed as disputed if no COR or CNL names it.
@@ -146,14 +152,14 @@ rows, before they're printed. They hold for every run that produces a history.
 
 **Times**
 - An aircraft is never on two journeys at once: no time in a journey is later than a time in any
-  journey after it. Times that would break this are withheld, and each is listed as doubted.
-- Any other time has the day, hour and minute of one message that the aircraft sent for that movement,
+  journey after it. Times that would break this are doubted, and each has a warning.
+- A believed time has the day, hour and minute of one message that the aircraft sent for that movement,
   and so is never a blend of two. It isn't dated after `--today`.
 - Suppose that an aircraft's days are right and in order, and that no three movements in a row span
   more than 26 days, with `--today` counted as one more. Then each time is on its real date, and is
-  withheld only if it contradicts another. Which of those are withheld is only tested. After a wrong
-  day or a longer silence, neither the month nor how many times are withheld is proved, and the
-  month can be wrong with no warning, as "Limits" explains.
+  doubted only if it contradicts another. Which of two such times is doubted is only tested. After a
+  wrong day, a garbled number or a longer silence, neither the month nor how many times are doubted is
+  proved.
 
 **Journeys and flying time**
 - A journey ends just where NOTES.md says. An OUT that's followed by the same flight's IN at the same
@@ -172,8 +178,8 @@ rows, before they're printed. They hold for every run that produces a history.
 **Location**
 - An aircraft has a location just if one of its movements stands. It comes from the last movement
   that isn't stray, or from the last of all if every one is, with the plan of that movement's journey.
-- It names the last movement just if it comes from another, and no movement after the one that it
-  comes from has a believed time. The heading's wording is only tested.
+- No later movement has a believed time. If there's a later movement at all, the location names the
+  last one, as in `unless #200 is right`. The heading's wording is only tested.
 
 **Missing messages**
 - A number is listed as missing, once, just if it never came, a higher one did, and no undisputed
@@ -183,8 +189,8 @@ rows, before they're printed. They hold for every run that produces a history.
 **The board**
 - Each aircraft has one row. Overdue rows come first, then `check`, then the rest, each in history's
   order.
-- Its location follows the rules above, among just the movements that aren't still to come. Once the
-  moment reaches the aircraft's last believed time, it's the location that history has.
+- A row's location follows the rules above, among just the movements that aren't still to come. Once
+  the moment reaches the aircraft's last believed time, it's the location that history has.
 - `flown`, `+?`, `due` and `alert` follow the rules in "The board" and NOTES.md, and so does each
   route's usual time.
 - An aircraft's `flown` at 23:59, added over all days, is its total in history.
@@ -195,17 +201,21 @@ rows, before they're printed. They hold for every run that produces a history.
 
 **The comparison**
 - Just the ordinary flights qualify for `compare`, with the times, airports and minutes that the
-  history has. The line that's kept for each movement's number and time was received with them, and is
-  the same in any arrival order. Handing those lines to the old reader, and judging its answer, is only
-  tested.
+  history has.
+- The line that's kept for the old reader is one that came with that movement's number and time, and
+  is the same in any arrival order. Handing it over, judging the answer and counting the flights are
+  only tested.
 
 ## What's only tested
 Besides those:
 - Reading and parsing the input, the exit codes, and that a log is refused only if it would date from
   before the year 1.
-- Printing, the other outcomes, which of OUT, OFF, ON and IN are called unreported, the order of the
-  warnings, and that a journey's length is doubted only once. A test reads the printed table back,
-  and compares it with the history.
+- A journey's `from`, `plan` and `to`, and every outcome but `returned to gate`. So calling a flight
+  `diverted` or `flew back` is only tested.
+- Which of OUT, OFF, ON and IN are called unreported, the order of the warnings, and that a journey's
+  length is doubted only once.
+- Printing, with the count of journeys marked `?`. A test reads the table's rows and total back, and
+  compares them with the history.
 - Reading `--at` and choosing its default, and printing the board, with its `flight` column and its
   count of overdue aircraft. A test compares the printed board with a plain model's, on untidy logs.
 - That the whole output is the same as if the later repeats had never come. A test compares the two on
