@@ -54,3 +54,56 @@ These were seen too, but earlier tickets settled them as built:
 - **A garbled number just above the last**, as 6 for 2 in one flight, shows a parked aircraft airborne.
 - **A COR that names a lost correction** adds a journey, and shows a parked aircraft taxiing in.
 - **`13 CNL 12` cut to `13 CNL 1`** withdraws #1, and exits with 0.
+
+## 2027-01-08, at 0db15dd
+No bug was found. This review looked where the last one didn't, and its gaps are besides those above.
+
+### What was tried
+- About a million logs with one character of one line changed, dropped, added or swapped, or the line
+  cut short, after the aircraft's name. Each board's alert was judged by what happened. The wrong ones
+  came from gap 1 below, a clash of numbers or a month's wait, or from a wrong time that looks in order.
+- Every choice of lost messages in 148 stories of gate returns, diversions, flights back and stops with
+  no gate, all under one flight name (326,640 logs). No row joined two journeys, or had a wrong `from`,
+  `plan`, `to`, outcome or minutes. Nothing that came was called unreported.
+- `compare` with other time zones, an empty environment, a stranger's mvt.py in the folder, no
+  main.foreign and a 20 s pause. If its Python is killed, it says so and exits with 101, with no counts.
+- Slow and nonblocking pipes, closed streams, repeated options, UTF-16, Unicode spaces, odd digits, and
+  aircraft, flights and airports that are named like codes.
+- Logs of 800,000 aircraft, versions of one number, chained CNLs, far-apart numbers or bad lines, and
+  one of 200,000 routes, through each command. The slowest took 5 s, and the largest 1.5 GB.
+
+### Gaps for the owner to decide
+The worst come first. Each follows from a rule in README.md or NOTES.md, and was seen with
+`--today 2027-01-08`. Each log begins with these lines:
+
+    G-A 1 OUT BA1 050800 LHR CDG
+    G-A 2 OFF BA1 050810 LHR
+    G-A 3 ON BA1 050900 CDG
+    G-A 4 IN BA1 050910 CDG
+    G-A 5 OUT BA2 051000 CDG LHR
+    G-A 6 OFF BA2 051010 CDG
+    G-A 7 ON BA2 051100 LHR
+    G-A 8 IN BA2 051110 LHR
+
+1. **A new message with an old number leaves no trace on the board.** The number is disputed, and that
+   warning counts as old, however new the message is. Add `G-A 3 OUT BA3 080800 LHR CDG`, which was sent
+   as 9. The aircraft left its gate 16 hours ago, but `board` has it `parked at LHR since 2027-01-05
+   11:10`, with no alert and no warning. The same goes for a radio that starts its numbers again, which
+   README.md says never happens: `G-A 1 OUT BA3 070800 LHR CDG` and `G-A 2 OFF BA3 070810 LHR` hide
+   almost 40 hours in the air. Only `history` lists the disputes.
+2. **A flight that goes on from a diversion without parking isn't overdue for 24 hours.** Its second leg
+   has no plan, though no message is lost or wrong. Add these, and after over 14 hours in the air the
+   board has `due` as `?`, with no alert and no warning:
+
+       G-A 9 OUT BA3 080800 LHR CDG
+       G-A 10 OFF BA3 080810 LHR
+       G-A 11 ON BA3 080850 ORY
+       G-A 12 OFF BA3 080930 ORY
+
+   A flight whose OUT is lost waits as long for its alert, though the lost number is listed.
+3. **A COR that names the wrong number rewrites an old flight, and the board says nothing.** Add a BA3
+   from LHR to CDG as 9 to 12, and then `G-A 13 COR 1 ON BA3 080900 CDG`, which was meant for 11. BA3 keeps
+   its wrong minutes. `history` gains a landing on 2026-12-08, and warns only of unreported movements.
+4. **A past board can show a flight days before it began.** Add `G-A 9 OUT BA3 080811 LHR CDG`,
+   `G-A 10 OFF BA3 080810 LHR` and `G-A 11 ON BA3 080850 CDG`. The first two are doubted, and so count at
+   any moment. `--at 2027-01-06T12:00` shows the parked aircraft as airborne, at `check`.
