@@ -953,3 +953,42 @@ test "the old reader gets the earliest repeat's line, though a later one's sorts
     expect OldModule.read.calls[0].args.lines == flight
   })
 }
+
+test "a location that follows a gap is to be checked, and the gap is listed" with scenarios {
+  with_tool(() => {
+    log = """
+      G-A 1 OUT BA1 020800 LHR CDG
+      G-A 200 OFF BA1 020810 LHR
+      G-A 3 ON BA1 020900 CDG
+      G-A 400 IN BA1 020910 CDG
+      G-A 5 OUT BA2 070800 CDG LHR
+      G-A 6 OFF BA2 070810 CDG
+      G-B 1 OUT BA3 080800 LHR CDG
+      G-B 2 OFF BA3 080810 LHR
+      G-B 4 IN BA3 080910 CDG
+      G-C 1 OUT BA4 080800 LHR CDG
+      G-C 4 IN BA4 080910 CDG
+      G-D 3 ON BA5 080900 CDG
+      """
+
+    expect output_either_way("board", log) == """
+      Fleet at 2027-01-08 23:59: 4 aircraft, 1 overdue
+      aircraft  flight  flown  due               alert    location
+      G-D       BA5       0+?  2027-01-08 09:30  overdue  taxiing in at CDG since 2027-01-08 09:00
+      G-A       BA1         0  -                 check    parked at CDG since 2027-01-02 09:10
+      G-C       BA4       0+?  -                 check    parked at CDG since 2027-01-08 09:10
+      G-B       BA3       0+?  -                 -        parked at CDG since 2027-01-08 09:10
+
+      G-D missing: #1 to #2
+      G-D unreported: OUT, OFF of BA5 (see #3)
+      G-A missing: #7 to #199
+      G-A missing: #201 to #399
+      G-A unreported: OUT, ON of BA1 (see #200)
+      G-C missing: #2 to #3
+      G-C unreported: OFF, ON of BA4 (see #1)
+      G-B missing: #3
+      G-B unreported: ON of BA3 (see #1)
+
+      """
+  })
+}
