@@ -2,7 +2,7 @@
 part board_rules
 
 import time { Date, date_of, epoch_day }
-import ./history { History, Location, Problem, is_still_to_come, is_to_come }
+import ./history { History, Location, Problem, follows_gap, is_still_to_come, is_to_come }
 import ./journey { Journey, happen_between, longest_flight, minutes_in_air, movements_of }
 import ./message { Number }
 import ./timeline { keep_their_stamps }
@@ -126,7 +126,7 @@ fn current_warnings(found: History, first_to_come: Number?, moment: Moment) -> L
     is_to_come(number, first_to_come) == is_still_to_come(number, found.journeys, moment)
   }
 
-  claim result == found.problems.filter(problem => is_current(problem, found.journeys, moment))
+  claim result == found.problems.filter(problem => is_current(problem, found, moment))
 
   proof history.journeys_keep_number_order(found.journeys)
   old_trip =

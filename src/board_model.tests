@@ -44,7 +44,8 @@ fn line(fleet: [History], found: History, moment: Moment) -> Line {
   var alert: Text = "check"
   if event.time is some(since) {
     location += " since {date_and_time(since)}"
-    alert = if event.stage() is :took_off and moment > since + 24h { "overdue" } else { "-" }
+    if not follows_gap(found, event) { alert = "-" }
+    if event.stage() is :took_off and moment > since + 24h { alert = "overdue" }
     if wait is some(minutes) {
       due = date_and_time(since + 1m * minutes)
       if moment > since + 1m * (minutes + 30) { alert = "overdue" }
@@ -66,12 +67,13 @@ fn is_to_come(found: History, number: Int, moment: Moment) -> Bool {
 }
 
 fn is_stray(found: History, event: Event) -> Bool {
-  event.time is none
-    and [event.entry.number - 1, event.entry.number - 2].all(
-      number => found.problems.any(
-        each => each is :missing(gap) and gap.first <= number <= gap.last
-      )
-    )
+  event.time is none and follows_gap(found, event)
+}
+
+fn follows_gap(found: History, event: Event) -> Bool {
+  [event.entry.number - 1, event.entry.number - 2].all(
+    number => found.problems.any(each => each is :missing(gap) and gap.first <= number <= gap.last)
+  )
 }
 
 fn is_then(believed: Moment?, moment: Moment) -> Bool {
@@ -114,7 +116,10 @@ fn warning_lines(found: History, moment: Moment) -> List<Text> {
       .filter_map(rest => rest.words().first()?.trim_chars(")").to_int())
     number = named.max() else panic("a warning names no number")
     is_old = found.journeys.any(trip => {
-      number <= trip.last().entry.number and trip.last().time is some(at) and at + 24h < moment
+      number <= trip.last().entry.number
+        and trip.last().time is some(at)
+        and at + 24h < moment
+        and not follows_gap(found, trip.last())
     })
 
     not is_old and not is_to_come(found, number, moment)

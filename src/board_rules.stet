@@ -1,4 +1,4 @@
-// The terms in the claims about the board, and the three rules that it must always keep.
+// The terms in the claims about the board, and the rules that it must always keep.
 part of board
 
 // The row is this aircraft's, and follows each of the ticket's rules.
@@ -7,9 +7,8 @@ spec fn shows(shown: Row, found: History, usual_minutes: Map<Route, Int>, moment
     and shown.flown.minutes == minutes_landed(found.journeys, moment)
     and shown.flown.may_be_more == has_unknown_minutes(found.journeys, shown.location, moment)
     and is_due(shown.due, shown.location, usual_minutes)
-    and shown.alert == alert_for(shown.location, shown.due, moment)
-    and shown.warnings
-      == found.problems.filter(problem => is_current(problem, found.journeys, moment))
+    and shown.alert == alert_for(found, shown.location, shown.due, moment)
+    and shown.warnings == found.problems.filter(problem => is_current(problem, found, moment))
 }
 
 spec fn is_above(a: Row, b: Row) -> Bool {
@@ -59,22 +58,27 @@ spec fn is_due(due: Due, location: Location?, usual_minutes: Map<Route, Int>) ->
   due is :at(expected) and expected == since + 1m * minutes
 }
 
-spec fn alert_for(location: Location?, due: Due, moment: Moment) -> Alert {
+spec fn alert_for(found: History, location: Location?, due: Due, moment: Moment) -> Alert {
   if due is :at(expected) and moment - expected > 30m { return :overdue }
   place = location else return :clear
   since = place.event.time else return :check
   if place.event.entry.movement.stage is :took_off and moment - since > 24h {
     :overdue
+  } else if follows_gap(place.event.entry.number, found.received) {
+    :check
   } else {
     :clear
   }
 }
 
-spec fn is_current(problem: Problem, journeys: [Journey], moment: Moment) -> Bool {
+spec fn is_current(problem: Problem, found: History, moment: Moment) -> Bool {
   number = problem.highest_number()
-  not is_still_to_come(number, journeys, moment) and not any trip in journeys {
+  not is_still_to_come(number, found.journeys, moment) and not any trip in found.journeys {
     last = trip.events[trip.events.size - 1]
-    number <= last.entry.number and last.time is some(at) and moment - at > 24h
+    number <= last.entry.number
+      and last.time is some(at)
+      and moment - at > 24h
+      and not follows_gap(last.entry.number, found.received)
   }
 }
 
@@ -87,6 +91,23 @@ pub proof fn no_long_silence_goes_unchased(fleet: [History], moment: Moment) {
         :left_gate | :landed => moment - since <= 1h or shown.alert is :overdue
         :parked => shown.alert is not :overdue
       }
+    }
+  }
+}
+
+// An aircraft that's over 30 minutes late is overdue, whatever else there is to check.
+pub proof fn overdue_outranks_check(fleet: [History], moment: Moment) {
+  claim every shown in rows(fleet, moment) {
+    if shown.due is :at(expected) and moment - expected > 30m { shown.alert is :overdue }
+  }
+}
+
+// A location that follows a gap has an alert, and its row lists the numbers that are missing.
+pub proof fn no_gap_goes_unflagged(found: History, usual_minutes: Map<Route, Int>, moment: Moment) {
+  spec shown = row(found, usual_minutes, moment)
+  claim if shown.location is some(place) and follows_gap(place.event.entry.number, found.received) {
+    shown.alert is not :clear and any problem in shown.warnings {
+      problem is :missing(span) and span.last == place.event.entry.number - 1
     }
   }
 }

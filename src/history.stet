@@ -276,9 +276,7 @@ fn looks_stray(event: Event, after_long_gaps: Set<Number>) -> Bool {
 // Returns the number that follows each run of two or more that are missing.
 fn History.numbers_after_long_gaps(self) -> Set<Number> {
   claim every number: Number {
-    if not is_missing(@received, number) {
-      result.has(number) == follows_two_missing(number, @received)
-    }
+    if not is_missing(@received, number) { result.has(number) == follows_gap(number, @received) }
   }
 
   spans = @problems.filter_map(problem => if problem is :missing(span) { some(span) } else { none })

@@ -50,10 +50,11 @@ spec fn list_overruns(problems: [Problem], journeys: [Journey]) -> Bool {
 }
 
 spec fn is_stray(event: Event, received: [Message]) -> Bool {
-  event.time is none and follows_two_missing(event.entry.number, received)
+  event.time is none and follows_gap(event.entry.number, received)
 }
 
-spec fn follows_two_missing(number: Int, received: [Message]) -> Bool {
+// The two numbers just before this one are both missing.
+pub spec fn follows_gap(number: Int, received: [Message]) -> Bool {
   number > 2 and is_missing(received, number - 1) and is_missing(received, number - 2)
 }
 
