@@ -24,6 +24,8 @@
     blend of two.
 13. Versions of a number that differ in anything but the hour and minute, or by more than 5 minutes,
     are never settled without a correction.
+14. A row always has an alert if its location follows a gap.
+15. An overdue aircraft is never shown as only `check`.
 
 ## Other rules that a user would notice
 - Of repeats, the earliest is used even if its time is then doubted, and a later one's wouldn't be.
@@ -34,8 +36,6 @@
 - A message that never came isn't listed as missing once a correction replaces or cancels it.
 - Nothing can show that an aircraft's very last messages were lost.
 - Numbers decide the order of movements.
-- A movement is stray if its time is doubted, and the two numbers just before its own are both listed
-  as missing.
 - The last movement that isn't stray gives the location, even if its time is doubted, with the plan
   of its own journey. If every movement is stray, the last one does.
 - As many times are believed as can be in that order. If either of two could be wrong, both are doubted.
@@ -58,5 +58,6 @@
 - A route's usual time is the median of the known minutes of the whole fleet's "as planned" flights on
   it, in that direction, that landed by the moment. Of two middle values, it's the higher.
 - The board judges a warning by the highest number that it names. That's old if it's no higher than
-  the last movement of a journey, and that movement's believed time is over 24 hours before the moment.
+  the last movement of a journey, and that movement's believed time is over 24 hours before the moment,
+  and it doesn't follow a gap.
 - `--at` comes after the word `board`. The board's numbers have no commas.

@@ -27,9 +27,10 @@ and the folder tmp/main.foreign, which has to stay beside it.
 
 `-` is something that wasn't reported, `?` a time that's unknown or doubted, and `+1` the next day.
 
-A number that's garbled upward can make an old movement look like the last. So the location passes
-over a *stray* movement, whose time is doubted and which follows two missing numbers. The heading
-then ends with the last movement's number, as in `, unless #200 is right`.
+A number that's garbled upward can make an old movement look like the last. A movement *follows a
+gap* if the two numbers just before its own are both listed as missing. The location passes over a
+*stray* movement, whose time is doubted and which follows a gap. The heading then ends with the last
+movement's number, as in `, unless #200 is right`.
 
 `compare` gives each ordinary flight's original lines to the Python reader, and prints any
 difference. A flight is ordinary if it went as planned, with four uncorrected, undoubted messages,
@@ -71,10 +72,13 @@ an old log needs `--today` too.
   or the fleet's median flying time on that route after takeoff. It's `?` if the location's time is
   doubted, if a flight has no plan, or if no flight has yet been timed on that route as planned. It's
   `-` for an aircraft that's parked or has no location.
-- `alert` is `overdue` over 30 minutes after `due`, or after over 24 hours in the air. It's `check` if
-  the location's time is doubted, however long ago that may have been. Those rows come first.
+- `alert` is `overdue` over 30 minutes after `due`, or after over 24 hours in the air. Rows with an alert
+  come first. `overdue` always outranks `check`, which is shown if:
+  - the location's time is doubted, however long ago that may have been
+  - the location's movement follows a gap
 - History's warnings follow, except those that are still to come, and those up to the last movement of
-  a journey, if that was over 24 hours before the moment. `history` still lists them all.
+  a journey, if that was over 24 hours before the moment. A movement that follows a gap never makes a
+  warning old. `history` still lists them all.
 
 The board is made from the whole log. So a past moment is shown with corrections and warnings that
 came later, and isn't what a controller would have seen at the time.

@@ -57,13 +57,14 @@ fn row(found: History, usual_minutes: Map<Route, Int>, moment: Moment) -> Row {
   first_to_come = found.first_to_come(moment)
   location = found.location(first_to_come)
   due = next_due(location, usual_minutes)
+  after_gaps = found.numbers_after_gaps()
   Row {
     aircraft: found.aircraft,
     location,
     flown: flown(found.journeys, location, moment),
     due,
-    alert: alert(location, due, moment),
-    warnings: current_warnings(found, first_to_come, moment),
+    alert: alert(location, due, after_gaps, moment),
+    warnings: current_warnings(found, first_to_come, after_gaps, moment),
   }
 }
 
@@ -84,12 +85,13 @@ fn next_due(location: Location?, usual_minutes: Map<Route, Int>) -> Due {
   :at(since + wait)
 }
 
-fn alert(location: Location?, due: Due, moment: Moment) -> Alert {
+fn alert(location: Location?, due: Due, after_gaps: Set<Number>, moment: Moment) -> Alert {
   place = location else return :clear
   since = place.event.time else return :check
   is_late = due is :at(expected) and moment - expected > grace
   is_up_too_long = place.event.stage() is :took_off and moment - since > longest_flight
-  if is_late or is_up_too_long { :overdue } else { :clear }
+  if is_late or is_up_too_long { return :overdue }
+  if after_gaps.has(place.event.entry.number) { :check } else { :clear }
 }
 
 fn flown(journeys: [Journey], location: Location?, moment: Moment) -> Flown {
@@ -121,16 +123,30 @@ fn is_under_way(trip: Journey, location: Location?) -> Bool {
   location is some(place) and place.event.stage().is_departure and trip.events.has(place.event)
 }
 
-fn current_warnings(found: History, first_to_come: Number?, moment: Moment) -> List<Problem> {
+fn current_warnings(
+  found: History,
+  first_to_come: Number?,
+  after_gaps: Set<Number>,
+  moment: Moment,
+) -> List<Problem> {
   proved require every number: Number {
     is_to_come(number, first_to_come) == is_still_to_come(number, found.journeys, moment)
+  }
+
+  proved require every event in movements_of(found.journeys) {
+    after_gaps.has(event.entry.number) == follows_gap(event.entry.number, found.received)
   }
 
   claim result == found.problems.filter(problem => is_current(problem, found, moment))
 
   proof history.journeys_keep_number_order(found.journeys)
-  old_trip =
-    found.journeys.last_where(trip => trip.last().time is some(at) and moment - at > warning_life)
+
+  // A number that follows a gap may be garbled upward, past warnings that are newer than it is.
+  old_trip = found.journeys.last_where(trip => {
+    last = trip.last()
+    last.time is some(at) and moment - at > warning_life and not after_gaps.has(last.entry.number)
+  })
+
   found.problems.filter(problem => {
     number = problem.highest_number()
     is_old = old_trip is some(trip) and number <= trip.last().entry.number

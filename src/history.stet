@@ -214,7 +214,7 @@ pub fn History.location(self, first_to_come: Number? = none) -> Location? {
     }
   }
 
-  after_gaps = @numbers_after_long_gaps()
+  after_gaps = @numbers_after_gaps()
   prove every event in events { looks_stray(event, after_gaps) == is_stray(event, @received) }
 
   locate(@journeys, first_to_come, event => looks_stray(event, after_gaps))
@@ -269,12 +269,12 @@ fn last_movement(journeys: [Journey], is_wanted: fn(Event) -> Bool) -> Location?
 }
 
 // A number that's garbled upward leaves a gap before it, and puts its time out of order.
-fn looks_stray(event: Event, after_long_gaps: Set<Number>) -> Bool {
-  event.time is none and after_long_gaps.has(event.entry.number)
+fn looks_stray(event: Event, after_gaps: Set<Number>) -> Bool {
+  event.time is none and after_gaps.has(event.entry.number)
 }
 
-// Returns the number that follows each run of two or more that are missing.
-fn History.numbers_after_long_gaps(self) -> Set<Number> {
+// Returns the number that follows each gap, which is a run of two or more that are missing.
+pub fn History.numbers_after_gaps(self) -> Set<Number> {
   claim every number: Number {
     if not is_missing(@received, number) { result.has(number) == follows_gap(number, @received) }
   }
