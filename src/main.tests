@@ -992,3 +992,90 @@ test "a location that follows a gap is to be checked, and the gap is listed" wit
       """
   })
 }
+
+test "a new message with an old number is to be checked, and its dispute is listed" with scenarios {
+  with_tool(() => {
+    log = """
+      G-A 1 OUT BA1 050800 LHR CDG
+      G-A 2 OFF BA1 050810 LHR
+      G-A 3 ON BA1 050900 CDG
+      G-A 4 IN BA1 050910 CDG
+      G-A 5 OUT BA2 051000 CDG LHR
+      G-A 6 OFF BA2 051010 CDG
+      G-A 7 ON BA2 051100 LHR
+      G-A 8 IN BA2 051110 LHR
+      G-A 3 OUT BA3 080800 LHR CDG
+      G-B 1 OUT BA1 050800 LHR CDG
+      G-B 2 OFF BA1 050810 LHR
+      G-B 3 ON BA1 050900 CDG
+      G-B 4 IN BA1 050910 CDG
+      G-B 5 OUT BA2 051000 CDG LHR
+      G-B 6 OFF BA2 051010 CDG
+      G-B 7 ON BA2 051100 LHR
+      G-B 8 IN BA2 051110 LHR
+      G-B 1 OUT BA3 070800 LHR CDG
+      G-B 2 OFF BA3 070810 LHR
+      """
+
+    expect output_either_way("board", log) == """
+      Fleet at 2027-01-08 23:59: 2 aircraft, 0 overdue
+      aircraft  flight  flown  due  alert  location
+      G-A       BA2         0  -    check  parked at LHR since 2027-01-05 11:10
+      G-B       BA2         0  -    check  parked at LHR since 2027-01-05 11:10
+
+      G-A disputed: #3 came in different versions, so none is used
+      G-B disputed: #1 came in different versions, so none is used
+      G-B disputed: #2 came in different versions, so none is used
+
+      """
+  })
+}
+
+test "a disputed movement counts from just after the location's time, up to the moment"
+    with scenarios {
+  with_tool(() => {
+    log = """
+      G-A 1 OUT BA1 050800 LHR CDG
+      G-A 2 OFF BA1 050810 LHR
+      G-A 3 ON BA1 050900 CDG
+      G-A 4 IN BA1 050910 CDG
+      G-A 1 OUT BA2 081200 CDG LHR
+      G-B 1 OUT BA1 050800 LHR CDG
+      G-B 2 OFF BA1 050810 LHR
+      G-B 3 ON BA1 050900 CDG
+      G-B 4 IN BA1 050910 CDG
+      G-B 1 OUT BA2 081201 CDG LHR
+      G-C 1 OUT BA1 050800 LHR CDG
+      G-C 2 OFF BA1 050810 LHR
+      G-C 3 ON BA1 050900 CDG
+      G-C 4 IN BA1 050910 CDG
+      G-C 1 OUT BA2 050910 CDG LHR
+      G-D 1 OUT BA1 050800 LHR CDG
+      G-D 2 OFF BA1 050810 LHR
+      G-D 3 ON BA1 050900 CDG
+      G-D 1 IN BA1 050910 CDG
+      G-E 1 OUT BA1 050800 LHR CDG
+      G-E 2 OFF BA1 050810 LHR
+      G-E 3 ON BA1 050900 CDG
+      G-E 4 IN BA1 050910 CDG
+      G-E 1 OUT BA2 081000 CDG LHR
+      G-E 6 IN BA2 081030 CDG
+      """
+
+    expect output_either_way("board --at 2027-01-08T12:00", log) == """
+      Fleet at 2027-01-08 12:00: 5 aircraft, 1 overdue
+      aircraft  flight  flown  due               alert    location
+      G-D       BA1         0  2027-01-05 09:30  overdue  taxiing in at CDG since 2027-01-05 09:00
+      G-A       BA1         0  -                 check    parked at CDG since 2027-01-05 09:10
+      G-B       BA1         0  -                 -        parked at CDG since 2027-01-05 09:10
+      G-C       BA1         0  -                 -        parked at CDG since 2027-01-05 09:10
+      G-E       BA2       0+?  -                 -        parked at CDG since 2027-01-08 10:30
+
+      G-D disputed: #1 came in different versions, so none is used
+      G-A disputed: #1 came in different versions, so none is used
+      G-E missing: #5
+      G-E unreported: OUT of BA2 (see #6)
+
+      """
+  })
+}
