@@ -2,9 +2,11 @@
 part board_rules
 
 import time { Date, date_of, epoch_day }
+import ./calendar { falls_between }
 import ./history { History, Location, Problem, follows_gap, is_still_to_come, is_to_come }
 import ./journey { Journey, happen_between, longest_flight, minutes_in_air, movements_of }
-import ./message { Number }
+import ./message { Message, Number }
+import ./standing { is_disputed }
 import ./timeline { keep_their_stamps }
 import ./usual { Route }
 
@@ -64,7 +66,7 @@ fn row(found: History, usual_minutes: Map<Route, Int>, moment: Moment) -> Row {
     flown: flown(found.journeys, location, moment),
     due,
     alert: alert(location, due, after_gaps, moment),
-    warnings: current_warnings(found, first_to_come, after_gaps, moment),
+    warnings: current_warnings(found, location, first_to_come, after_gaps, moment),
   }
 }
 
@@ -125,6 +127,7 @@ fn is_under_way(trip: Journey, location: Location?) -> Bool {
 
 fn current_warnings(
   found: History,
+  _location: Location?,
   first_to_come: Number?,
   after_gaps: Set<Number>,
   moment: Moment,
@@ -137,7 +140,7 @@ fn current_warnings(
     after_gaps.has(event.entry.number) == follows_gap(event.entry.number, found.received)
   }
 
-  claim result == found.problems.filter(problem => is_current(problem, found, moment))
+  claim result == found.problems.filter(problem => is_current(problem, found, _location, moment))
 
   proof history.journeys_keep_number_order(found.journeys)
 

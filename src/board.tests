@@ -90,7 +90,8 @@ test "24 hours in the air is overdue, even on a route that usually takes that lo
 
 // A few aircraft shuttle between two airports for some days. Anything may go wrong, with a flight
 // or with a message. Times are on the half hour, so that many tie, or are exactly a day apart.
-fn untidy_fleet(seed: u64) -> List<History> {
+// Returns the messages, and the date on which they end.
+fn untidy_log(seed: u64) -> (List<Message>, Date) {
   var rng = random.new(seed), lines = List<Text>(), end = today.start_of_day()
   airports = ["LHR", "CDG"]
   for aircraft in ["N1", "N2", "N3"] {
@@ -115,12 +116,18 @@ fn untidy_fleet(seed: u64) -> List<History> {
         5 => ["{aircraft} {number} CNL {earlier}"]
         6 => ["{aircraft} {number} COR {earlier} {movement}"]
         7 => ["{aircraft} {number} {movement}", "{aircraft} {number} CNL {earlier}"]
+        8 => ["{aircraft} {earlier} {movement}"]
         else => ["{aircraft} {number} {movement}"]
       }
     }
   }
 
-  history.of_fleet(lines.map(line => message.parse(line)), time.date(end))
+  (lines.map(line => message.parse(line)), time.date(end))
+}
+
+fn untidy_fleet(seed: u64) -> List<History> {
+  (messages, last_day) = untidy_log(seed)
+  history.of_fleet(messages, last_day)
 }
 
 fn believed_times(fleet: [History]) -> List<Moment> {
@@ -130,14 +137,15 @@ fn believed_times(fleet: [History]) -> List<Moment> {
 }
 
 test "the board prints what a plain model does, on and around each limit" (seed: u64) {
-  fleet = untidy_fleet(seed)
+  (messages, last_day) = untidy_log(seed)
+  fleet = history.of_fleet(messages, last_day)
   times = believed_times(fleet)
   var rng = random.new(seed)
-  for wait in [-1m, 0m, 1m, 60m, 61m, 120m, 121m, 24h, 24h + 1m] {
+  for wait in [-1m, 0m, 1m, 60m, 61m, 120m, 121m, 24h, 24h + 1m, 24h * 31] {
     moment = (rng.choice(times) else today.start_of_day()) + wait
     printed = report.fleet_board(rows(fleet, moment), moment)
     expect printed.lines().map(line => line.words().list().join(" "))
-      == board_model.board_lines(fleet, moment)
+      == board_model.board_lines(messages, fleet, moment)
   }
 }
 

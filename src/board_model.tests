@@ -1,15 +1,16 @@
-// A slow, plain board, written from the ticket's words. It starts from the histories, and shares
-// nothing with the board's code. Its columns are separated by single spaces.
+// A slow, plain board, written from the ticket's words. It starts from the messages and their
+// histories, and shares nothing with the board's code. Its columns are separated by single spaces.
 import time
 import ./history { History }
 import ./journey { Journey }
+import ./message { Message, Movement }
 import ./report { date_and_time }
 import ./timeline { Event }
 
 data Line { alert: Text, text: Text, warnings: List<Text> }
 
-pub fn board_lines(fleet: [History], moment: Moment) -> List<Text> {
-  all = fleet.map(found => line(fleet, found, moment))
+pub fn board_lines(messages: [Message], fleet: [History], moment: Moment) -> List<Text> {
+  all = fleet.map(found => line(messages, fleet, found, moment))
   rows = ["overdue", "check", "-"].flat_map(alert => all.filter(row => row.alert == alert))
   overdue = rows.count(row => row.alert == "overdue")
   var lines: List<Text> = [
@@ -23,12 +24,13 @@ pub fn board_lines(fleet: [History], moment: Moment) -> List<Text> {
   lines + warnings
 }
 
-fn line(fleet: [History], found: History, moment: Moment) -> Line {
+fn line(messages: [Message], fleet: [History], found: History, moment: Moment) -> Line {
   events = found.journeys.flat_map(trip => trip.events)
   so_far = events.filter(event => not is_to_come(found, event.entry.number, moment))
-  warnings = warning_lines(found, moment)
-  last = so_far.last()
-    else return Line { alert: "-", text: "{found.aircraft} - 0 - - location unknown", warnings }
+  last = so_far.last() else {
+    warnings = warning_lines(found, [], moment)
+    return Line { alert: "-", text: "{found.aircraft} - 0 - - location unknown", warnings }
+  }
 
   event = so_far.last_where(each => not is_stray(found, each)) else last
   trip = found.journeys.first_where(each => each.events.has(event)) else panic("no journey")
@@ -41,10 +43,11 @@ fn line(fleet: [History], found: History, moment: Moment) -> Line {
   }
 
   var location = doing, due: Text = if event.stage() is :parked { "-" } else { "?" }
-  var alert: Text = "check"
+  var alert: Text = "check", news = List<Int>()
   if event.time is some(since) {
     location += " since {date_and_time(since)}"
-    if not follows_gap(found, event) { alert = "-" }
+    news = disputed_since(messages, found, since, moment)
+    if news.is_empty() and not follows_gap(found, event) { alert = "-" }
     if event.stage() is :took_off and moment > since + 24h { alert = "overdue" }
     if wait is some(minutes) {
       due = date_and_time(since + 1m * minutes)
@@ -57,7 +60,7 @@ fn line(fleet: [History], found: History, moment: Moment) -> Line {
   Line {
     alert,
     text: "{found.aircraft} {event.flight()} {flown} {due} {alert} {location}",
-    warnings,
+    warnings: warning_lines(found, news, moment),
   }
 }
 
@@ -74,6 +77,24 @@ fn follows_gap(found: History, event: Event) -> Bool {
   [event.entry.number - 1, event.entry.number - 2].all(
     number => found.problems.any(each => each is :missing(gap) and gap.first <= number <= gap.last)
   )
+}
+
+// Returns the disputed numbers with a movement that could be after `since`, by trying each day.
+fn disputed_since(messages: [Message], found: History, since: Moment, moment: Moment) -> List<Int> {
+  printed = report.histories([found])
+  messages.filter_map(sent => {
+    :report(Movement { stamp, .. }) = sent.content else return none
+    if sent.aircraft != found.aircraft or not printed.contains("disputed: #{sent.number} ") {
+      return none
+    }
+
+    is_newer = time.date(since).through(time.date(moment)).any(date => {
+      at = date.start_of_day() + 1h * stamp.hour + 1m * stamp.minute
+      date.day == stamp.day and since < at <= moment
+    })
+
+    if is_newer { some(Int(sent.number)) } else { none }
+  })
 }
 
 fn is_then(believed: Moment?, moment: Moment) -> Bool {
@@ -108,13 +129,14 @@ fn usual_time(fleet: [History], own: Journey, moment: Moment) -> Int? {
 }
 
 // Takes the warnings, and the numbers that they name, from what history prints.
-fn warning_lines(found: History, moment: Moment) -> List<Text> {
+fn warning_lines(found: History, news: [Int], moment: Moment) -> List<Text> {
   printed = report.histories([found])
   current = printed.lines().last_items(found.problems.size).filter(warning => {
     named = warning.split('#')
       .list()[1..]
       .filter_map(rest => rest.words().first()?.trim_chars(")").to_int())
     number = named.max() else panic("a warning names no number")
+    if warning.contains("disputed") and news.has(number) { return true }
     is_old = found.journeys.any(trip => {
       number <= trip.last().entry.number
         and trip.last().time is some(at)

@@ -8,7 +8,8 @@ spec fn shows(shown: Row, found: History, usual_minutes: Map<Route, Int>, moment
     and shown.flown.may_be_more == has_unknown_minutes(found.journeys, shown.location, moment)
     and is_due(shown.due, shown.location, usual_minutes)
     and shown.alert == alert_for(found, shown.location, shown.due, moment)
-    and shown.warnings == found.problems.filter(problem => is_current(problem, found, moment))
+    and shown.warnings
+      == found.problems.filter(problem => is_current(problem, found, shown.location, moment))
 }
 
 spec fn is_above(a: Row, b: Row) -> Bool {
@@ -66,13 +67,29 @@ spec fn alert_for(found: History, location: Location?, due: Due, moment: Moment)
     :overdue
   } else if follows_gap(place.event.entry.number, found.received) {
     :check
+  } else if any sent in found.received { could_be_newer(sent, found, location, moment) } {
+    :check
   } else {
     :clear
   }
 }
 
-spec fn is_current(problem: Problem, found: History, moment: Moment) -> Bool {
+// It's a movement whose number is disputed, and it could have happened since the location's.
+spec fn could_be_newer(sent: Message, found: History, location: Location?, moment: Moment) -> Bool {
+  is_disputed(found.received, sent.number)
+    and sent.content is :report(movement)
+    and location is some(place)
+    and place.event.time is some(since)
+    and falls_between(movement.stamp, since, moment)
+}
+
+spec fn is_current(problem: Problem, found: History, location: Location?, moment: Moment) -> Bool {
   number = problem.highest_number()
+  is_news = problem is :disputed(_) and any sent in found.received {
+    sent.number == number and could_be_newer(sent, found, location, moment)
+  }
+
+  if is_news { return true }
   not is_still_to_come(number, found.journeys, moment) and not any trip in found.journeys {
     last = trip.events[trip.events.size - 1]
     number <= last.entry.number
@@ -108,6 +125,23 @@ pub proof fn no_gap_goes_unflagged(found: History, usual_minutes: Map<Route, Int
   claim if shown.location is some(place) and follows_gap(place.event.entry.number, found.received) {
     shown.alert is not :clear and any problem in shown.warnings {
       problem is :missing(span) and span.last == place.event.entry.number - 1
+    }
+  }
+}
+
+// If a disputed movement could be newer than the location, the row has an alert and lists it.
+pub proof fn no_news_goes_unflagged(
+  found: History,
+  usual_minutes: Map<Route, Int>,
+  moment: Moment,
+  sent: Message,
+) {
+  require found.received.has(sent)
+
+  spec shown = row(found, usual_minutes, moment)
+  claim if could_be_newer(sent, found, shown.location, moment) {
+    shown.alert is not :clear and any problem in shown.warnings {
+      problem is :disputed(_) and problem.highest_number() == sent.number
     }
   }
 }

@@ -15,6 +15,13 @@ pub spec fn agrees_with(moment: Moment, stamp: Stamp, today: Date) -> Bool {
     and date <= today
 }
 
+// Some time after `since`, and no later than `until`, has the stamp's day, hour and minute.
+pub spec fn falls_between(stamp: Stamp, since: Moment, until: Moment) -> Bool {
+  any moment: Moment {
+    agrees_with(moment, stamp, date_of(until)) and since < moment <= until
+  }
+}
+
 // The stamps could have been sent on these dates, with no long silence: the dates are in order, and
 // no three in a row span more than 26 days. `today` counts as one more date.
 pub spec fn could_be_sent_on(stamps: [Stamp], dates: [Date], today: Date) -> Bool {
