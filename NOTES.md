@@ -24,7 +24,8 @@
     blend of two.
 13. Versions of a number that differ in anything but the hour and minute, or by more than 5 minutes,
     are never settled without a correction.
-14. A row always has an alert if its location follows a gap.
+14. A row always has an alert if its location follows a gap, or a disputed movement could be newer
+    than it.
 15. An overdue aircraft is never shown as only `check`.
 
 ## Other rules that a user would notice
@@ -60,4 +61,6 @@
 - The board judges a warning by the highest number that it names. That's old if it's no higher than
   the last movement of a journey, and that movement's believed time is over 24 hours before the moment,
   and it doesn't follow a gap.
+- A dispute gives `check` only if there's a location to be newer than, and a version that's a COR or a
+  CNL never does. Nor does a number that a correction has settled, since that isn't disputed.
 - `--at` comes after the word `board`. The board's numbers have no commas.

@@ -76,9 +76,13 @@ an old log needs `--today` too.
   come first. `overdue` always outranks `check`, which is shown if:
   - the location's time is doubted, however long ago that may have been
   - the location's movement follows a gap
+  - a disputed movement could be newer than the location: one of the number's OUT, OFF, ON or IN
+    versions has the day, hour and minute of some time after the location's believed time, and no later
+    than the moment. That version is still not used
 - History's warnings follow, except those that are still to come, and those up to the last movement of
   a journey, if that was over 24 hours before the moment. A movement that follows a gap never makes a
-  warning old. `history` still lists them all.
+  warning old, and a dispute that could be newer than the location is listed, whatever its number.
+  `history` still lists them all.
 
 The board is made from the whole log. So a past moment is shown with corrections and warnings that
 came later, and isn't what a controller would have seen at the time.

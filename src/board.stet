@@ -3,7 +3,9 @@ part board_rules
 
 import time { Date, date_of, epoch_day }
 import ./calendar { falls_between }
-import ./history { History, Location, Problem, follows_gap, is_still_to_come, is_to_come }
+import ./history {
+  History, Location, Problem, follows_gap, is_still_to_come, is_to_come, lists_dispute,
+}
 import ./journey { Journey, happen_between, longest_flight, minutes_in_air, movements_of }
 import ./message { Message, Number }
 import ./standing { is_disputed }
@@ -65,7 +67,7 @@ fn row(found: History, usual_minutes: Map<Route, Int>, moment: Moment) -> Row {
     location,
     flown: flown(found.journeys, location, moment),
     due,
-    alert: alert(location, due, after_gaps, moment),
+    alert: alert(found, location, due, after_gaps, moment),
     warnings: current_warnings(found, location, first_to_come, after_gaps, moment),
   }
 }
@@ -87,13 +89,30 @@ fn next_due(location: Location?, usual_minutes: Map<Route, Int>) -> Due {
   :at(since + wait)
 }
 
-fn alert(location: Location?, due: Due, after_gaps: Set<Number>, moment: Moment) -> Alert {
+fn alert(
+  found: History,
+  location: Location?,
+  due: Due,
+  after_gaps: Set<Number>,
+  moment: Moment,
+) -> Alert {
   place = location else return :clear
   since = place.event.time else return :check
   is_late = due is :at(expected) and moment - expected > grace
   is_up_too_long = place.event.stage() is :took_off and moment - since > longest_flight
   if is_late or is_up_too_long { return :overdue }
-  if after_gaps.has(place.event.entry.number) { :check } else { :clear }
+
+  may_be_elsewhere = after_gaps.has(place.event.entry.number)
+    or found.problems.any(problem => may_hide_news(problem, location, moment))
+  if may_be_elsewhere { :check } else { :clear }
+}
+
+// A new message whose number is garbled downward clashes with an old one, and only its stamp shows
+// that it may be newer than the location.
+fn may_hide_news(problem: Problem, location: Location?, moment: Moment) -> Bool {
+  :disputed(dispute) = problem else return false
+  since = location?.event.time else return false
+  dispute.stamps.any(stamp => calendar.could_fall_between(stamp, since, moment))
 }
 
 fn flown(journeys: [Journey], location: Location?, moment: Moment) -> Flown {
@@ -127,7 +146,7 @@ fn is_under_way(trip: Journey, location: Location?) -> Bool {
 
 fn current_warnings(
   found: History,
-  _location: Location?,
+  location: Location?,
   first_to_come: Number?,
   after_gaps: Set<Number>,
   moment: Moment,
@@ -140,7 +159,7 @@ fn current_warnings(
     after_gaps.has(event.entry.number) == follows_gap(event.entry.number, found.received)
   }
 
-  claim result == found.problems.filter(problem => is_current(problem, found, _location, moment))
+  claim result == found.problems.filter(problem => is_current(problem, found, location, moment))
 
   proof history.journeys_keep_number_order(found.journeys)
 
@@ -153,6 +172,7 @@ fn current_warnings(
   found.problems.filter(problem => {
     number = problem.highest_number()
     is_old = old_trip is some(trip) and number <= trip.last().entry.number
-    not is_old and not is_to_come(number, first_to_come)
+    (not is_old and not is_to_come(number, first_to_come))
+      or may_hide_news(problem, location, moment)
   })
 }

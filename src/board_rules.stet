@@ -140,9 +140,7 @@ pub proof fn no_news_goes_unflagged(
 
   spec shown = row(found, usual_minutes, moment)
   claim if could_be_newer(sent, found, shown.location, moment) {
-    shown.alert is not :clear and any problem in shown.warnings {
-      problem is :disputed(_) and problem.highest_number() == sent.number
-    }
+    shown.alert is not :clear and lists_dispute(shown.warnings, sent.number)
   }
 }
 

@@ -77,6 +77,17 @@ pub fn moments(stamps: [Stamp], today: Date) -> List<Moment> {
   found.reversed()
 }
 
+// The stamp could mean a time after `since`, and no later than `until`, in whatever month.
+pub fn could_fall_between(stamp: Stamp, since: Moment, until: Moment) -> Bool {
+  claim result == falls_between(stamp, since, until)
+
+  last_day = time.date(until)
+  days_back = if on_date(stamp, last_day) <= until { 0 } else { 1 }
+  limit = last_day.plus_days(-days_back) else return false
+  date = latest_date(stamp.day, limit) catch TooEarly {} { return false }
+  on_date(stamp, date) > since
+}
+
 fn on_date(stamp: Stamp, date: Date) -> Moment {
   claim date_of(result) == date
 

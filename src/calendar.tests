@@ -42,3 +42,20 @@ test "recovers the real dates of a long log" (pauses: List<Pause>, start: u16) {
 
   expect dates(real.map(on => on.day), "{date}") == real.map(on => "{on}").join(" ")
 }
+
+test "a stamp could fall between two times just if some minute between them has it" {
+  stamp = Stamp { day: 31, hour: 12, minute: 0 }
+  (since, until, could) = each(
+    ("2027-01-31T11:59", "2027-01-31T12:00", true),
+    ("2027-01-31T12:00", "2027-01-31T12:01", false),
+    ("2027-01-01T00:00", "2027-01-31T11:59", false),
+    ("2026-12-31T11:59", "2027-01-31T11:59", true),
+    ("2027-01-31T12:00", "2027-03-31T11:59", false),
+    ("2027-01-31T12:00", "2027-03-31T12:00", true),
+    ("0001-01-01T00:00", "0001-01-31T11:59", false),
+    ("0000-01-01T00:00", "0000-01-01T00:00", false),
+    ("9999-12-01T00:00", "9999-12-31T23:59", true),
+  )
+  moment = [since, until].map(text => time.parse("{text}:00Z") else panic("not a time"))
+  expect could_fall_between(stamp, moment[0], moment[1]) == could
+}

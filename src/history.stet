@@ -9,7 +9,8 @@ import ./journey {
   movements_of, never_overlap, show_gate_returns,
 }
 import ./ledger {
-  Entry, Ledger, Span, are_apart, are_what_stands, count_losses, cover, invent_nothing, quotes,
+  Dispute, Entry, Ledger, Span, are_apart, are_the_disputes, are_what_stands, count_losses, cover,
+  invent_nothing, quotes,
 }
 import ./message { Message, Movement, Number, Stage }
 import ./runs
@@ -19,7 +20,7 @@ import ./timeline { Event, could_mean, keep_their_stamps, run_forward, show }
 // Something for a controller to chase.
 pub type Problem =
   | missing(Span)
-  | disputed(Number)
+  | disputed(Dispute)
   | misdirected(Number)
   | doubted(Entry)
   | unreported(Entry, List<Stage>)  // The journey that begins with this entry lacks these.
@@ -31,7 +32,8 @@ pub type Problem =
 pub fn Problem.highest_number(self) -> Number {
   match self {
     :missing(span) => span.last
-    :disputed(number) | :misdirected(number) => number
+    :disputed(dispute) => dispute.number
+    :misdirected(number) => number
     :doubted(entry) | :unreported(entry, _) | :flew_too_long(entry) | :took_too_long(entry) =>
       entry.number
     :jumped(_, to) => to.number
@@ -117,13 +119,13 @@ fn all_problems(settled: Ledger, journeys: [Journey]) -> List<Problem> {
   claim missing_spans(result) == settled.missing
   claim list_doubts(result, journeys) and list_jumps(result, journeys)
   claim list_overruns(result, journeys)
+  claim disputes_in(result) == settled.disputed
   claim every number: Number {
-    result.has(:disputed(number)) == settled.disputed.has(number)
-      and result.has(:misdirected(number)) == settled.misdirected.has(number)
+    result.has(:misdirected(number)) == settled.misdirected.has(number)
   }
 
   missing = settled.missing.map(span => Problem.missing(span))
-  others = settled.disputed.map(number => Problem.disputed(number))
+  others = settled.disputed.map(dispute => Problem.disputed(dispute))
     + settled.misdirected.map(number => Problem.misdirected(number))
     + journey_problems(journeys)
   missing + others

@@ -2,15 +2,24 @@
 part of history
 
 spec fn list_numbers(problems: [Problem], received: [Message]) -> Bool {
-  are_apart(missing_spans(problems)) and every number: Number {
-    cover(missing_spans(problems), number) == is_missing(received, number)
-      and problems.has(:disputed(number)) == is_disputed(received, number)
-      and problems.has(:misdirected(number)) == is_misdirected(received, number)
-  }
+  are_apart(missing_spans(problems))
+    and are_the_disputes(disputes_in(problems), received)
+    and every number: Number {
+      cover(missing_spans(problems), number) == is_missing(received, number)
+        and problems.has(:misdirected(number)) == is_misdirected(received, number)
+    }
 }
 
 spec fn missing_spans(problems: [Problem]) -> [Span] {
   problems.filter_map(problem => if problem is :missing(span) { some(span) } else { none })
+}
+
+spec fn disputes_in(problems: [Problem]) -> [Dispute] {
+  problems.filter_map(problem => if problem is :disputed(dispute) { some(dispute) } else { none })
+}
+
+pub spec fn lists_dispute(problems: [Problem], number: Int) -> Bool {
+  any problem in problems { problem is :disputed(dispute) and dispute.number == number }
 }
 
 spec fn list_doubts(problems: [Problem], journeys: [Journey]) -> Bool {
@@ -203,7 +212,7 @@ pub proof fn no_clash_settles_itself(found: History, a: Message, b: Message) {
     (entry.corrected_by else entry.number) != a.number
   }
 
-  claim found.problems.has(:disputed(a.number)) or is_named(found.received, a.number)
+  claim lists_dispute(found.problems, a.number) or is_named(found.received, a.number)
 }
 
 // Repeats need no correction. They're never disputed, and the earliest stands unless one comes.
@@ -218,7 +227,7 @@ pub proof fn repeats_need_no_correction(found: History, earliest: Message, first
     }
   }
 
-  claim not found.problems.has(:disputed(earliest.number))
+  claim not lists_dispute(found.problems, earliest.number)
   claim is_named(found.received, earliest.number) or any entry in entries_of(found.journeys) {
     entry.number == earliest.number and entry.movement == first and entry.corrected_by is none
   }

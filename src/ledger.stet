@@ -1,7 +1,7 @@
 // Settles what one aircraft has said: applies its corrections, and finds the numbers that are lost.
 part ledger_rules, ledger_proofs
 
-import ./message { Message, Movement, Number }
+import ./message { Message, Movement, Number, Stamp }
 import ./runs { pairwise }
 import ./standing {
   has_come, is_a_correction, is_disputed, is_last_word, is_later_repeat, is_misdirected, is_missing,
@@ -20,10 +20,16 @@ pub data Entry {
 
 pub data Span { first: Number, last: Number }
 
+// A number that came in versions that aren't repeats, so that none is used.
+pub data Dispute {
+  number: Number,
+  stamps: List<Stamp>,  // One for each version that's an OUT, OFF, ON or IN.
+}
+
 pub data Ledger {
   entries: List<Entry>,
   missing: List<Span>,
-  disputed: List<Number>,     // Each came in versions that aren't repeats, and none is used.
+  disputed: List<Dispute>,
   misdirected: List<Number>,  // These corrections name another correction, so they aren't used.
 }
 
@@ -37,7 +43,7 @@ pub fn settle(messages: [Message]) -> Ledger {
     cover(result.missing, number) == is_missing(messages, number)
   }
 
-  claim every number: Number { result.disputed.has(number) == is_disputed(messages, number) }
+  claim are_the_disputes(result.disputed, messages)
   claim every number: Number {
     result.misdirected.has(number) == is_misdirected(messages, number)
   }
@@ -55,16 +61,14 @@ pub fn settle(messages: [Message]) -> Ledger {
   known = Set.of(undisputed.map(sent => sent.number) + latest.keys())
   proof known_is_settled(messages, undisputed, latest, known)
 
-  numbers = versions.map(group => group[0].number)
-  proof versions_have_come(messages, numbers)
-
-  disputed = numbers.filter(number => not known.has(number))
+  disputed = versions.filter(group => not known.has(group[0].number)).map(dispute)
+  proof disputes_are_found(messages, known, disputed)
 
   standing_entries = entries(ascending(known), latest)
   proof entries_are_what_stands(messages, ascending(known), latest, standing_entries)
   proof losses_are_counted(messages, ascending(known), standing_entries)
 
-  accounted_for = merged(known, disputed)
+  accounted_for = merged(known, disputed.map(each => each.number))
   missing = gaps(accounted_for)
   proof gaps_are_missing(messages, accounted_for, missing)
 
@@ -97,6 +101,17 @@ fn repeats(later: Message, earlier: Message) -> Bool {
   again.stamp.day == first.stamp.day
     and 0 < minutes <= max_repeat_minutes
     and Movement { ..again, stamp: first.stamp } == first
+}
+
+fn dispute(versions: [Message]) -> Dispute {
+  require versions.size > 0
+
+  stamps = versions.filter_map(sent => {
+    :report(movement) = sent.content else return none
+    some(movement.stamp)
+  })
+
+  Dispute { number: versions[0].number, stamps }
 }
 
 fn ascending(numbers: Set<Number>) -> List<Number> {

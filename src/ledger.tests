@@ -7,6 +7,7 @@ const on = "2 ON U21 081000 CDG"
 fn settled(lines: [Str]) -> Ledger { settle(inbox.in_order(sent(lines))) }
 
 fn Ledger.airports(self) -> List<Text> { @entries.map(entry => entry.movement.airport) }
+fn Ledger.disputed_numbers(self) -> List<Number> { @disputed.map(each => each.number) }
 
 expect settled([]) == Ledger { entries: [], missing: [], disputed: [], misdirected: [] }
 
@@ -32,7 +33,7 @@ test "a cancellation withdraws a movement, until a later correction restores it"
 test "two versions of a number are both set aside, until a correction settles it" {
   rival = "2 ON U21 081000 ORY"
   open = settled([off, on, rival])
-  expect open.airports() == ["LHR"] and open.disputed == [2] and open.missing.is_empty()
+  expect open.airports() == ["LHR"] and open.disputed_numbers() == [2] and open.missing.is_empty()
 
   closed = settled([off, on, rival, "3 COR 2 ON U21 081000 ORY"])
   expect closed.airports() == ["LHR", "ORY"] and closed.disputed.is_empty()
@@ -56,12 +57,17 @@ test "versions stay disputed if any two differ in more than a few minutes, thoug
     "2 CNL 1",
   )
   ledger = settled([off, on, "2 ON U21 081003 CDG", rival])
-  expect ledger.airports() == ["LHR"] and ledger.disputed == [2]
+  expect ledger.airports() == ["LHR"] and ledger.disputed_numbers() == [2]
+}
+
+test "a dispute keeps the stamps of its movements, and not of its corrections" {
+  ledger = settled([off, on, "2 OUT U22 091100 CDG LHR", "2 COR 1 OFF U21 101200 LHR", "2 CNL 1"])
+  expect ledger.disputed[0].stamps.map(stamp => "{stamp}").sorted() == ["081000", "091100"]
 }
 
 test "a disputed correction isn't applied" {
   ledger = settled([off, on, "3 CNL 2", "3 CNL 1"])
-  expect ledger.airports() == ["LHR", "CDG"] and ledger.disputed == [3]
+  expect ledger.airports() == ["LHR", "CDG"] and ledger.disputed_numbers() == [3]
 }
 
 test "a correction that names another correction is reported, and not applied" {

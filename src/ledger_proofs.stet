@@ -110,10 +110,14 @@ proof fn known_is_settled(
   claim every number: Number { known.has(number) == is_settled(received, number) }
 }
 
-proof fn versions_have_come(received: [Message], numbers: [Number]) {
+proof fn disputes_are_found(received: [Message], known: Set<Number>, disputed: [Dispute]) {
+  spec versions = received.chunks_by(sent => sent.number)
+
   require are_distinct_and_in_order(received)
-  require numbers == received.chunks_by(sent => sent.number).map(group => group[0].number)
-  claim every number: Number { numbers.has(number) == has_come(received, number) }
+  require every number: Number { known.has(number) == is_settled(received, number) }
+  require disputed == versions.filter(group => not known.has(group[0].number)).map(dispute)
+
+  claim are_the_disputes(disputed, received)
 
   runs.are_groups(received, sent => sent.number)
 }

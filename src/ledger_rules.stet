@@ -49,6 +49,21 @@ spec fn number_before(entries: [Entry], at: Int) -> Int {
   if entries.get(at - 1) is some(entry) { entry.number } else { 0 }
 }
 
+// Just the disputed numbers are listed, with the stamps of just the movements that came with each.
+pub spec fn are_the_disputes(disputes: [Dispute], received: [Message]) -> Bool {
+  (every number: Number {
+    (any listed in disputes { listed.number == number }) == is_disputed(received, number)
+  }) and every listed in disputes { has_its_stamps(listed, received) }
+}
+
+spec fn has_its_stamps(listed: Dispute, received: [Message]) -> Bool {
+  every stamp: Stamp {
+    listed.stamps.has(stamp) == any sent in received {
+      sent.number == listed.number and sent.content is :report(movement) and movement.stamp == stamp
+    }
+  }
+}
+
 // No span is empty, and each begins more than one above the last, so none overlap or could be
 // joined.
 pub spec fn are_apart(spans: [Span]) -> Bool {

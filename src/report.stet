@@ -118,7 +118,7 @@ fn describe(problem: Problem) -> Text {
   match problem {
     :missing(span) if span.first == span.last => "missing: #{span.first}"
     :missing(span) => "missing: #{span.first} to #{span.last}"
-    :disputed(number) => "disputed: #{number} came in different versions, so none is used"
+    :disputed(dispute) => "disputed: #{dispute.number} came in different versions, so none is used"
     :misdirected(number) => "not applied: #{number} names a correction, and not a movement"
     :doubted(entry) => "doubted: #{entry.number} says {entry.movement.stamp}, which is out of order"
     :flew_too_long(first) =>
