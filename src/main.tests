@@ -1079,3 +1079,43 @@ test "a disputed movement counts from just after the location's time, up to the 
       """
   })
 }
+
+test "a flight with no plan is to be checked once it outlasts every usual time" with scenarios {
+  with_tool(() => {
+    log = """
+      G-A 1 OUT BA1 050800 LHR CDG
+      G-A 2 OFF BA1 050810 LHR
+      G-A 3 ON BA1 050900 CDG
+      G-A 4 IN BA1 050910 CDG
+      G-A 5 OUT BA2 051000 CDG LHR
+      G-A 6 OFF BA2 051010 CDG
+      G-A 7 ON BA2 051100 LHR
+      G-A 8 IN BA2 051110 LHR
+      G-A 9 OUT BA3 080800 LHR CDG
+      G-A 10 OFF BA3 080810 LHR
+      G-A 11 ON BA3 080850 ORY
+      G-A 12 OFF BA3 080930 ORY
+      G-B 2 OFF BA4 082239 LHR
+      G-C 2 OFF BA5 082238 LHR
+      G-D 2 OFF BA6 072358 LHR
+      G-E 1 OUT BA7 080800 LHR JFK
+      G-E 2 OFF BA7 080810 LHR
+      """
+
+    expect output_either_way("board", log) == """
+      Fleet at 2027-01-08 23:59: 5 aircraft, 1 overdue
+      aircraft  flight  flown  due  alert    location
+      G-D       BA6         0  ?    overdue  airborne from LHR since 2027-01-07 23:58
+      G-A       BA3        40  ?    check    airborne from ORY since 2027-01-08 09:30
+      G-C       BA5         0  ?    check    airborne from LHR since 2027-01-08 22:38
+      G-B       BA4         0  ?    -        airborne from LHR since 2027-01-08 22:39
+      G-E       BA7         0  ?    -        airborne from LHR for JFK since 2027-01-08 08:10
+
+      G-C missing: #1
+      G-C unreported: OUT of BA5 (see #2)
+      G-B missing: #1
+      G-B unreported: OUT of BA4 (see #2)
+
+      """
+  })
+}
