@@ -48,6 +48,12 @@ fn line(messages: [Message], fleet: [History], found: History, moment: Moment) -
     location += " since {date_and_time(since)}"
     news = disputed_since(messages, found, since, moment)
     if news.is_empty() and not follows_gap(found, event) { alert = "-" }
+    if event.stage() is :took_off and plan == "" {
+      limits =
+        fleet.flat_map(each => each.journeys).filter_map(other => usual_time(fleet, other, moment))
+      if limits.max() is some(longest) and moment > since + 1m * (longest + 30) { alert = "check" }
+    }
+
     if event.stage() is :took_off and moment > since + 24h { alert = "overdue" }
     if wait is some(minutes) {
       due = date_and_time(since + 1m * minutes)

@@ -7,7 +7,7 @@ spec fn shows(shown: Row, found: History, usual_minutes: Map<Route, Int>, moment
     and shown.flown.minutes == minutes_landed(found.journeys, moment)
     and shown.flown.may_be_more == has_unknown_minutes(found.journeys, shown.location, moment)
     and is_due(shown.due, shown.location, usual_minutes)
-    and shown.alert == alert_for(found, shown.location, shown.due, moment)
+    and shown.alert == alert_for(found, shown.location, shown.due, usual_minutes, moment)
     and shown.warnings
       == found.problems.filter(problem => is_current(problem, found, shown.location, moment))
 }
@@ -59,7 +59,13 @@ spec fn is_due(due: Due, location: Location?, usual_minutes: Map<Route, Int>) ->
   due is :at(expected) and expected == since + 1m * minutes
 }
 
-spec fn alert_for(found: History, location: Location?, due: Due, moment: Moment) -> Alert {
+spec fn alert_for(
+  found: History,
+  location: Location?,
+  due: Due,
+  usual_minutes: Map<Route, Int>,
+  moment: Moment,
+) -> Alert {
   if due is :at(expected) and moment - expected > 30m { return :overdue }
   place = location else return :clear
   since = place.event.time else return :check
@@ -69,9 +75,24 @@ spec fn alert_for(found: History, location: Location?, due: Due, moment: Moment)
     :check
   } else if any sent in found.received { could_be_newer(sent, found, location, moment) } {
     :check
+  } else if outlasts_every_route(place, usual_minutes, moment) {
+    :check
   } else {
     :clear
   }
+}
+
+// It's airborne with no plan, and has been for over 30 minutes longer than each route's usual time.
+spec fn outlasts_every_route(
+  place: Location,
+  usual_minutes: Map<Route, Int>,
+  moment: Moment,
+) -> Bool {
+  since = place.event.time else return false
+  place.event.entry.movement.stage is :took_off
+    and place.bound_for is none
+    and usual_minutes.size > 0
+    and every _, minutes in usual_minutes { moment - since > 1m * minutes + 30m }
 }
 
 // It's a movement whose number is disputed, and it could have happened since the location's.
@@ -108,6 +129,22 @@ pub proof fn no_long_silence_goes_unchased(fleet: [History], moment: Moment) {
         :left_gate | :landed => moment - since <= 1h or shown.alert is :overdue
         :parked => shown.alert is not :overdue
       }
+    }
+  }
+}
+
+// Once any route has a usual time, an aircraft that's airborne with no alert is within 30 minutes
+// of some route's. The only exception is a plan for a route that's never been timed.
+pub proof fn no_flight_goes_unchased(fleet: [History], moment: Moment) {
+  spec usual_minutes = usual.minutes_by_route(fleet, moment)
+  claim every shown in rows(fleet, moment) {
+    if shown.alert is :clear and shown.location is some(place) and place.event.time is some(since) {
+      movement = place.event.entry.movement
+      movement.stage is not :took_off
+        or usual_minutes.size == 0
+        or (any _, minutes in usual_minutes { moment - since <= 1m * minutes + 30m })
+        or (place.bound_for is some(to)
+          and not usual_minutes.has(Route { from: movement.airport, to }))
     }
   }
 }
