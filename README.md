@@ -79,6 +79,8 @@ an old log needs `--today` too.
   - a disputed movement could be newer than the location: one of the number's OUT, OFF, ON or IN
     versions has the day, hour and minute of some time after the location's believed time, and no later
     than the moment. That version is still not used
+  - a flight with no plan has been airborne over 30 minutes longer than the longest usual time of any
+    route, if a route has one. Its `due` stays `?`
 - History's warnings follow, except those that are still to come, and those up to the last movement of
   a journey, if that was over 24 hours before the moment. A movement that follows a gap never makes a
   warning old, and a dispute that could be newer than the location is listed, whatever its number.

@@ -10,7 +10,7 @@ import ./journey { Journey, happen_between, longest_flight, minutes_in_air, move
 import ./message { Message, Number }
 import ./standing { is_disputed }
 import ./timeline { keep_their_stamps }
-import ./usual { Route }
+import ./usual { Route, UsualTimes }
 
 const usual_taxi = 30m
 const grace = 30m
@@ -41,33 +41,31 @@ pub table Alert | text: Str {
 pub fn rows(fleet: [History], moment: Moment) -> List<Row> {
   // Each aircraft has its row, and there are no others.
   claim result.size == fleet.size
-  claim every found in fleet {
-    result.has(row(found, usual.minutes_by_route(fleet, moment), moment))
-  }
+  claim every found in fleet { result.has(row(found, usual.times(fleet, moment), moment)) }
 
   // They're in order of alert, and then of aircraft, as the histories are.
   claim if fleet.strictly_sorted((a, b) => a.aircraft < b.aircraft) {
     result.strictly_sorted((a, b) => is_above(a, b))
   }
 
-  usual_minutes = usual.minutes_by_route(fleet, moment)
-  fleet.map(found => row(found, usual_minutes, moment)).sorted_by(shown => Int(shown.alert))
+  usual_times = usual.times(fleet, moment)
+  fleet.map(found => row(found, usual_times, moment)).sorted_by(shown => Int(shown.alert))
 }
 
-fn row(found: History, usual_minutes: Map<Route, Int>, moment: Moment) -> Row {
+fn row(found: History, usual_times: UsualTimes, moment: Moment) -> Row {
   claim result.location == found.location(found.first_to_come(moment))
-  claim shows(result, found, usual_minutes, moment)
+  claim shows(result, found, usual_times.by_route, moment)
 
   first_to_come = found.first_to_come(moment)
   location = found.location(first_to_come)
-  due = next_due(location, usual_minutes)
+  due = next_due(location, usual_times.by_route)
   after_gaps = found.numbers_after_gaps()
   Row {
     aircraft: found.aircraft,
     location,
     flown: flown(found.journeys, location, moment),
     due,
-    alert: alert(found, location, due, after_gaps, moment),
+    alert: alert(found, location, due, after_gaps, usual_times.longest, moment),
     warnings: current_warnings(found, location, first_to_come, after_gaps, moment),
   }
 }
@@ -94,17 +92,22 @@ fn alert(
   location: Location?,
   due: Due,
   after_gaps: Set<Number>,
+  longest_usual: Int?,
   moment: Moment,
 ) -> Alert {
   place = location else return :clear
   since = place.event.time else return :check
   is_late = due is :at(expected) and moment - expected > grace
-  is_up_too_long = place.event.stage() is :took_off and moment - since > longest_flight
-  if is_late or is_up_too_long { return :overdue }
+  is_airborne = place.event.stage() is :took_off
+  if is_late or (is_airborne and moment - since > longest_flight) { return :overdue }
 
+  is_late_for_any_route = is_airborne
+    and place.bound_for is none
+    and longest_usual is some(minutes)
+    and moment - since > 1m * minutes + grace
   may_be_elsewhere = after_gaps.has(place.event.entry.number)
     or found.problems.any(problem => may_hide_news(problem, location, moment))
-  if may_be_elsewhere { :check } else { :clear }
+  if is_late_for_any_route or may_be_elsewhere { :check } else { :clear }
 }
 
 // A new message whose number is garbled downward clashes with an old one, and only its stamp shows

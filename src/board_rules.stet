@@ -157,8 +157,8 @@ pub proof fn overdue_outranks_check(fleet: [History], moment: Moment) {
 }
 
 // A location that follows a gap has an alert, and its row lists the numbers that are missing.
-pub proof fn no_gap_goes_unflagged(found: History, usual_minutes: Map<Route, Int>, moment: Moment) {
-  spec shown = row(found, usual_minutes, moment)
+pub proof fn no_gap_goes_unflagged(found: History, usual_times: UsualTimes, moment: Moment) {
+  spec shown = row(found, usual_times, moment)
   claim if shown.location is some(place) and follows_gap(place.event.entry.number, found.received) {
     shown.alert is not :clear and any problem in shown.warnings {
       problem is :missing(span) and span.last == place.event.entry.number - 1
@@ -169,25 +169,25 @@ pub proof fn no_gap_goes_unflagged(found: History, usual_minutes: Map<Route, Int
 // If a disputed movement could be newer than the location, the row has an alert and lists it.
 pub proof fn no_news_goes_unflagged(
   found: History,
-  usual_minutes: Map<Route, Int>,
+  usual_times: UsualTimes,
   moment: Moment,
   sent: Message,
 ) {
   require found.received.has(sent)
 
-  spec shown = row(found, usual_minutes, moment)
+  spec shown = row(found, usual_times, moment)
   claim if could_be_newer(sent, found, shown.location, moment) {
     shown.alert is not :clear and lists_dispute(shown.warnings, sent.number)
   }
 }
 
 // Once the moment reaches an aircraft's last believed time, its location is history's heading.
-pub proof fn location_catches_up(found: History, usual_minutes: Map<Route, Int>, moment: Moment) {
+pub proof fn location_catches_up(found: History, usual_times: UsualTimes, moment: Moment) {
   require every event in movements_of(found.journeys) {
     if event.time is some(at) { at <= moment }
   }
 
-  claim row(found, usual_minutes, moment).location == found.location()
+  claim row(found, usual_times, moment).location == found.location()
 }
 
 // An aircraft's minutes at 23:59, added over all days, are its total in history.

@@ -6,6 +6,23 @@ pub data Route { from: Text, to: Text }
 
 data Sample { route: Route, minutes: Int }
 
+pub type UsualTimes {
+  pub readonly by_route: Map<Route, Int>,
+  pub readonly longest: Int?,  // This is found once, since every row of the board may need it.
+}
+  claim if @longest is some(most) {
+    (any _, minutes in @by_route { minutes == most })
+      and every _, minutes in @by_route { minutes <= most }
+  } else {
+    @by_route.size == 0
+  }
+
+pub fn times(fleet: [History], moment: Moment) -> UsualTimes {
+  by_route = minutes_by_route(fleet, moment)
+  longest = by_route.values().max()
+  UsualTimes { by_route, longest }
+}
+
 // A route is left out until a flight with known minutes has flown it as planned.
 pub fn minutes_by_route(fleet: [History], moment: Moment) -> Map<Route, Int> {
   claim every route: Route {
