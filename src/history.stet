@@ -9,12 +9,14 @@ import ./journey {
   movements_of, never_overlap, show_gate_returns,
 }
 import ./ledger {
-  Dispute, Entry, Ledger, Span, are_apart, are_the_disputes, are_what_stands, count_losses, cover,
-  invent_nothing, quotes,
+  Dispute, Entry, Ledger, Rewrite, Span, are_apart, are_the_disputes, are_what_stands, count_losses,
+  cover, invent_nothing, quotes,
 }
 import ./message { Message, Movement, Number, Stage }
 import ./runs
-import ./standing { are_close, is_about, is_disputed, is_last_word, is_misdirected, is_missing }
+import ./standing {
+  are_close, is_about, is_disputed, is_last_word, is_misdirected, is_missing, is_rewrite,
+}
 import ./timeline { Event, could_mean, keep_their_stamps, run_forward, show }
 
 // Something for a controller to chase.
@@ -22,6 +24,7 @@ pub type Problem =
   | missing(Span)
   | disputed(Dispute)
   | misdirected(Number)
+  | rewritten(Rewrite)
   | doubted(Entry)
   | unreported(Entry, List<Stage>)  // The journey that begins with this entry lacks these.
   | flew_too_long(Entry)  // The journey that begins with this entry has an impossible flying time.
@@ -34,6 +37,7 @@ pub fn Problem.highest_number(self) -> Number {
     :missing(span) => span.last
     :disputed(dispute) => dispute.number
     :misdirected(number) => number
+    :rewritten(rewrite) => rewrite.number
     :doubted(entry) | :unreported(entry, _) | :flew_too_long(entry) | :took_too_long(entry) =>
       entry.number
     :jumped(_, to) => to.number
@@ -60,6 +64,8 @@ pub type History {
     == minutes_in_air(movements_of(@journeys))
   // It lists just the numbers that are missing, disputed or not applied, and each doubted time.
   claim list_numbers(@problems, @received) and list_doubts(@problems, @journeys)
+  // It lists just the corrections that stand, and change a movement's flight and its day.
+  claim list_rewrites(@problems, @received)
   // It never moves to another airport between journeys without a flight or a warning.
   claim list_jumps(@problems, @journeys)
   // Just the journeys that fly or last for over a day are doubted for it, and never for both.

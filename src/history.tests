@@ -414,3 +414,46 @@ test "repeats print as if only the earliest had come, and other versions as any 
   rng.shuffle(edit arrivals)
   expect report.histories(of_fleet(arrivals, today)) == report.histories(of_fleet(plain, today))
 }
+
+test "just the corrections that rewrite a movement are doubted, in order, after those not applied" (
+  seed: u64,
+) {
+  // Each number is lost, or has one version or two. `words` has those that aren't disputed.
+  var rng = random.new(seed), arrivals = List<Message>(), words = Map<Int, List<Text>>()
+  for number in 1..=16 {
+    var versions = List<Text>()
+    for _ in 0..[0, 1, 1, 1, 1, 2][rng.below(6)] {
+      movement = "ON U{rng.below(3)} 0{6 + rng.below(3)}0{rng.below(2)}0{rng.below(8)} LHR"
+      target = 1 + rng.below(max(number - 1, 1))
+      versions.push_unique(match if number <= 4 { 9 } else { rng.below(6) } {
+        0 => "CNL {target}"
+        1..=3 => "COR {target} {movement}"
+        else => movement
+      })
+    }
+
+    arrivals += versions.map(text => numbered(number, text))
+    if versions.size == 1 or (versions.size == 2 and are_repeats(versions)) {
+      words[number] = versions[0].words().map(word => "{word}")
+    }
+  }
+
+  var expected = List<Text>()
+  for number, word in words {
+    ["COR", named, _, flight, stamp, _] = word else continue
+    original = words.get(named.to_int() else panic("not a number")) else continue
+    ["ON", old_flight, old_stamp, _] = original else continue
+    stands = not words.any((later, other) => later > number and other[1] == named)
+    if stands and flight != old_flight and stamp[..2] != old_stamp[..2] {
+      expected.push("  doubted: #{number} changes the flight and the day of #{named}")
+    }
+  }
+
+  for found in of_fleet(arrivals, today) {
+    printed = report.histories([found])
+    warnings = printed.lines().last_items(found.problems.size).map(line => "{line}")
+    before = warnings.count(line => line.words().first() is some("missing:" | "disputed:" | "not"))
+    expect warnings.filter(line => line.contains("changes")) == expected
+    expect warnings[before..before + expected.size] == expected
+  }
+}

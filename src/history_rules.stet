@@ -22,6 +22,12 @@ pub spec fn lists_dispute(problems: [Problem], number: Int) -> Bool {
   any problem in problems { problem is :disputed(dispute) and dispute.number == number }
 }
 
+spec fn list_rewrites(problems: [Problem], received: [Message]) -> Bool {
+  every rewrite: Rewrite {
+    problems.has(:rewritten(rewrite)) == is_rewrite(received, rewrite.number, rewrite.target)
+  }
+}
+
 spec fn list_doubts(problems: [Problem], journeys: [Journey]) -> Bool {
   every trip in journeys {
     every event in trip.events {

@@ -26,6 +26,9 @@ pub data Dispute {
   stamps: List<Stamp>,  // One for each version that's an OUT, OFF, ON or IN.
 }
 
+// A COR that changes both the flight and the day of a movement, and so may name the wrong one.
+pub data Rewrite { number: Number, target: Number }
+
 pub data Ledger {
   entries: List<Entry>,
   missing: List<Span>,

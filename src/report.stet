@@ -120,6 +120,8 @@ fn describe(problem: Problem) -> Text {
     :missing(span) => "missing: #{span.first} to #{span.last}"
     :disputed(dispute) => "disputed: #{dispute.number} came in different versions, so none is used"
     :misdirected(number) => "not applied: #{number} names a correction, and not a movement"
+    :rewritten(rewrite) =>
+      "doubted: #{rewrite.number} changes the flight and the day of #{rewrite.target}"
     :doubted(entry) => "doubted: #{entry.number} says {entry.movement.stamp}, which is out of order"
     :flew_too_long(first) =>
       "doubted: {first.movement.flight} (see #{first.number}) would have flown for over a day"

@@ -103,6 +103,23 @@ pub spec fn is_misdirected(received: [Message], number: Int) -> Bool {
   }
 }
 
+// The COR with this number stands, and changes both the flight and the day of the movement that
+// came, undisputed, with the number `target`.
+pub spec fn is_rewrite(received: [Message], number: Int, target: Int) -> Bool {
+  any word in received {
+    any original in received {
+      word.number == number
+        and is_last_word(received, word, target)
+        and word.content is :correct(_, corrected)
+        and original.number == target
+        and is_undisputed(received, original)
+        and original.content is :report(reported)
+        and corrected.flight != reported.flight
+        and corrected.stamp.day != reported.stamp.day
+    }
+  }
+}
+
 // How many of the numbers between these two are missing or disputed.
 pub spec fn lost_between(received: [Message], low: Int, high: Int) -> Int {
   range_list(low + 1, high).count(number => not is_settled(received, number))
