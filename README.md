@@ -112,6 +112,10 @@ counts from 1, in the order that things happen. Times are DDHHMM in UTC.
   them is used, even if some are close, until a correction settles it.
 - COR and CNL name a movement, and only by an earlier number. `6 CNL 200` is refused, since it would
   one day withdraw the real #200.
+- If the COR that stands changes both the flight and the day of a movement that came undisputed, it may
+  name the wrong number. It's still applied, with the warning `doubted: #13 changes the flight and the
+  day of #1`. These follow any `not applied` warnings, in order of the COR's number, and the board
+  judges them like any other.
 - No flight lasts over 24 hours. One that seems to is doubted, and its minutes are unknown. A journey
   that takes over 24 hours with its taxiing is doubted too, but keeps its minutes.
 - An aircraft may land and take off again without parking. So if two or more numbers are lost between

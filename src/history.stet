@@ -126,6 +126,10 @@ fn all_problems(settled: Ledger, journeys: [Journey]) -> List<Problem> {
   claim list_doubts(result, journeys) and list_jumps(result, journeys)
   claim list_overruns(result, journeys)
   claim disputes_in(result) == settled.disputed
+  claim every rewrite: Rewrite {
+    result.has(:rewritten(rewrite)) == settled.rewrites.has(rewrite)
+  }
+
   claim every number: Number {
     result.has(:misdirected(number)) == settled.misdirected.has(number)
   }
@@ -133,6 +137,7 @@ fn all_problems(settled: Ledger, journeys: [Journey]) -> List<Problem> {
   missing = settled.missing.map(span => Problem.missing(span))
   others = settled.disputed.map(dispute => Problem.disputed(dispute))
     + settled.misdirected.map(number => Problem.misdirected(number))
+    + settled.rewrites.map(rewrite => Problem.rewritten(rewrite))
     + journey_problems(journeys)
   missing + others
 }

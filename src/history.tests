@@ -79,12 +79,19 @@ test "recovers what happened, through late corrections, repeats and any order" (
   }
 
   for fix in owed { arrivals.push(numbered(arrivals.size + 1, fix)) }
+
+  // Each COR changes the flight, and changes the day too unless the real one is a 31st.
+  var warnings = arrivals.filter_map(fix => {
+    :correct(target, real) = fix.content else return none
+    if real.stamp.day == 31 { return none }
+    some(Problem.rewritten(Rewrite { number: fix.number, target }))
+  })
+
   arrivals += arrivals.filter(_ => rng.below(5) == 0)
   rng.shuffle(edit arrivals)
 
   [found] = of_fleet(arrivals, time.date(world.now)) else panic("expected one aircraft")
   expect found.journeys.size == world.truths.size
-  var warnings = List<Problem>()
   expect found.minutes_flown() == world.truths.sum(truth => truth.minutes)
   for at, truth in world.truths {
     trip = found.journeys[at]

@@ -5,7 +5,7 @@ import ./message { Message, Movement, Number, Stamp }
 import ./runs { pairwise }
 import ./standing {
   has_come, is_a_correction, is_disputed, is_last_word, is_later_repeat, is_misdirected, is_missing,
-  is_settled, is_undisputed, is_usable, lost_between,
+  is_rewrite, is_settled, is_undisputed, is_usable, lost_between,
 }
 
 const max_repeat_minutes = 5
@@ -34,6 +34,7 @@ pub data Ledger {
   missing: List<Span>,
   disputed: List<Dispute>,
   misdirected: List<Number>,  // These corrections name another correction, so they aren't used.
+  rewrites: List<Rewrite>,
 }
 
 // Takes one aircraft's messages.
@@ -49,6 +50,10 @@ pub fn settle(messages: [Message]) -> Ledger {
   claim are_the_disputes(result.disputed, messages)
   claim every number: Number {
     result.misdirected.has(number) == is_misdirected(messages, number)
+  }
+
+  claim every rewrite: Rewrite {
+    result.rewrites.has(rewrite) == is_rewrite(messages, rewrite.number, rewrite.target)
   }
 
   versions = messages.chunks_by(sent => sent.number)
@@ -78,7 +83,9 @@ pub fn settle(messages: [Message]) -> Ledger {
   misdirected = undisputed.filter(sent => corrections.has(subject(sent))).map(sent => sent.number)
   proof misdirections_are_found(messages, undisputed, corrections, misdirected)
 
-  Ledger { entries: standing_entries, missing, disputed, misdirected }
+  rewrites = undisputed.filter_map(sent => rewrite_of(sent, latest)).sorted_by(each => each.number)
+
+  Ledger { entries: standing_entries, missing, disputed, misdirected, rewrites }
 }
 
 // Takes the versions of one number, and returns the only one, or the earliest if they're repeats.
@@ -166,6 +173,18 @@ fn last_words(messages: [Message]) -> Map<Number, Message> {
   }
 
   latest
+}
+
+// The last word is compared with the movement as it came, and not with an earlier correction.
+fn rewrite_of(original: Message, latest: Map<Number, Message>) -> Rewrite? {
+  :report(reported) = original.content else return none
+  word = try latest.get(original.number)
+  :correct(_, corrected) = word.content else return none
+  if corrected.flight == reported.flight or corrected.stamp.day == reported.stamp.day {
+    return none
+  }
+
+  Rewrite { number: word.number, target: original.number }
 }
 
 fn entries(known: [Number], latest: Map<Number, Message>) -> List<Entry> {

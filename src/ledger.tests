@@ -9,7 +9,8 @@ fn settled(lines: [Str]) -> Ledger { settle(inbox.in_order(sent(lines))) }
 fn Ledger.airports(self) -> List<Text> { @entries.map(entry => entry.movement.airport) }
 fn Ledger.disputed_numbers(self) -> List<Number> { @disputed.map(each => each.number) }
 
-expect settled([]) == Ledger { entries: [], missing: [], disputed: [], misdirected: [] }
+expect settled([])
+  == Ledger { entries: [], missing: [], disputed: [], misdirected: [], rewrites: [] }
 
 test "the highest-numbered correction wins, though it came first" {
   ledger = settled(["4 COR 2 ON U21 081000 BRU", "3 COR 2 ON U21 081000 ORY", off, on])
