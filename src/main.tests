@@ -1221,3 +1221,40 @@ test "a correction is doubted just if it stands, and changes the flight and the 
       """
   })
 }
+
+test "a past board leaves out a journey whose first believed time is over a day away"
+    with scenarios {
+  with_tool(() => {
+    log = """
+      G-A 1 OUT BA1 050800 LHR CDG
+      G-A 2 OFF BA1 050810 LHR
+      G-A 3 ON BA1 050900 CDG
+      G-A 4 IN BA1 050910 CDG
+      G-A 5 OUT BA2 051000 CDG LHR
+      G-A 6 OFF BA2 051010 CDG
+      G-A 7 ON BA2 051100 LHR
+      G-A 8 IN BA2 051110 LHR
+      G-A 9 OUT BA3 080811 LHR CDG
+      G-A 10 OFF BA3 080810 LHR
+      G-A 11 ON BA3 080850 CDG
+      G-B 1 OUT BA4 071121 LHR CDG
+      G-B 2 OFF BA4 071120 LHR
+      G-B 3 ON BA4 071200 CDG
+      G-C 1 OUT BA5 071121 LHR CDG
+      G-C 2 OFF BA5 071120 LHR
+      G-C 3 ON BA5 071201 CDG
+      """
+
+    expect output_either_way("board --at 2027-01-06T12:00", log) == """
+      Fleet at 2027-01-06 12:00: 3 aircraft, 0 overdue
+      aircraft  flight  flown  due  alert  location
+      G-B       BA4         0  ?    check  airborne from LHR for CDG
+      G-A       BA2         0  -    -      parked at LHR since 2027-01-05 11:10
+      G-C       -           0  -    -      location unknown
+
+      G-B doubted: #1 says 071121, which is out of order
+      G-B doubted: #2 says 071120, which is out of order
+
+      """
+  })
+}
