@@ -4,7 +4,8 @@ part board_rules
 import time { Date, date_of, epoch_day }
 import ./calendar { falls_between }
 import ./history {
-  History, Location, Problem, follows_gap, is_still_to_come, is_to_come, lists_dispute,
+  History, Location, Problem, follows_gap, is_over_a_day_away, is_still_to_come, is_to_come,
+  lists_dispute,
 }
 import ./journey { Journey, happen_between, longest_flight, minutes_in_air, movements_of }
 import ./message { Message, Number }

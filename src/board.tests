@@ -141,7 +141,9 @@ test "the board prints what a plain model does, on and around each limit" (seed:
   fleet = history.of_fleet(messages, last_day)
   times = believed_times(fleet)
   var rng = random.new(seed)
-  for wait in [-1m, 0m, 1m, 60m, 61m, 120m, 121m, 180m, 181m, 24h, 24h + 1m, 24h * 31] {
+  earlier = [-24h - 1m, -24h, -1m]
+  later = [0m, 1m, 60m, 61m, 120m, 121m, 180m, 181m, 24h, 24h + 1m, 24h * 31]
+  for wait in earlier[..] + later[..] {
     moment = (rng.choice(times) else today.start_of_day()) + wait
     printed = report.fleet_board(rows(fleet, moment), moment)
     expect printed.lines().map(line => line.words().list().join(" "))

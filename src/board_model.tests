@@ -73,6 +73,10 @@ fn line(messages: [Message], fleet: [History], found: History, moment: Moment) -
 fn is_to_come(found: History, number: Int, moment: Moment) -> Bool {
   events = found.journeys.flat_map(trip => trip.events)
   events.any(event => event.entry.number <= number and event.time is some(at) and at > moment)
+    or found.journeys.any(trip => {
+      times = trip.events.filter_map(event => event.time)
+      trip.first().entry.number <= number and times.first() is some(at) and at > moment + 24h
+    })
 }
 
 fn is_stray(found: History, event: Event) -> Bool {

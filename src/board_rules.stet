@@ -181,6 +181,20 @@ pub proof fn no_news_goes_unflagged(
   }
 }
 
+// A location never comes from a journey whose first believed time is over 24 hours after the
+// moment.
+pub proof fn no_journey_is_shown_early(
+  found: History,
+  usual_times: UsualTimes,
+  moment: Moment,
+  trip: Journey,
+) {
+  require found.journeys.has(trip), is_over_a_day_away(trip, moment)
+  claim if row(found, usual_times, moment).location is some(place) {
+    not trip.events.has(place.event)
+  }
+}
+
 // Once the moment reaches an aircraft's last believed time, its location is history's heading.
 pub proof fn location_catches_up(found: History, usual_times: UsualTimes, moment: Moment) {
   require every event in movements_of(found.journeys) {

@@ -73,10 +73,21 @@ pub spec fn follows_gap(number: Int, received: [Message]) -> Bool {
   number > 2 and is_missing(received, number - 1) and is_missing(received, number - 2)
 }
 
-// A movement with this number, or a lower one, has a believed time after the moment.
+// A movement with this number, or a lower one, has a believed time after the moment, or begins a
+// journey that's over a day away.
 pub spec fn is_still_to_come(number: Int, journeys: [Journey], moment: Moment) -> Bool {
-  any event in movements_of(journeys) {
+  (any event in movements_of(journeys) {
     event.entry.number <= number and event.time is some(at) and at > moment
+  })
+    or any trip in journeys {
+      trip.events[0].entry.number <= number and is_over_a_day_away(trip, moment)
+    }
+}
+
+// The journey has a believed time, and none of them is before the moment or within 24 hours of it.
+pub spec fn is_over_a_day_away(trip: Journey, moment: Moment) -> Bool {
+  (any event in trip.events { event.time is not none }) and every event in trip.events {
+    if event.time is some(at) { at - moment > 24h }
   }
 }
 
