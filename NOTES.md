@@ -27,6 +27,8 @@
 14. A row always has an alert if its location follows a gap, or a disputed movement could be newer
     than it.
 15. An overdue aircraft is never shown as only `check`.
+16. The board never takes a location from a journey whose first believed time is over 24 hours after
+    the moment.
 
 ## Other rules that a user would notice
 - Of repeats, the earliest is used even if its time is then doubted, and a later one's wouldn't be.
@@ -52,8 +54,7 @@
   a day", unless it's already said that it "would have flown for over a day". The first of those
   warnings doesn't change the row, the minutes flown, the location or the exit code.
 - Codes are in capitals, and airports have three letters. Blank lines and extra spaces are ignored.
-- An aircraft's first movement with a believed time after the board's moment, and all higher numbers,
-  are still to come. A doubted movement with a lower number counts at any moment.
+- A doubted movement that isn't still to come, as README.md defines that, counts at any moment.
 - The board's `flown` has `+?` if a journey that history marks `?` has a believed time on the moment's
   date, by the moment. The journey that the location shows taxiing out or airborne doesn't count.
 - A route's usual time is the median of the known minutes of the whole fleet's "as planned" flights on

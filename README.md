@@ -65,7 +65,10 @@ from `--today`, which defaults to the date in UTC. For an old log, give the date
 and otherwise to the current minute. It doesn't date the messages, so it may be after `--today`, and
 an old log needs `--today` too.
 
-- `location` is what history's heading would say, without the movements that are still to come.
+- `location` is what history's heading would say, without the movements that are *still to come*. Those
+  are the aircraft's first movement with a believed time after the moment, and all higher numbers. If a
+  journey's first believed time is over 24 hours after the moment, its first movement and all higher
+  numbers are still to come too.
 - `flown` adds up the flights that have landed so far on the moment's date, each whole. `+?` means
   that a journey that day has unknown minutes, besides one that's shown taxiing out or airborne.
 - `due` is an estimate of the next movement, and not a schedule. It's 30 minutes after taxiing began,

@@ -180,7 +180,8 @@ fn is_jump(from: Event, to: Event) -> Bool {
   from.stage() is not :took_off and to.stage() is not :landed and from.airport() != to.airport()
 }
 
-// Returns the number of the first movement whose believed time is after the moment.
+// Returns the number of the first movement whose believed time is after the moment, or that begins
+// a journey that's over a day away.
 pub fn History.first_to_come(self, moment: Moment) -> Number? {
   claim every number: Number {
     is_to_come(number, result) == is_still_to_come(number, @journeys, moment)
@@ -188,7 +189,12 @@ pub fn History.first_to_come(self, moment: Moment) -> Number? {
 
   proof journeys_keep_number_order(@journeys)
   trip = try @journeys.first_where(each => each.events.any(event => event.is_after(moment)))
-  first = try trip.events.first_where(event => event.is_after(moment))
+  first = if trip.is_far_ahead_of(moment) {
+    trip.first()
+  } else {
+    try trip.events.first_where(event => event.is_after(moment))
+  }
+
   prove movements_of(@journeys).has(first)
   prove every other in @journeys {
     every event in other.events {

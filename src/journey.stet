@@ -174,9 +174,18 @@ pub fn Journey.flew_too_long(self) -> Bool {
 pub fn Journey.took_too_long(self) -> Bool {
   claim result == not fit_in_a_day(@events)
 
-  began = @events.first_where(event => event.time is not none)?.time else return false
+  began = @first_believed_time() else return false
   ended = @events.last_where(event => event.time is not none)?.time else return false
   ended - began > longest_journey
+}
+
+// It can't have begun by the moment, whatever its doubted movements say, or it would take too long.
+pub fn Journey.is_far_ahead_of(self, moment: Moment) -> Bool {
+  @first_believed_time() is some(at) and at - moment > longest_journey
+}
+
+fn Journey.first_believed_time(self) -> Moment? {
+  @events.first_where(event => event.time is not none)?.time
 }
 
 fn Journey.time_in_air(self) -> Duration? {
