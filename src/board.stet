@@ -1,16 +1,18 @@
 // Shows where the whole fleet is at one moment, and what needs chasing.
-part board_rules
+part board_rules, board_proofs
 
 import time { Date, date_of, epoch_day }
 import ./calendar { falls_between }
 import ./history {
-  History, Location, Problem, follows_gap, is_over_a_day_away, is_still_to_come, is_to_come,
-  lists_dispute,
+  History, Location, Problem, follows_gap, is_still_to_come, is_to_come, lists_dispute,
 }
-import ./journey { Journey, happen_between, longest_flight, minutes_in_air, movements_of }
+import ./journey {
+  Journey, happen_between, is_over_a_day_away, longest_flight, minutes_in_air, movements_of,
+}
+import ./ledger
 import ./message { Message, Number }
 import ./standing { is_disputed }
-import ./timeline { keep_their_stamps }
+import ./timeline { Event, keep_their_stamps }
 import ./usual { Route, UsualTimes }
 
 const usual_taxi = 30m
@@ -66,7 +68,7 @@ fn row(found: History, usual_times: UsualTimes, moment: Moment) -> Row {
     location,
     flown: flown(found.journeys, location, moment),
     due,
-    alert: alert(found, location, due, after_gaps, usual_times.longest, moment),
+    alert: alert(found, location, due, after_gaps, usual_times, moment),
     warnings: current_warnings(found, location, first_to_come, after_gaps, moment),
   }
 }
@@ -93,9 +95,18 @@ fn alert(
   location: Location?,
   due: Due,
   after_gaps: Set<Number>,
-  longest_usual: Int?,
+  usual_times: UsualTimes,
   moment: Moment,
 ) -> Alert {
+  proved require is_due(due, location, usual_times.by_route)
+  proved require if location is some(place) {
+    after_gaps.has(place.event.entry.number)
+      == follows_gap(place.event.entry.number, found.received)
+  }
+
+  claim result == alert_for(found, location, due, usual_times.by_route, moment)
+
+  proof disputes_show_the_news(found, location, moment)
   place = location else return :clear
   since = place.event.time else return :check
   is_late = due is :at(expected) and moment - expected > grace
@@ -104,8 +115,8 @@ fn alert(
 
   is_late_for_any_route = is_airborne
     and place.bound_for is none
-    and longest_usual is some(minutes)
-    and moment - since > 1m * minutes + grace
+    and usual_times.longest is some(minutes)
+    and moment - (since + 1m * minutes) > grace
   may_be_elsewhere = after_gaps.has(place.event.entry.number)
     or found.problems.any(problem => may_hide_news(problem, location, moment))
   if is_late_for_any_route or may_be_elsewhere { :check } else { :clear }
@@ -114,6 +125,12 @@ fn alert(
 // A new message whose number is garbled downward clashes with an old one, and only its stamp shows
 // that it may be newer than the location.
 fn may_hide_news(problem: Problem, location: Location?, moment: Moment) -> Bool {
+  claim result
+    == (problem is :disputed(listed)
+      and location is some(place)
+      and place.event.time is some(at)
+      and any stamp in listed.stamps { falls_between(stamp, at, moment) })
+
   :disputed(dispute) = problem else return false
   since = location?.event.time else return false
   dispute.stamps.any(stamp => calendar.could_fall_between(stamp, since, moment))
@@ -166,12 +183,19 @@ fn current_warnings(
   claim result == found.problems.filter(problem => is_current(problem, found, location, moment))
 
   proof history.journeys_keep_number_order(found.journeys)
+  proof disputes_show_the_news(found, location, moment)
+  prove every trip in found.journeys { movements_of(found.journeys).has(trip.last()) }
 
   // A number that follows a gap may be garbled upward, past warnings that are newer than it is.
   old_trip = found.journeys.last_where(trip => {
     last = trip.last()
     last.time is some(at) and moment - at > warning_life and not after_gaps.has(last.entry.number)
   })
+
+  prove every number: Number {
+    (old_trip is some(trip) and number <= trip.last().entry.number)
+      == is_left_behind(number, found, moment)
+  }
 
   found.problems.filter(problem => {
     number = problem.highest_number()

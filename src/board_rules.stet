@@ -92,11 +92,12 @@ spec fn outlasts_every_route(
   place.event.entry.movement.stage is :took_off
     and place.bound_for is none
     and usual_minutes.size > 0
-    and every _, minutes in usual_minutes { moment - since > 1m * minutes + 30m }
+    and every _, minutes in usual_minutes { moment - (since + 1m * minutes) > 30m }
 }
 
 // It's a movement whose number is disputed, and it could have happened since the location's.
 spec fn could_be_newer(sent: Message, found: History, location: Location?, moment: Moment) -> Bool {
+  opaque
   is_disputed(found.received, sent.number)
     and sent.content is :report(movement)
     and location is some(place)
@@ -104,14 +105,22 @@ spec fn could_be_newer(sent: Message, found: History, location: Location?, momen
     and falls_between(movement.stamp, since, moment)
 }
 
-spec fn is_current(problem: Problem, found: History, location: Location?, moment: Moment) -> Bool {
-  number = problem.highest_number()
-  is_news = problem is :disputed(_) and any sent in found.received {
-    sent.number == number and could_be_newer(sent, found, location, moment)
+spec fn is_news(problem: Problem, found: History, location: Location?, moment: Moment) -> Bool {
+  opaque
+  problem is :disputed(dispute) and any sent in found.received {
+    sent.number == dispute.number and could_be_newer(sent, found, location, moment)
   }
+}
 
-  if is_news { return true }
-  not is_still_to_come(number, found.journeys, moment) and not any trip in found.journeys {
+spec fn is_current(problem: Problem, found: History, location: Location?, moment: Moment) -> Bool {
+  if is_news(problem, found, location, moment) { return true }
+  number = problem.highest_number()
+  not is_still_to_come(number, found.journeys, moment) and not is_left_behind(number, found, moment)
+}
+
+spec fn is_left_behind(number: Int, found: History, moment: Moment) -> Bool {
+  opaque
+  any trip in found.journeys {
     last = trip.events[trip.events.size - 1]
     number <= last.entry.number
       and last.time is some(at)
@@ -136,16 +145,20 @@ pub proof fn no_long_silence_goes_unchased(fleet: [History], moment: Moment) {
 // Once any route has a usual time, an aircraft that's airborne with no alert is within 30 minutes
 // of some route's. The only exception is a plan for a route that's never been timed.
 pub proof fn no_flight_goes_unchased(fleet: [History], moment: Moment) {
-  spec usual_minutes = usual.minutes_by_route(fleet, moment)
+  spec usual_minutes = usual.times(fleet, moment).by_route
   claim every shown in rows(fleet, moment) {
     if shown.alert is :clear and shown.location is some(place) and place.event.time is some(since) {
       movement = place.event.entry.movement
       movement.stage is not :took_off
         or usual_minutes.size == 0
-        or (any _, minutes in usual_minutes { moment - since <= 1m * minutes + 30m })
+        or (any _, minutes in usual_minutes { moment - (since + 1m * minutes) <= 30m })
         or (place.bound_for is some(to)
           and not usual_minutes.has(Route { from: movement.airport, to }))
     }
+  }
+
+  prove every shown in rows(fleet, moment) {
+    any found in fleet { shows(shown, found, usual_minutes, moment) }
   }
 }
 
@@ -164,6 +177,13 @@ pub proof fn no_gap_goes_unflagged(found: History, usual_times: UsualTimes, mome
       problem is :missing(span) and span.last == place.event.entry.number - 1
     }
   }
+
+  prove shows(shown, found, usual_times.by_route, moment)
+  if shown.location is some(place) and follows_gap(place.event.entry.number, found.received) {
+    location_is_the_latest(found, place, moment)
+    history.gap_is_listed(found, place.event)
+    gap_is_current(found, place.event, moment)
+  }
 }
 
 // If a disputed movement could be newer than the location, the row has an alert and lists it.
@@ -179,6 +199,9 @@ pub proof fn no_news_goes_unflagged(
   claim if could_be_newer(sent, found, shown.location, moment) {
     shown.alert is not :clear and lists_dispute(shown.warnings, sent.number)
   }
+
+  prove shows(shown, found, usual_times.by_route, moment)
+  disputes_show_the_news(found, shown.location, moment)
 }
 
 // A location never comes from a journey whose first believed time is over 24 hours after the
@@ -193,6 +216,12 @@ pub proof fn no_journey_is_shown_early(
   claim if row(found, usual_times, moment).location is some(place) {
     not trip.events.has(place.event)
   }
+
+  history.journeys_keep_number_order(found.journeys)
+  prove every event in trip.events { is_still_to_come(event.entry.number, found.journeys, moment) }
+  prove if row(found, usual_times, moment).location is some(place) {
+    not is_to_come(place.event.entry.number, found.first_to_come(moment))
+  }
 }
 
 // Once the moment reaches an aircraft's last believed time, its location is history's heading.
@@ -202,6 +231,12 @@ pub proof fn location_catches_up(found: History, usual_times: UsualTimes, moment
   }
 
   claim row(found, usual_times, moment).location == found.location()
+
+  prove every trip in found.journeys {
+    every event in trip.events { not event.is_after(moment) }
+  }
+
+  prove found.first_to_come(moment) is none
 }
 
 // An aircraft's minutes at 23:59, added over all days, are its total in history.

@@ -17,6 +17,7 @@ pub spec fn agrees_with(moment: Moment, stamp: Stamp, today: Date) -> Bool {
 
 // Some time after `since`, and no later than `until`, has the stamp's day, hour and minute.
 pub spec fn falls_between(stamp: Stamp, since: Moment, until: Moment) -> Bool {
+  opaque
   any moment: Moment {
     agrees_with(moment, stamp, date_of(until)) and since < moment <= until
   }

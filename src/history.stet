@@ -5,8 +5,8 @@ import time { Date }
 import ./calendar { agrees_with }
 import ./inbox { are_same_set }
 import ./journey {
-  Journey, are_whole, assemble, fit_in_a_day, flies_over_a_day, happen_between, minutes_in_air,
-  movements_of, never_overlap, show_gate_returns,
+  Journey, are_whole, assemble, fit_in_a_day, flies_over_a_day, happen_between, is_over_a_day_away,
+  minutes_in_air, movements_of, never_overlap, show_gate_returns,
 }
 import ./ledger {
   Dispute, Entry, Ledger, Rewrite, Span, are_apart, are_the_disputes, are_what_stands, count_losses,
@@ -188,6 +188,10 @@ pub fn History.first_to_come(self, moment: Moment) -> Number? {
   }
 
   proof journeys_keep_number_order(@journeys)
+  prove every other in @journeys {
+    if is_over_a_day_away(other, moment) { other.events.any(event => event.is_after(moment)) }
+  }
+
   trip = try @journeys.first_where(each => each.events.any(event => event.is_after(moment)))
   first = if trip.is_far_ahead_of(moment) {
     trip.first()
@@ -201,6 +205,12 @@ pub fn History.first_to_come(self, moment: Moment) -> Number? {
       if event.is_after(moment) { first.entry.number <= event.entry.number }
     }
   }
+
+  prove every other in @journeys {
+    if is_over_a_day_away(other, moment) { first.entry.number <= other.events[0].entry.number }
+  }
+
+  prove is_still_to_come(first.entry.number, @journeys, moment)
 
   first.entry.number
 }
@@ -297,6 +307,12 @@ pub fn History.numbers_after_gaps(self) -> Set<Number> {
   claim every number: Number {
     if not is_missing(@received, number) { result.has(number) == follows_gap(number, @received) }
   }
+
+  claim every event in movements_of(@journeys) {
+    result.has(event.entry.number) == follows_gap(event.entry.number, @received)
+  }
+
+  proof movements_are_not_missing(self)
 
   spans = @problems.filter_map(problem => if problem is :missing(span) { some(span) } else { none })
   Set.of(spans.filter(span => span.first < span.last).map(span => Number(span.last + 1)))

@@ -14,7 +14,7 @@ spec fn missing_spans(problems: [Problem]) -> [Span] {
   problems.filter_map(problem => if problem is :missing(span) { some(span) } else { none })
 }
 
-spec fn disputes_in(problems: [Problem]) -> [Dispute] {
+pub spec fn disputes_in(problems: [Problem]) -> [Dispute] {
   problems.filter_map(problem => if problem is :disputed(dispute) { some(dispute) } else { none })
 }
 
@@ -82,13 +82,6 @@ pub spec fn is_still_to_come(number: Int, journeys: [Journey], moment: Moment) -
     or any trip in journeys {
       trip.events[0].entry.number <= number and is_over_a_day_away(trip, moment)
     }
-}
-
-// The journey has a believed time, and none of them is before the moment or within 24 hours of it.
-pub spec fn is_over_a_day_away(trip: Journey, moment: Moment) -> Bool {
-  (any event in trip.events { event.time is not none }) and every event in trip.events {
-    if event.time is some(at) { at - moment > 24h }
-  }
 }
 
 spec fn movements_before(journeys: [Journey], limit: Number?) -> [Event] {
@@ -259,4 +252,44 @@ pub proof fn repeats_need_no_correction(found: History, earliest: Message, first
 // A COR or a CNL names this number.
 spec fn is_named(received: [Message], number: Int) -> Bool {
   any sent in received { sent.content is not :report(_) and is_about(sent, number) }
+}
+
+pub proof fn movements_are_not_missing(found: History) {
+  claim every event in movements_of(found.journeys) {
+    not is_missing(found.received, event.entry.number)
+  }
+}
+
+// The gap before a movement is listed, by a span that ends just before it.
+pub proof fn gap_is_listed(found: History, event: Event) {
+  require movements_of(found.journeys).has(event), follows_gap(event.entry.number, found.received)
+  claim any problem in found.problems {
+    problem is :missing(span) and span.last == event.entry.number - 1
+  }
+
+  movements_are_not_missing(found)
+  prove cover(missing_spans(found.problems), event.entry.number - 1)
+  prove not cover(missing_spans(found.problems), event.entry.number)
+}
+
+// A movement whose believed time is no later than the moment is never still to come.
+pub proof fn the_past_has_come(found: History, event: Event, moment: Moment) {
+  require movements_of(found.journeys).has(event)
+  claim if event.time is some(at) and at <= moment {
+    not is_still_to_come(event.entry.number, found.journeys, moment)
+  }
+
+  journeys_keep_number_order(found.journeys)
+  if event.time is some(at) and at <= moment {
+    prove every other in movements_of(found.journeys) {
+      if other.entry.number <= event.entry.number { not other.is_after(moment) }
+    }
+
+    prove every trip in found.journeys {
+      if trip.events[0].entry.number <= event.entry.number {
+        trip.events.has(event)
+          or every other in trip.events { other.entry.number < event.entry.number }
+      }
+    }
+  }
 }

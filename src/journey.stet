@@ -181,6 +181,8 @@ pub fn Journey.took_too_long(self) -> Bool {
 
 // It can't have begun by the moment, whatever its doubted movements say, or it would take too long.
 pub fn Journey.is_far_ahead_of(self, moment: Moment) -> Bool {
+  claim result == is_over_a_day_away(self, moment)
+
   @first_believed_time() is some(at) and at - moment > longest_journey
 }
 

@@ -46,6 +46,13 @@ pub spec fn fit_in_a_day(events: [Event]) -> Bool {
   }
 }
 
+// The journey has a believed time, and none of them is before the moment or within 24 hours of it.
+pub spec fn is_over_a_day_away(trip: Journey, moment: Moment) -> Bool {
+  (any event in trip.events { event.time is not none }) and every event in trip.events {
+    if event.time is some(at) { at - moment > 24h }
+  }
+}
+
 // The believed times of an OFF and an ON are more than 24 hours apart.
 pub spec fn flies_over_a_day(events: [Event]) -> Bool {
   any off in events {

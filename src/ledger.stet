@@ -84,6 +84,7 @@ pub fn settle(messages: [Message]) -> Ledger {
   proof misdirections_are_found(messages, undisputed, corrections, misdirected)
 
   rewrites = undisputed.filter_map(sent => rewrite_of(sent, latest)).sorted_by(each => each.number)
+  proof rewrites_are_found(messages, undisputed, latest, rewrites)
 
   Ledger { entries: standing_entries, missing, disputed, misdirected, rewrites }
 }
@@ -115,6 +116,12 @@ fn repeats(later: Message, earlier: Message) -> Bool {
 
 fn dispute(versions: [Message]) -> Dispute {
   require versions.size > 0
+  claim result.number == versions[0].number
+  claim every stamp: Stamp {
+    result.stamps.has(stamp) == any sent in versions {
+      sent.content is :report(movement) and movement.stamp == stamp
+    }
+  }
 
   stamps = versions.filter_map(sent => {
     :report(movement) = sent.content else return none

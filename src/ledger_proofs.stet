@@ -120,6 +120,7 @@ proof fn disputes_are_found(received: [Message], known: Set<Number>, disputed: [
   claim are_the_disputes(disputed, received)
 
   runs.are_groups(received, sent => sent.number)
+  prove every group in versions { has_its_stamps(dispute(group), received) }
 }
 
 proof fn gaps_are_missing(received: [Message], numbers: [Number], spans: [Span]) {
@@ -153,6 +154,22 @@ proof fn misdirections_are_found(
 
   prove every sent in undisputed {
     if corrections.has(subject(sent)) { misdirected.has(sent.number) }
+  }
+}
+
+proof fn rewrites_are_found(
+  received: [Message],
+  undisputed: [Message],
+  latest: Map<Number, Message>,
+  rewrites: [Rewrite],
+) {
+  require are_the_undisputed(undisputed, received), are_the_last_words(latest, received)
+  require every rewrite: Rewrite {
+    rewrites.has(rewrite) == any sent in undisputed { rewrite_of(sent, latest) == rewrite }
+  }
+
+  claim every rewrite: Rewrite {
+    rewrites.has(rewrite) == is_rewrite(received, rewrite.number, rewrite.target)
   }
 }
 

@@ -56,7 +56,7 @@ pub spec fn are_the_disputes(disputes: [Dispute], received: [Message]) -> Bool {
   }) and every listed in disputes { has_its_stamps(listed, received) }
 }
 
-spec fn has_its_stamps(listed: Dispute, received: [Message]) -> Bool {
+pub spec fn has_its_stamps(listed: Dispute, received: [Message]) -> Bool {
   every stamp: Stamp {
     listed.stamps.has(stamp) == any sent in received {
       sent.number == listed.number and sent.content is :report(movement) and movement.stamp == stamp

@@ -18,6 +18,8 @@ pub type UsualTimes {
   }
 
 pub fn times(fleet: [History], moment: Moment) -> UsualTimes {
+  claim result.by_route == minutes_by_route(fleet, moment)
+
   by_route = minutes_by_route(fleet, moment)
   longest = by_route.values().max()
   UsualTimes { by_route, longest }

@@ -1,0 +1,78 @@
+// Ties the board's alerts and warnings to the messages that came.
+part of board
+
+// A dispute's stamps tell just what its messages do.
+proof fn disputes_show_the_news(found: History, location: Location?, moment: Moment) {
+  claim every problem in found.problems {
+    may_hide_news(problem, location, moment) == is_news(problem, found, location, moment)
+  } by {
+    dispute_shows_its_news(found, problem, location, moment)
+  }
+
+  claim every sent in found.received {
+    if could_be_newer(sent, found, location, moment) {
+      any problem in found.problems {
+        problem is :disputed(dispute)
+          and dispute.number == sent.number
+          and is_news(problem, found, location, moment)
+      }
+    }
+  }
+}
+
+proof fn dispute_shows_its_news(
+  found: History,
+  problem: Problem,
+  location: Location?,
+  moment: Moment,
+) {
+  require found.problems.has(problem)
+  claim may_hide_news(problem, location, moment) == is_news(problem, found, location, moment)
+
+  if problem is :disputed(dispute) {
+    prove history.disputes_in(found.problems).has(dispute)
+    prove is_disputed(found.received, dispute.number)
+      and ledger.has_its_stamps(dispute, found.received)
+    prove every sent in found.received {
+      if sent.number == dispute.number and sent.content is :report(movement) {
+        dispute.stamps.has(movement.stamp)
+      }
+    }
+  }
+}
+
+proof fn location_is_the_latest(found: History, place: Location, moment: Moment) {
+  require found.location(found.first_to_come(moment)) == place
+  claim is_the_latest(place.event, found, moment)
+
+  prove every event in movements_of(found.journeys) {
+    if event.time is some(at) and at <= moment {
+      not is_still_to_come(event.entry.number, found.journeys, moment)
+    }
+  } by {
+    history.the_past_has_come(found, event, moment)
+  }
+}
+
+// It isn't still to come, and no higher number has a believed time by the moment.
+spec fn is_the_latest(latest: Event, found: History, moment: Moment) -> Bool {
+  movements_of(found.journeys).has(latest)
+    and not is_still_to_come(latest.entry.number, found.journeys, moment)
+    and every event in movements_of(found.journeys) {
+      if event.time is some(at) and at <= moment { event.entry.number <= latest.entry.number }
+    }
+}
+
+proof fn gap_is_current(found: History, latest: Event, moment: Moment) {
+  spec number = latest.entry.number
+
+  require is_the_latest(latest, found, moment), follows_gap(number, found.received)
+
+  claim not is_still_to_come(number - 1, found.journeys, moment)
+  claim not is_left_behind(number - 1, found, moment)
+
+  history.movements_are_not_missing(found)
+  prove every trip in found.journeys {
+    movements_of(found.journeys).has(trip.events[trip.events.size - 1])
+  }
+}
