@@ -30,7 +30,6 @@ proof fn dispute_shows_its_news(
   claim may_hide_news(problem, location, moment) == is_news(problem, found, location, moment)
 
   if problem is :disputed(dispute) {
-    prove history.disputes_in(found.problems).has(dispute)
     prove is_disputed(found.received, dispute.number)
       and ledger.has_its_stamps(dispute, found.received)
     prove every sent in found.received {

@@ -188,10 +188,6 @@ pub fn History.first_to_come(self, moment: Moment) -> Number? {
   }
 
   proof journeys_keep_number_order(@journeys)
-  prove every other in @journeys {
-    if is_over_a_day_away(other, moment) { other.events.any(event => event.is_after(moment)) }
-  }
-
   trip = try @journeys.first_where(each => each.events.any(event => event.is_after(moment)))
   first = if trip.is_far_ahead_of(moment) {
     trip.first()

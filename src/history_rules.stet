@@ -14,7 +14,7 @@ spec fn missing_spans(problems: [Problem]) -> [Span] {
   problems.filter_map(problem => if problem is :missing(span) { some(span) } else { none })
 }
 
-pub spec fn disputes_in(problems: [Problem]) -> [Dispute] {
+spec fn disputes_in(problems: [Problem]) -> [Dispute] {
   problems.filter_map(problem => if problem is :disputed(dispute) { some(dispute) } else { none })
 }
 
@@ -268,8 +268,6 @@ pub proof fn gap_is_listed(found: History, event: Event) {
   }
 
   movements_are_not_missing(found)
-  prove cover(missing_spans(found.problems), event.entry.number - 1)
-  prove not cover(missing_spans(found.problems), event.entry.number)
 }
 
 // A movement whose believed time is no later than the moment is never still to come.

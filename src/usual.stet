@@ -113,8 +113,14 @@ proof fn samples_are_flights(fleet: [History], route: Route, moment: Moment) {
   ) == minutes_on(route, fleet, moment)
 
   if fleet.last() is some(found) {
-    samples_are_flights(fleet[..fleet.size - 1], route, moment)
+    others = fleet[..fleet.size - 1]
+    samples_are_flights(others, route, moment)
     own_samples_are_flights(found.journeys, route, moment)
+    prove minutes_on(route, fleet, moment)
+      == minutes_on(route, others, moment)
+        + found.journeys
+          .filter(trip => has_flown(trip, route, moment))
+          .map(trip => minutes_in_air(trip.events))
   }
 }
 
