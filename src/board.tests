@@ -88,6 +88,26 @@ test "24 hours in the air is overdue, even on a route that usually takes that lo
   expect row_at(lines, due + 1m).alert == :overdue
 }
 
+test "a dispute that could be newer is listed, though its number is still to come" {
+  shown = row_at([out, off, on, "4 IN U21 081005 CDG", "4 ON U21 080920 CDG"], today_at("09:30"))
+  expect shown.alert == :check and shown.warnings is [:disputed(ledger.Dispute { number: 4, .. })]
+}
+
+test "an old dispute is to be checked again when its day comes round" {
+  lines = [out, off, "2 OFF U21 080910 LHR", on, "4 IN U21 081005 CDG"]
+  next_month = today_at("09:00") + 24h * 31
+  expect row_at(lines, next_month - 1m).alert == :clear
+  expect row_at(lines, next_month).alert == :check
+}
+
+test "a dispute gives no alert by a version that's a COR, or with no location" {
+  lines: List<Str> = each(
+    [out, off, on, "4 IN U21 081005 CDG", "2 COR 1 OUT U22 081100 CDG LHR"],
+    [out, "1 OUT U22 081100 CDG LHR"],
+  )
+  expect row_at(lines, today_at("12:00")).alert == :clear
+}
+
 // A few aircraft shuttle between two airports for some days. Anything may go wrong, with a flight
 // or with a message. Times are on the half hour, so that many tie, or are exactly a day apart.
 // Returns the messages, and the date on which they end.
