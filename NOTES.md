@@ -1,10 +1,5 @@
 # Notes
 
-## Open question
-- Of repeats, is the one with the earliest time the right one to use? The ticket asks for "the one that
-  came first". If that means first in the log, it breaks rule 3, which is SPEC.md's. So the earliest
-  time is used, wherever it is in the log. The two differ only if a later time arrives first.
-
 ## Rules that must always hold
 1. An aircraft is never shown on two journeys at once.
 2. Returning to the gate without taking off adds no flying time.

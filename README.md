@@ -84,10 +84,10 @@ an old log needs `--today` too.
     than the moment. That version is still not used
   - a flight with no plan has been airborne over 30 minutes longer than the longest usual time of any
     route, if a route has one. Its `due` stays `?`
-- History's warnings follow, except those that are still to come, and those up to the last movement of
-  a journey, if that was over 24 hours before the moment. A movement that follows a gap never makes a
-  warning old, and a dispute that could be newer than the location is listed, whatever its number.
-  `history` still lists them all.
+- History's warnings follow, except those that are still to come or *old*. The old ones are those up to
+  the last movement of a journey, if that was over 24 hours before the moment. A movement that follows
+  a gap never makes a warning old. A dispute that could be newer than the location is always listed,
+  whatever its number. `history` still lists them all.
 
 The board is made from the whole log. So a past moment is shown with corrections and warnings that
 came later, and isn't what a controller would have seen at the time.
@@ -127,10 +127,15 @@ counts from 1, in the order that things happen. Times are DDHHMM in UTC.
 NOTES.md has the other rules for messages that contradict each other.
 
 ## Limits
-- A garbled number whose time looks in order still gives the location. That can happen a month later,
-  when its day comes round again. One that doesn't follow two missing numbers gives the location too.
-  Two garbled numbers can look in order within days. The board may then show an overdue aircraft as
-  parked, with no warning.
+- Garbled numbers can still give a wrong location or month. One whose time looks in order gives the
+  location. That can happen a month later, when its day comes round again, or within days if two are
+  garbled. One that doesn't follow a gap gives the location too, and raises no `check`. So if 3 and 4
+  come as 200 and 201, the board may show an overdue aircraft as parked, with no alert or warning.
+- A new message with an old number raises `check` only through a dispute. If a correction names that
+  number, or its real message was lost, there's no dispute, and the board may show nothing.
+- An old dispute can raise `check` when its day comes round again.
+- A correction whose number is garbled upward outranks later ones.
+- A flight with a plan, on a route that's never been timed, waits 24 hours for its alert.
 - A day of the month can't show a silence of about a month. If three movements in a row (or the last
   two and `--today`) span 27 days or more, the earlier ones may be doubted, or dated a month late
   with no warning. The movements after the silence may be doubted in their place.
@@ -201,6 +206,8 @@ day's minutes or an alert wrong, sometimes with no warning, as "Limits" explains
 **Missing messages**
 - A number is listed as missing, once, just if it never came, a higher one did, and no undisputed
   correction stands in for it. The numbers listed as disputed and as not applied are exact too.
+- A correction is doubted just if it stands, and changes both the flight and the day of a movement that
+  came undisputed.
 - A change of airport between journeys is listed, unless a takeoff is before it or a landing after it.
 
 **The board**
@@ -208,13 +215,19 @@ day's minutes or an alert wrong, sometimes with no warning, as "Limits" explains
   order.
 - A row's location follows the rules above, among just the movements that aren't still to come. Once
   the moment reaches the aircraft's last believed time, it's the location that history has.
+- A location never comes from a journey whose first believed time is over 24 hours after the moment.
 - `flown`, `+?`, `due` and `alert` follow the rules in "The board" and NOTES.md, and so does each
   route's usual time.
 - An aircraft's `flown` at 23:59, added over all days, is its total in history.
 - An aircraft whose location has it airborne for over 24 hours, or taxiing for over an hour, is always
   overdue, and a parked one never is. That needs the location's time to be believed.
-- The warnings are history's, in order, without just those that are old or still to come. Which number
-  each is judged by is only tested.
+- An aircraft that's over 30 minutes past its `due` is overdue, and never only at `check`.
+- A row always has an alert if its location follows a gap, or a disputed movement could be newer than
+  it. Its warnings then have that gap or that dispute.
+- Once any route has a usual time, no aircraft is airborne for over 30 minutes longer than all of them
+  without an alert, unless its plan is for a route that's never been timed.
+- The warnings are history's, in order, without just those that are old or still to come, though a
+  dispute that could be newer stays. Which number each is judged by is only tested.
 
 **The comparison**
 - Just the ordinary flights qualify for `compare`, with the times, airports and minutes that the
