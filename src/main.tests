@@ -1,27 +1,19 @@
 // These tests run the real main on a simulated machine.
 import random
 import server/scenarios { CommandResult, run_command, start_command }
+import ./end_to_end/helpers { history_of, output_of, outbound_on_the_5th, round_trip_on_the_5th }
 import ./old_module { OldModule }
+
+with scenarios
 
 const example: Str = embed "../examples/new-year.log"
 const example_history: Str = embed "../examples/new-year.history"
 
-fn with_tool(scene: fn()) {
+pub fn with_tool(scene: fn()) {
   scenarios.run(main, autostart: false, files: [("log", example)], scene)
 }
 
-fn output_of(command: Str, log: Str) -> Text {
-  ran = run_command("{command} --today 2027-01-08", input: log)
-  expect ran.exit_code == 0 and ran.stderr == ""
-  ran.stdout
-}
-
-// Returns what's printed for these messages from N12.
-fn history_of(lines: [Str]) -> Text {
-  output_of("history", lines.map(line => "N12 {line}\n").join(""))
-}
-
-test "the example, from a file, and backward from standard input" with scenarios {
+test "the example, from a file, and backward from standard input" {
   with_tool(() => {
     expected = CommandResult { stdout: example_history }
     expect run_command("history log --today 2027-01-01") == expected
@@ -30,7 +22,7 @@ test "the example, from a file, and backward from standard input" with scenarios
   })
 }
 
-test "the last movement gives the location" with scenarios {
+test "the last movement gives the location" {
   with_tool(() => {
     expect history_of(["1 OUT U21 080850 LHR CDG"]).lines()[0]
       == "N12: taxiing out at LHR for CDG since 2027-01-08 08:50"
@@ -43,7 +35,7 @@ test "the last movement gives the location" with scenarios {
   })
 }
 
-test "a takeoff with a garbled number doesn't show a parked aircraft as airborne" with scenarios {
+test "a takeoff with a garbled number doesn't show a parked aircraft as airborne" {
   with_tool(() => {
     log = """
       G-EUPA 1 OUT BA304 080800 LHR CDG
@@ -69,7 +61,7 @@ test "a takeoff with a garbled number doesn't show a parked aircraft as airborne
   })
 }
 
-test "the location follows later flights, past several stray movements" with scenarios {
+test "the location follows later flights, past several stray movements" {
   with_tool(() => {
     log = """
       G-EUPA 1 OUT BA304 080800 LHR CDG
@@ -109,8 +101,7 @@ test "the location follows later flights, past several stray movements" with sce
   })
 }
 
-test "a stray needs both a doubted time and two missing numbers, and may be all there is"
-    with scenarios {
+test "a stray needs both a doubted time and two missing numbers, and may be all there is" {
   with_tool(() => {
     log = """
       N1 1 OUT UA1 080800 ORD EWR
@@ -172,7 +163,7 @@ test "a stray needs both a doubted time and two missing numbers, and may be all 
   })
 }
 
-test "journeys whose times overlap aren't shown overlapping" with scenarios {
+test "journeys whose times overlap aren't shown overlapping" {
   with_tool(() => {
     first = [
       "1 OUT U21 080850 LHR CDG",
@@ -196,7 +187,7 @@ test "journeys whose times overlap aren't shown overlapping" with scenarios {
   })
 }
 
-test "a clock that's set back in flight doesn't add weeks of flying" with scenarios {
+test "a clock that's set back in flight doesn't add weeks of flying" {
   with_tool(() => {
     lines = [
       "1 OUT U21 080850 LHR CDG",
@@ -211,7 +202,7 @@ test "a clock that's set back in flight doesn't add weeks of flying" with scenar
   })
 }
 
-test "a 21-day taxi is doubted, and isn't compared, until it's corrected" with scenarios {
+test "a 21-day taxi is doubted, and isn't compared, until it's corrected" {
   with_tool(() => {
     log = """
       G-EUPA 1 OUT BA304 180800 LHR CDG
@@ -241,7 +232,7 @@ test "a 21-day taxi is doubted, and isn't compared, until it's corrected" with s
   })
 }
 
-test "any kind of journey that takes over 24 hours gets one warning" with scenarios {
+test "any kind of journey that takes over 24 hours gets one warning" {
   with_tool(() => {
     log = """
       N1 1 OUT UA1 070910 ORD EWR
@@ -298,7 +289,7 @@ test "any kind of journey that takes over 24 hours gets one warning" with scenar
   })
 }
 
-test "a long journey's warning comes between what it lacks and its doubted times" with scenarios {
+test "a long journey's warning comes between what it lacks and its doubted times" {
   with_tool(() => {
     lines = [
       "2 OFF U21 040900 LHR",
@@ -316,7 +307,7 @@ test "a long journey's warning comes between what it lacks and its doubted times
   })
 }
 
-test "each other problem is explained" with scenarios {
+test "each other problem is explained" {
   with_tool(() => {
     lines = [
       "3 ON U21 080955 CDG",
@@ -337,7 +328,7 @@ test "each other problem is explained" with scenarios {
   })
 }
 
-test "a correction that names a disputed correction doesn't add a movement" with scenarios {
+test "a correction that names a disputed correction doesn't add a movement" {
   with_tool(() => {
     lines = [
       "1 OUT U21 080850 LHR CDG",
@@ -361,7 +352,7 @@ test "a correction that names a disputed correction doesn't add a movement" with
   })
 }
 
-test "a garbled line is reported, and the rest is still shown" with scenarios {
+test "a garbled line is reported, and the rest is still shown" {
   with_tool(() => {
     expect run_command("history --today 2027-01-01", input: " \nN1 x OFF\n{example}")
       == CommandResult {
@@ -372,7 +363,7 @@ test "a garbled line is reported, and the rest is still shown" with scenarios {
   })
 }
 
-test "compare reports a garbled line too" with scenarios {
+test "compare reports a garbled line too" {
   with_tool(() => {
     expect run_command("compare --today 2027-01-01", input: "N1 x OFF\n{example}")
       == CommandResult {
@@ -383,7 +374,7 @@ test "compare reports a garbled line too" with scenarios {
   })
 }
 
-test "the date defaults to the clock's" with scenarios {
+test "the date defaults to the clock's" {
   with_tool(() => {
     today = time.date(Clock.now())
     ran = run_command("history", input: "N12 1 IN U21 {today.day.zero_pad(2)}0000 LHR")
@@ -391,7 +382,7 @@ test "the date defaults to the clock's" with scenarios {
   })
 }
 
-test "compare exits with 1 only if the readers differ" with scenarios {
+test "compare exits with 1 only if the readers differ" {
   with_tool(() => {
     summary = "Ordinary flights: 1 the same, 0 different. Other journeys, not compared: 4.\n"
     expect run_command("compare log --today 2027-01-01") == CommandResult { stdout: summary }
@@ -417,8 +408,7 @@ fn compare_shuffled(take received: List<Text>, seed: u64) -> CommandResult {
   run_command("compare --today 2027-01-08", input: received.join("\n"))
 }
 
-test "the old reader gets the same lines, however repeats are spelled and ordered" (seed: u64)
-    with scenarios {
+test "the old reader gets the same lines, however repeats are spelled and ordered" (seed: u64) {
   with_tool(() => {
     respelled: List<Text> = [
       "N12 02 OFF U21 080900 LHR",
@@ -435,8 +425,7 @@ test "the old reader gets the same lines, however repeats are spelled and ordere
   })
 }
 
-test "a flight with clashing lines isn't compared, even once that's settled" (seed: u64)
-    with scenarios {
+test "a flight with clashing lines isn't compared, even once that's settled" (seed: u64) {
   with_tool(() => {
     rival = each("N12 3 ON U21 080949 CDG", "N12 3 ON U21 081001 CDG", "N12 3 CNL 1")
     var received = flight + [rival]
@@ -449,8 +438,7 @@ test "a flight with clashing lines isn't compared, even once that's settled" (se
   })
 }
 
-test "clashing corrections leave a flight to be compared as it was sent" (seed: u64)
-    with scenarios {
+test "clashing corrections leave a flight to be compared as it was sent" (seed: u64) {
   with_tool(() => {
     rivals: List<Text> = ["N12 5 COR 3 ON U21 080950 CDG", "N12 5 CNL 3"]
     expect compare_shuffled(flight + rivals, seed) == CommandResult {
@@ -461,7 +449,7 @@ test "clashing corrections leave a flight to be compared as it was sent" (seed: 
   })
 }
 
-test "the other exit codes" with scenarios {
+test "the other exit codes" {
   with_tool(() => {
     expect run_command("history", input: "") == CommandResult {}
     expect run_command("history x")
@@ -479,7 +467,7 @@ test "the other exit codes" with scenarios {
   })
 }
 
-test "the board shows each aircraft at the moment" with scenarios {
+test "the board shows each aircraft at the moment" {
   with_tool(() => {
     expect run_command("board log --today 2027-01-01 --at 2026-12-31T23:30") == CommandResult {
       stdout: """
@@ -496,15 +484,14 @@ test "the board shows each aircraft at the moment" with scenarios {
   })
 }
 
-test "the moment defaults to the end of --today, and otherwise to the clock's minute"
-    with scenarios {
+test "the moment defaults to the end of --today, and otherwise to the clock's minute" {
   with_tool(() => {
     expect output_of("board", "").starts_with("Fleet at 2027-01-08 23:59: ")
     expect run_command("board").stdout.starts_with("Fleet at {report.date_and_time(Clock.now())}: ")
   })
 }
 
-test "--at doesn't date the messages" with scenarios {
+test "--at doesn't date the messages" {
   with_tool(() => {
     expect output_of("board --at 2027-02-09T00:00", "N12 1 IN U21 080900 LHR")
       .lines()[2]
@@ -518,7 +505,7 @@ test "--at doesn't date the messages" with scenarios {
   })
 }
 
-test "a wrong --at is told the right form" with scenarios {
+test "a wrong --at is told the right form" {
   with_tool(() => {
     expect run_command("board --at 14:30") == CommandResult {
       exit_code: 2,
@@ -527,7 +514,7 @@ test "a wrong --at is told the right form" with scenarios {
   })
 }
 
-test "--at is refused at 24:00, and by the other commands" with scenarios {
+test "--at is refused at 24:00, and by the other commands" {
   with_tool(() => {
     command = each(
       "board --today 2027-01-08 --at 2027-01-08T24:00",
@@ -540,7 +527,7 @@ test "--at is refused at 24:00, and by the other commands" with scenarios {
   })
 }
 
-test "an aircraft is overdue from the minute after its limit, and comes first" with scenarios {
+test "an aircraft is overdue from the minute after its limit, and comes first" {
   with_tool(() => {
     log = """
       N1 1 OUT UA1 081330 ORD EWR
@@ -576,7 +563,7 @@ test "an aircraft is overdue from the minute after its limit, and comes first" w
   })
 }
 
-test "a board with no aircraft is one line, and reports a garbled line too" with scenarios {
+test "a board with no aircraft is one line, and reports a garbled line too" {
   with_tool(() => {
     expect run_command("board --today 2027-01-08 --at 2027-01-08T14:30", input: "N1 1 LOST\n")
       == CommandResult {
@@ -587,7 +574,7 @@ test "a board with no aircraft is one line, and reports a garbled line too" with
   })
 }
 
-test "an aircraft that never lands is overdue, and warnings follow the rows" with scenarios {
+test "an aircraft that never lands is overdue, and warnings follow the rows" {
   with_tool(() => {
     log = """
       G-EUPB 2 OFF BA306 081300 LHR
@@ -615,8 +602,7 @@ test "an aircraft that never lands is overdue, and warnings follow the rows" wit
   })
 }
 
-test "the usual time is the fleet's median, of corrected flights that landed as planned"
-    with scenarios {
+test "the usual time is the fleet's median, of corrected flights that landed as planned" {
   with_tool(() => {
     log = """
       A1 1 OUT X1 070800 LHR CDG
@@ -657,7 +643,7 @@ test "the usual time is the fleet's median, of corrected flights that landed as 
   })
 }
 
-test "a past board leaves out what's still to come, but has later corrections" with scenarios {
+test "a past board leaves out what's still to come, but has later corrections" {
   with_tool(() => {
     log = """
       G-EUPA 1 OUT BA304 072300 LHR CDG
@@ -690,7 +676,7 @@ test "a past board leaves out what's still to come, but has later corrections" w
   })
 }
 
-test "the board shows strays, doubts, cancellations, repeats and disputes" with scenarios {
+test "the board shows strays, doubts, cancellations, repeats and disputes" {
   with_tool(() => {
     log = """
       G-EUPA 1 OUT BA304 080800 LHR CDG
@@ -747,7 +733,7 @@ test "the board shows strays, doubts, cancellations, repeats and disputes" with 
   })
 }
 
-test "a warning is left out once its journey has been over for more than 24 hours" with scenarios {
+test "a warning is left out once its journey has been over for more than 24 hours" {
   with_tool(() => {
     log = """
       N1 57 OUT UA1 072200 ORD EWR
@@ -776,14 +762,7 @@ test "a warning is left out once its journey has been over for more than 24 hour
   })
 }
 
-// Expects the same answer from the log as it is, and with its lines arriving backward.
-fn output_either_way(command: Str, log: Str) -> Text {
-  output = output_of(command, log)
-  expect output_of(command, log.lines().reversed().join("\n")) == output
-  output
-}
-
-test "a landing that's sent again with a fresh time keeps its first time" with scenarios {
+test "a landing that's sent again with a fresh time keeps its first time" {
   with_tool(() => {
     log = """
       G-EUPA 1 OUT BA304 080730 LHR CDG
@@ -793,7 +772,7 @@ test "a landing that's sent again with a fresh time keeps its first time" with s
       G-EUPA 4 IN BA304 080848 CDG
       """
 
-    expect output_either_way("history", log) == """
+    expect output_of("history", log) == """
       G-EUPA: parked at CDG since 2027-01-08 08:48
         date        flight  from  plan  to   out    off    on     in     flown  outcome
         2027-01-08  BA304   LHR   CDG   CDG  07:30  07:45  08:40  08:48     55  as planned
@@ -803,7 +782,7 @@ test "a landing that's sent again with a fresh time keeps its first time" with s
   })
 }
 
-test "repeats may span an hour's end, but not more than 5 minutes" with scenarios {
+test "repeats may span an hour's end, but not more than 5 minutes" {
   with_tool(() => {
     log = """
       G-EUPA 1 OUT BA304 080730 LHR CDG
@@ -820,7 +799,7 @@ test "repeats may span an hour's end, but not more than 5 minutes" with scenario
       G-EUPB 4 IN BA306 080858 CDG
       """
 
-    expect output_either_way("history", log) == """
+    expect output_of("history", log) == """
       G-EUPA: parked at CDG since 2027-01-08 08:58
         date        flight  from  plan  to   out    off    on     in     flown  outcome
         2027-01-08  BA304   LHR   CDG   CDG  07:30  07:58  08:50  08:58     52  as planned
@@ -837,7 +816,7 @@ test "repeats may span an hour's end, but not more than 5 minutes" with scenario
   })
 }
 
-test "versions with other airports, or on either side of midnight, stay disputed" with scenarios {
+test "versions with other airports, or on either side of midnight, stay disputed" {
   with_tool(() => {
     log = """
       G-EUPA 1 OUT BA304 080730 LHR CDG
@@ -854,7 +833,7 @@ test "versions with other airports, or on either side of midnight, stay disputed
       G-EUPB 4 IN BA306 080100 CDG
       """
 
-    expect output_either_way("history", log) == """
+    expect output_of("history", log) == """
       G-EUPA: airborne from LHR since 2027-01-08 07:45
         date        flight  from  plan  to  out  off    on  in  flown  outcome
         2027-01-08  BA304   LHR   -     -   -    07:45  -   -       ?  no arrival reported
@@ -874,7 +853,7 @@ test "versions with other airports, or on either side of midnight, stay disputed
   })
 }
 
-test "repeats can be corrected or canceled, but a COR with two times is disputed" with scenarios {
+test "repeats can be corrected or canceled, but a COR with two times is disputed" {
   with_tool(() => {
     log = """
       G-EUPA 1 OUT BA304 080730 LHR CDG
@@ -890,7 +869,7 @@ test "repeats can be corrected or canceled, but a COR with two times is disputed
       G-EUPA 7 COR 2 OFF BA304 080748 LHR
       """
 
-    expect output_either_way("history", log) == """
+    expect output_of("history", log) == """
       G-EUPA: taxiing in at CDG since 2027-01-08 08:43
         date        flight  from  plan  to   out    off    on     in  flown  outcome
         2027-01-08  BA304   LHR   CDG   CDG  07:30  07:45  08:43  -      58  as planned, corrected by #5
@@ -901,7 +880,7 @@ test "repeats can be corrected or canceled, but a COR with two times is disputed
   })
 }
 
-test "an aircraft whose landing was sent again isn't overdue" with scenarios {
+test "an aircraft whose landing was sent again isn't overdue" {
   with_tool(() => {
     log = """
       G-EUPA 1 OUT BA304 080730 LHR CDG
@@ -916,7 +895,7 @@ test "an aircraft whose landing was sent again isn't overdue" with scenarios {
       G-EUPB 4 IN BA306 081051 CDG
       """
 
-    expect output_either_way("board --at 2027-01-08T11:10", log) == """
+    expect output_of("board --at 2027-01-08T11:10", log) == """
       Fleet at 2027-01-08 11:10: 2 aircraft, 0 overdue
       aircraft  flight  flown  due  alert  location
       G-EUPA    BA304      50  -    -      parked at CDG since 2027-01-08 08:43
@@ -926,7 +905,7 @@ test "an aircraft whose landing was sent again isn't overdue" with scenarios {
   })
 }
 
-test "a flight with repeats is ordinary" with scenarios {
+test "a flight with repeats is ordinary" {
   with_tool(() => {
     log = """
       G-EUPA 1 OUT BA304 080730 LHR CDG
@@ -937,13 +916,14 @@ test "a flight with repeats is ordinary" with scenarios {
       G-EUPA 4 IN BA304 080848 CDG
       """
 
-    expect output_either_way("compare", log)
+    expect output_of("compare", log)
       == "Ordinary flights: 1 the same, 0 different. Other journeys, not compared: 0.\n"
   })
 }
 
-test "the old reader gets the earliest repeat's line, though a later one's sorts first" (seed: u64)
-    with scenarios {
+test "the old reader gets the earliest repeat's line, though a later one's sorts first" (
+  seed: u64,
+) {
   with_tool(() => {
     again: List<Text> = ["N12 02 OFF U21 080901 LHR", "N12  3 ON U21 081000 CDG"]
     expect compare_shuffled(flight + again, seed) == CommandResult {
@@ -954,7 +934,7 @@ test "the old reader gets the earliest repeat's line, though a later one's sorts
   })
 }
 
-test "a location that follows a gap is to be checked, and the gap is listed" with scenarios {
+test "a location that follows a gap is to be checked, and the gap is listed" {
   with_tool(() => {
     log = """
       G-A 1 OUT BA1 020800 LHR CDG
@@ -971,7 +951,7 @@ test "a location that follows a gap is to be checked, and the gap is listed" wit
       G-D 3 ON BA5 080900 CDG
       """
 
-    expect output_either_way("board", log) == """
+    expect output_of("board", log) == """
       Fleet at 2027-01-08 23:59: 4 aircraft, 1 overdue
       aircraft  flight  flown  due               alert    location
       G-D       BA5       0+?  2027-01-08 09:30  overdue  taxiing in at CDG since 2027-01-08 09:00
@@ -993,31 +973,17 @@ test "a location that follows a gap is to be checked, and the gap is listed" wit
   })
 }
 
-test "a new message with an old number is to be checked, and its dispute is listed" with scenarios {
+test "a new message with an old number is to be checked, and its dispute is listed" {
   with_tool(() => {
     log = """
-      G-A 1 OUT BA1 050800 LHR CDG
-      G-A 2 OFF BA1 050810 LHR
-      G-A 3 ON BA1 050900 CDG
-      G-A 4 IN BA1 050910 CDG
-      G-A 5 OUT BA2 051000 CDG LHR
-      G-A 6 OFF BA2 051010 CDG
-      G-A 7 ON BA2 051100 LHR
-      G-A 8 IN BA2 051110 LHR
+      {round_trip_on_the_5th("G-A")}
       G-A 3 OUT BA3 080800 LHR CDG
-      G-B 1 OUT BA1 050800 LHR CDG
-      G-B 2 OFF BA1 050810 LHR
-      G-B 3 ON BA1 050900 CDG
-      G-B 4 IN BA1 050910 CDG
-      G-B 5 OUT BA2 051000 CDG LHR
-      G-B 6 OFF BA2 051010 CDG
-      G-B 7 ON BA2 051100 LHR
-      G-B 8 IN BA2 051110 LHR
+      {round_trip_on_the_5th("G-B")}
       G-B 1 OUT BA3 070800 LHR CDG
       G-B 2 OFF BA3 070810 LHR
       """
 
-    expect output_either_way("board", log) == """
+    expect output_of("board", log) == """
       Fleet at 2027-01-08 23:59: 2 aircraft, 0 overdue
       aircraft  flight  flown  due  alert  location
       G-A       BA2         0  -    check  parked at LHR since 2027-01-05 11:10
@@ -1031,38 +997,25 @@ test "a new message with an old number is to be checked, and its dispute is list
   })
 }
 
-test "a disputed movement counts from just after the location's time, up to the moment"
-    with scenarios {
+test "a disputed movement counts from just after the location's time, up to the moment" {
   with_tool(() => {
     log = """
-      G-A 1 OUT BA1 050800 LHR CDG
-      G-A 2 OFF BA1 050810 LHR
-      G-A 3 ON BA1 050900 CDG
-      G-A 4 IN BA1 050910 CDG
+      {outbound_on_the_5th("G-A")}
       G-A 1 OUT BA2 081200 CDG LHR
-      G-B 1 OUT BA1 050800 LHR CDG
-      G-B 2 OFF BA1 050810 LHR
-      G-B 3 ON BA1 050900 CDG
-      G-B 4 IN BA1 050910 CDG
+      {outbound_on_the_5th("G-B")}
       G-B 1 OUT BA2 081201 CDG LHR
-      G-C 1 OUT BA1 050800 LHR CDG
-      G-C 2 OFF BA1 050810 LHR
-      G-C 3 ON BA1 050900 CDG
-      G-C 4 IN BA1 050910 CDG
+      {outbound_on_the_5th("G-C")}
       G-C 1 OUT BA2 050910 CDG LHR
       G-D 1 OUT BA1 050800 LHR CDG
       G-D 2 OFF BA1 050810 LHR
       G-D 3 ON BA1 050900 CDG
       G-D 1 IN BA1 050910 CDG
-      G-E 1 OUT BA1 050800 LHR CDG
-      G-E 2 OFF BA1 050810 LHR
-      G-E 3 ON BA1 050900 CDG
-      G-E 4 IN BA1 050910 CDG
+      {outbound_on_the_5th("G-E")}
       G-E 1 OUT BA2 081000 CDG LHR
       G-E 6 IN BA2 081030 CDG
       """
 
-    expect output_either_way("board --at 2027-01-08T12:00", log) == """
+    expect output_of("board --at 2027-01-08T12:00", log) == """
       Fleet at 2027-01-08 12:00: 5 aircraft, 1 overdue
       aircraft  flight  flown  due               alert    location
       G-D       BA1         0  2027-01-05 09:30  overdue  taxiing in at CDG since 2027-01-05 09:00
@@ -1080,17 +1033,10 @@ test "a disputed movement counts from just after the location's time, up to the 
   })
 }
 
-test "a flight with no plan is to be checked once it outlasts every usual time" with scenarios {
+test "a flight with no plan is to be checked once it outlasts every usual time" {
   with_tool(() => {
     log = """
-      G-A 1 OUT BA1 050800 LHR CDG
-      G-A 2 OFF BA1 050810 LHR
-      G-A 3 ON BA1 050900 CDG
-      G-A 4 IN BA1 050910 CDG
-      G-A 5 OUT BA2 051000 CDG LHR
-      G-A 6 OFF BA2 051010 CDG
-      G-A 7 ON BA2 051100 LHR
-      G-A 8 IN BA2 051110 LHR
+      {round_trip_on_the_5th("G-A")}
       G-A 9 OUT BA3 080800 LHR CDG
       G-A 10 OFF BA3 080810 LHR
       G-A 11 ON BA3 080850 ORY
@@ -1102,7 +1048,7 @@ test "a flight with no plan is to be checked once it outlasts every usual time" 
       G-E 2 OFF BA7 080810 LHR
       """
 
-    expect output_either_way("board", log) == """
+    expect output_of("board", log) == """
       Fleet at 2027-01-08 23:59: 5 aircraft, 1 overdue
       aircraft  flight  flown  due  alert    location
       G-D       BA6         0  ?    overdue  airborne from LHR since 2027-01-07 23:58
@@ -1120,17 +1066,10 @@ test "a flight with no plan is to be checked once it outlasts every usual time" 
   })
 }
 
-test "the board warns of a correction that changes the flight and the day" with scenarios {
+test "the board warns of a correction that changes the flight and the day" {
   with_tool(() => {
     log = """
-      G-A 1 OUT BA1 050800 LHR CDG
-      G-A 2 OFF BA1 050810 LHR
-      G-A 3 ON BA1 050900 CDG
-      G-A 4 IN BA1 050910 CDG
-      G-A 5 OUT BA2 051000 CDG LHR
-      G-A 6 OFF BA2 051010 CDG
-      G-A 7 ON BA2 051100 LHR
-      G-A 8 IN BA2 051110 LHR
+      {round_trip_on_the_5th("G-A")}
       G-A 9 OUT BA3 080800 LHR CDG
       G-A 10 OFF BA3 080810 LHR
       G-A 11 ON BA3 080850 CDG
@@ -1138,7 +1077,7 @@ test "the board warns of a correction that changes the flight and the day" with 
       G-A 13 COR 1 ON BA3 080900 CDG
       """
 
-    expect output_either_way("board", log) == """
+    expect output_of("board", log) == """
       Fleet at 2027-01-08 23:59: 1 aircraft, 0 overdue
       aircraft  flight  flown  due  alert  location
       G-A       BA3        40  -    -      parked at CDG since 2027-01-08 09:10
@@ -1149,18 +1088,10 @@ test "the board warns of a correction that changes the flight and the day" with 
   })
 }
 
-test "a correction is doubted just if it stands, and changes the flight and the day"
-    with scenarios {
+test "a correction is doubted just if it stands, and changes the flight and the day" {
   with_tool(() => {
     log = """
-      G-A 1 OUT BA1 050800 LHR CDG
-      G-A 2 OFF BA1 050810 LHR
-      G-A 3 ON BA1 050900 CDG
-      G-A 4 IN BA1 050910 CDG
-      G-A 5 OUT BA2 051000 CDG LHR
-      G-A 6 OFF BA2 051010 CDG
-      G-A 7 ON BA2 051100 LHR
-      G-A 8 IN BA2 051110 LHR
+      {round_trip_on_the_5th("G-A")}
       G-A 9 OUT BA3 080800 LHR CDG
       G-A 10 OFF BA3 080810 LHR
       G-A 11 ON BA3 080850 CDG
@@ -1187,7 +1118,7 @@ test "a correction is doubted just if it stands, and changes the flight and the 
       G-D 6 COR 1 OUT BA1 080800 LHR CDG
       """
 
-    expect output_either_way("history", log) == """
+    expect output_of("history", log) == """
       G-A: parked at CDG since 2027-01-08 09:10
         date        flight  from  plan  to   out    off    on     in     flown  outcome
         2026-12-08  BA3     -     -     CDG  -      -      09:00  -          ?  arrived, plan unknown, corrected by #13
@@ -1222,18 +1153,10 @@ test "a correction is doubted just if it stands, and changes the flight and the 
   })
 }
 
-test "a past board leaves out a journey whose first believed time is over a day away"
-    with scenarios {
+test "a past board leaves out a journey whose first believed time is over a day away" {
   with_tool(() => {
     log = """
-      G-A 1 OUT BA1 050800 LHR CDG
-      G-A 2 OFF BA1 050810 LHR
-      G-A 3 ON BA1 050900 CDG
-      G-A 4 IN BA1 050910 CDG
-      G-A 5 OUT BA2 051000 CDG LHR
-      G-A 6 OFF BA2 051010 CDG
-      G-A 7 ON BA2 051100 LHR
-      G-A 8 IN BA2 051110 LHR
+      {round_trip_on_the_5th("G-A")}
       G-A 9 OUT BA3 080811 LHR CDG
       G-A 10 OFF BA3 080810 LHR
       G-A 11 ON BA3 080850 CDG
@@ -1245,7 +1168,7 @@ test "a past board leaves out a journey whose first believed time is over a day 
       G-C 3 ON BA5 071201 CDG
       """
 
-    expect output_either_way("board --at 2027-01-06T12:00", log) == """
+    expect output_of("board --at 2027-01-06T12:00", log) == """
       Fleet at 2027-01-06 12:00: 3 aircraft, 0 overdue
       aircraft  flight  flown  due  alert  location
       G-B       BA4         0  ?    check  airborne from LHR for CDG
