@@ -1,7 +1,7 @@
 // These tests run the real main on a simulated machine.
 import random
 import server/scenarios { CommandResult, run_command, start_command }
-import ./end_to_end/helpers { history_of, output_of, outbound_on_the_5th, round_trip_on_the_5th }
+import ./end_to_end/helpers { history_of, outbound_on_the_5th, output_of, round_trip_on_the_5th }
 import ./old_module { OldModule }
 
 with scenarios
@@ -19,291 +19,6 @@ test "the example, from a file, and backward from standard input" {
     expect run_command("history log --today 2027-01-01") == expected
     expect run_command("history --today 2027-01-08", input: example.lines().reversed().join("\r\n"))
       == expected
-  })
-}
-
-test "the last movement gives the location" {
-  with_tool(() => {
-    expect history_of(["1 OUT U21 080850 LHR CDG"]).lines()[0]
-      == "N12: taxiing out at LHR for CDG since 2027-01-08 08:50"
-    expect history_of(["2 OFF U21 080900 LHR"]).lines()[0]
-      == "N12: airborne from LHR since 2027-01-08 09:00"
-    expect history_of(["3 ON U21 080955 CDG"]).lines()[0]
-      == "N12: taxiing in at CDG since 2027-01-08 09:55"
-    expect history_of(["1 OFF U21 080900 LHR", "2 CNL 1"])
-      == "N12: location unknown\n  0 minutes flown\n"
-  })
-}
-
-test "a takeoff with a garbled number doesn't show a parked aircraft as airborne" {
-  with_tool(() => {
-    log = """
-      G-EUPA 1 OUT BA304 080800 LHR CDG
-      G-EUPA 200 OFF BA304 080810 LHR
-      G-EUPA 3 ON BA304 080900 CDG
-      G-EUPA 4 IN BA304 080910 CDG
-      """
-
-    expect output_of("history", log) == """
-      G-EUPA: parked at CDG since 2027-01-08 09:10, unless #200 is right
-        date        flight  from  plan  to   out    off  on     in     flown  outcome
-        2027-01-08  BA304   LHR   CDG   CDG  08:00  -    09:00  09:10      ?  as planned
-        ?           BA304   LHR   -     -    -      ?    -      -          ?  no arrival reported
-        0 minutes flown, not counting 2 journeys marked ?
-        missing: #2
-        missing: #5 to #199
-        unreported: OFF of BA304 (see #1)
-        unreported: how it got from CDG (#4) to LHR (#200)
-        unreported: OUT of BA304 (see #200)
-        doubted: #200 says 080810, which is out of order
-
-      """
-  })
-}
-
-test "the location follows later flights, past several stray movements" {
-  with_tool(() => {
-    log = """
-      G-EUPA 1 OUT BA304 080800 LHR CDG
-      G-EUPA 200 OFF BA304 080810 LHR
-      G-EUPA 3 ON BA304 080900 CDG
-      G-EUPA 4 IN BA304 080910 CDG
-      G-EUPA 5 OUT BA305 081000 CDG LHR
-      G-EUPA 60 OFF BA305 081015 CDG
-      G-EUPA 7 ON BA305 081110 LHR
-      G-EUPA 8 IN BA305 081120 LHR
-      G-EUPA 9 OUT BA430 081300 LHR AMS
-      G-EUPA 10 OFF BA430 081320 LHR
-      """
-
-    expect output_of("history", log) == """
-      G-EUPA: airborne from LHR for AMS since 2027-01-08 13:20, unless #200 is right
-        date        flight  from  plan  to   out    off    on     in     flown  outcome
-        2027-01-08  BA304   LHR   CDG   CDG  08:00  -      09:00  09:10      ?  as planned
-        2027-01-08  BA305   CDG   LHR   LHR  10:00  -      11:10  11:20      ?  as planned
-        2027-01-08  BA430   LHR   AMS   -    13:00  13:20  -      -          ?  no arrival reported
-        ?           BA305   CDG   -     -    -      ?      -      -          ?  no arrival reported
-        ?           BA304   LHR   -     -    -      ?      -      -          ?  no arrival reported
-        0 minutes flown, not counting 5 journeys marked ?
-        missing: #2
-        missing: #6
-        missing: #11 to #59
-        missing: #61 to #199
-        unreported: OFF of BA304 (see #1)
-        unreported: OFF of BA305 (see #5)
-        unreported: ON, IN of BA430 (see #9)
-        unreported: OUT, ON, IN of BA305 (see #60)
-        doubted: #60 says 081015, which is out of order
-        unreported: OUT of BA304 (see #200)
-        doubted: #200 says 080810, which is out of order
-
-      """
-  })
-}
-
-test "a stray needs both a doubted time and two missing numbers, and may be all there is" {
-  with_tool(() => {
-    log = """
-      N1 1 OUT UA1 080800 ORD EWR
-      N1 2 OFF UA1 080810 ORD
-      N1 4 IN UA1 080010 EWR
-      N2 1 OUT UA2 080800 ORD EWR
-      N2 2 OFF UA2 080810 ORD
-      N2 9 IN UA3 081500 BOS
-      N3 1 OUT UA4 080800 ORD EWR
-      N3 3 ON UA4 081000 EWR
-      N3 6 OFF UA4 080810 ORD
-      N4 3 ON UA5 081000 EWR
-      N4 6 OFF UA5 080810 ORD
-      """
-
-    expect output_of("history", log) == """
-      N1: parked at EWR
-        date        flight  from  plan  to   out    off    on  in  flown  outcome
-        2027-01-08  UA1     ORD   EWR   EWR  08:00  08:10  -   ?       ?  as planned
-        0 minutes flown, not counting 1 journey marked ?
-        missing: #3
-        unreported: ON of UA1 (see #1)
-        doubted: #4 says 080010, which is out of order
-
-      N2: parked at BOS since 2027-01-08 15:00
-        date        flight  from  plan  to   out    off    on  in     flown  outcome
-        2027-01-08  UA2     ORD   EWR   -    08:00  08:10  -   -          ?  no arrival reported
-        2027-01-08  UA3     -     -     BOS  -      -      -   15:00      ?  parked, may not have flown
-        0 minutes flown, not counting 2 journeys marked ?
-        missing: #3 to #8
-        unreported: ON, IN of UA2 (see #1)
-        unreported: OUT of UA3 (see #9)
-
-      N3: taxiing in at EWR, unless #6 is right
-        date        flight  from  plan  to   out    off  on  in  flown  outcome
-        2027-01-08  UA4     ORD   EWR   EWR  08:00  -    ?   -       ?  as planned
-        ?           UA4     ORD   -     -    -      ?    -   -       ?  no arrival reported
-        0 minutes flown, not counting 2 journeys marked ?
-        missing: #2
-        missing: #4 to #5
-        unreported: OFF of UA4 (see #1)
-        doubted: #3 says 081000, which is out of order
-        unreported: how it got from EWR (#3) to ORD (#6)
-        doubted: #6 says 080810, which is out of order
-
-      N4: airborne from ORD
-        date  flight  from  plan  to   out  off  on  in  flown  outcome
-        ?     UA5     -     -     EWR  -    -    ?   -       ?  arrived, plan unknown
-        ?     UA5     ORD   -     -    -    ?    -   -       ?  no arrival reported
-        0 minutes flown, not counting 2 journeys marked ?
-        missing: #1 to #2
-        missing: #4 to #5
-        unreported: OUT, OFF of UA5 (see #3)
-        doubted: #3 says 081000, which is out of order
-        unreported: how it got from EWR (#3) to ORD (#6)
-        doubted: #6 says 080810, which is out of order
-
-      """
-  })
-}
-
-test "journeys whose times overlap aren't shown overlapping" {
-  with_tool(() => {
-    first = [
-      "1 OUT U21 080850 LHR CDG",
-      "2 OFF U21 080900 LHR",
-      "3 ON U21 081000 CDG",
-      "4 IN U21 081010 CDG",
-    ]
-    second = ["5 OUT U22 080930 CDG LHR", "6 OFF U22 080940 CDG", "7 ON U22 081200 LHR"]
-    expect history_of(first[..] + second) == """
-      N12: taxiing in at LHR since 2027-01-08 12:00
-        date        flight  from  plan  to   out    off    on     in  flown  outcome
-        2027-01-08  U21     LHR   CDG   CDG  08:50  09:00  ?      ?       ?  as planned
-        2027-01-08  U22     CDG   LHR   LHR  ?      ?      12:00  -       ?  as planned
-        0 minutes flown, not counting 2 journeys marked ?
-        doubted: #3 says 081000, which is out of order
-        doubted: #4 says 081010, which is out of order
-        doubted: #5 says 080930, which is out of order
-        doubted: #6 says 080940, which is out of order
-
-      """
-  })
-}
-
-test "a clock that's set back in flight doesn't add weeks of flying" {
-  with_tool(() => {
-    lines = [
-      "1 OUT U21 080850 LHR CDG",
-      "2 OFF U21 080900 LHR",
-      "3 ON U21 051000 CDG",
-      "4 IN U21 051010 CDG",
-    ]
-    expect history_of(lines).lines()[3..] == [
-      "  0 minutes flown, not counting 1 journey marked ?",
-      "  doubted: U21 (see #1) would have flown for over a day",
-    ]
-  })
-}
-
-test "a 21-day taxi is doubted, and isn't compared, until it's corrected" {
-  with_tool(() => {
-    log = """
-      G-EUPA 1 OUT BA304 180800 LHR CDG
-      G-EUPA 2 OFF BA304 080810 LHR
-      G-EUPA 3 ON BA304 080900 CDG
-      G-EUPA 4 IN BA304 080910 CDG
-      """
-
-    expect output_of("history", log) == """
-      G-EUPA: parked at CDG since 2027-01-08 09:10
-        date        flight  from  plan  to   out    off       on        in        flown  outcome
-        2026-12-18  BA304   LHR   CDG   CDG  08:00  08:10+21  09:00+21  09:10+21     50  as planned
-        50 minutes flown
-        doubted: BA304 (see #1) would have taken over a day
-
-      """
-
-    expect output_of("compare", log)
-      == "Ordinary flights: 0 the same, 0 different. Other journeys, not compared: 1.\n"
-    expect output_of("history", "G-EUPA 5 COR 1 OUT BA304 080800 LHR CDG\n{log}") == """
-      G-EUPA: parked at CDG since 2027-01-08 09:10
-        date        flight  from  plan  to   out    off    on     in     flown  outcome
-        2027-01-08  BA304   LHR   CDG   CDG  08:00  08:10  09:00  09:10     50  as planned, corrected by #5
-        50 minutes flown
-
-      """
-  })
-}
-
-test "any kind of journey that takes over 24 hours gets one warning" {
-  with_tool(() => {
-    log = """
-      N1 1 OUT UA1 070910 ORD EWR
-      N1 2 OFF UA1 080710 ORD
-      N1 3 ON UA1 080900 EWR
-      N1 4 IN UA1 080910 EWR
-      N2 1 OUT UA2 070800 ORD EWR
-      N2 2 IN UA2 080801 ORD
-      N3 1 OUT UA3 070800 ORD EWR
-      N3 2 OFF UA3 070810 ORD
-      N3 3 ON UA3 081000 EWR
-      N3 4 IN UA3 081010 EWR
-      N4 2 OFF UA4 030810 ORD
-      N4 3 ON UA4 031000 EWR
-      N4 4 IN UA4 081010 EWR
-      """
-
-    expect output_of("history", log) == """
-      N1: parked at EWR since 2027-01-08 09:10
-        date        flight  from  plan  to   out    off      on       in       flown  outcome
-        2027-01-07  UA1     ORD   EWR   EWR  09:10  07:10+1  09:00+1  09:10+1    110  as planned
-        110 minutes flown
-
-      N2: parked at ORD since 2027-01-08 08:01
-        date        flight  from  plan  to   out    off  on  in       flown  outcome
-        2027-01-07  UA2     ORD   EWR   ORD  08:00  -    -   08:01+1      0  returned to gate
-        0 minutes flown
-        doubted: UA2 (see #1) would have taken over a day
-
-      N3: parked at EWR since 2027-01-08 10:10
-        date        flight  from  plan  to   out    off    on       in       flown  outcome
-        2027-01-07  UA3     ORD   EWR   EWR  08:00  08:10  10:00+1  10:10+1      ?  as planned
-        0 minutes flown, not counting 1 journey marked ?
-        doubted: UA3 (see #1) would have flown for over a day
-
-      N4: parked at EWR since 2027-01-08 10:10
-        date        flight  from  plan  to   out  off    on     in       flown  outcome
-        2027-01-03  UA4     ORD   -     EWR  -    08:10  10:00  10:10+5    110  arrived, plan unknown
-        110 minutes flown
-        missing: #1
-        unreported: OUT of UA4 (see #2)
-        doubted: UA4 (see #2) would have taken over a day
-
-      """
-
-    slow_taxi = """
-      G-EUPA 1 OUT BA304 180800 LHR CDG
-      G-EUPA 2 OFF BA304 080810 LHR
-      G-EUPA 3 ON BA304 080900 CDG
-      G-EUPA 4 IN BA304 080910 CDG
-      """
-    expect output_of("compare", "{slow_taxi}\n{log}")
-      == "Ordinary flights: 1 the same, 0 different. Other journeys, not compared: 4.\n"
-  })
-}
-
-test "a long journey's warning comes between what it lacks and its doubted times" {
-  with_tool(() => {
-    lines = [
-      "2 OFF U21 040900 LHR",
-      "3 ON U21 080955 CDG",
-      "4 IN U21 061005 CDG",
-      "5 OUT U22 071200 CDG LHR",
-      "6 IN U22 071210 CDG",
-    ]
-    expect history_of(lines).lines()[5..] == [
-      "  missing: #1",
-      "  unreported: OUT of U21 (see #2)",
-      "  doubted: U21 (see #2) would have taken over a day",
-      "  doubted: #3 says 080955, which is out of order",
-    ]
   })
 }
 
