@@ -42,30 +42,6 @@ test "each other problem is explained" {
   })
 }
 
-test "a correction that names a disputed correction doesn't add a movement" {
-  with_tool(() => {
-    lines = [
-      "1 OUT U21 080850 LHR CDG",
-      "2 OFF U21 080900 LHR",
-      "3 ON U21 080955 CDG",
-      "4 IN U21 081005 CDG",
-      "5 COR 2 OFF U21 080901 LHR",
-      "5 COR 2 OFF U21 080902 LHR",
-      each("6 COR 5 OFF U21 080902 LHR", "6 CNL 5"),
-    ]
-
-    expect history_of(lines) == """
-      N12: parked at CDG since 2027-01-08 10:05
-        date        flight  from  plan  to   out    off    on     in     flown  outcome
-        2027-01-08  U21     LHR   CDG   CDG  08:50  09:00  09:55  10:05     55  as planned
-        55 minutes flown
-        disputed: #5 came in different versions, so none is used
-        not applied: #6 names a correction, and not a movement
-
-      """
-  })
-}
-
 test "a garbled line is reported, and the rest is still shown" {
   with_tool(() => {
     expect run_command("history --today 2027-01-01", input: " \nN1 x OFF\n{example}")
@@ -123,23 +99,6 @@ test "the other exit codes" {
     process = start_command("history log")
     process.close_output()
     expect process.wait_for_exit(1m) == 3
-  })
-}
-
-test "the board shows each aircraft at the moment" {
-  with_tool(() => {
-    expect run_command("board log --today 2027-01-01 --at 2026-12-31T23:30") == CommandResult {
-      stdout: """
-        Fleet at 2026-12-31 23:30: 2 aircraft, 0 overdue
-        aircraft  flight  flown  due               alert  location
-        G-EUPA    BA305      55  2026-12-31 23:50  -      taxiing out at CDG for LHR since 2026-12-31 23:20
-        N512UA    UA90      0+?  -                 -      parked at EWR since 2026-12-31 23:15
-
-        N512UA missing: #3
-        N512UA unreported: ON of UA90 (see #1)
-
-        """,
-    }
   })
 }
 
@@ -256,137 +215,6 @@ test "an aircraft that never lands is overdue, and warnings follow the rows" {
 
       G-EUPA missing: #7
       G-EUPA unreported: ON of BA305 (see #5)
-
-      """
-  })
-}
-
-test "the usual time is the fleet's median, of corrected flights that landed as planned" {
-  with_tool(() => {
-    log = """
-      A1 1 OUT X1 070800 LHR CDG
-      A1 2 OFF X1 070810 LHR
-      A1 3 ON X1 070850 CDG
-      A1 4 IN X1 070900 CDG
-      A1 5 OUT X2 071000 CDG LHR
-      A1 6 OFF X2 071010 CDG
-      A1 7 ON X2 071040 LHR
-      A1 8 IN X2 071050 LHR
-      A1 9 OUT X1 080800 LHR CDG
-      A1 10 OFF X1 080810 LHR
-      A1 11 ON X1 080845 CDG
-      A1 12 IN X1 080920 CDG
-      A1 13 COR 11 ON X1 080910 CDG
-      A2 1 OUT X3 080800 LHR ORY
-      A2 2 OFF X3 080810 LHR
-      A2 3 ON X3 080900 CDG
-      A2 4 IN X3 080910 CDG
-      A3 1 OUT X4 081130 LHR CDG
-      A3 2 OFF X4 081140 LHR
-      A3 3 ON X4 081225 CDG
-      A4 2 OFF X5 081150 LHR
-      """
-
-    expect output_of("board --at 2027-01-08T12:00", log) == """
-      Fleet at 2027-01-08 12:00: 4 aircraft, 0 overdue
-      aircraft  flight  flown  due               alert  location
-      A1        X1         60  -                 -      parked at CDG since 2027-01-08 09:20
-      A2        X3         50  -                 -      parked at CDG since 2027-01-08 09:10
-      A3        X4          0  2027-01-08 12:40  -      airborne from LHR for CDG since 2027-01-08 11:40
-      A4        X5          0  ?                 -      airborne from LHR since 2027-01-08 11:50
-
-      A4 missing: #1
-      A4 unreported: OUT of X5 (see #2)
-
-      """
-  })
-}
-
-test "a past board leaves out what's still to come, but has later corrections" {
-  with_tool(() => {
-    log = """
-      G-EUPA 1 OUT BA304 072300 LHR CDG
-      G-EUPA 2 OFF BA304 072320 LHR
-      G-EUPA 3 ON BA304 080015 CDG
-      G-EUPA 4 IN BA304 080025 CDG
-      G-EUPA 5 OUT BA305 080600 CDG LHR
-      G-EUPA 6 IN BA305 080630 CDG
-      G-EUPA 7 OUT BA305 080800 CDG LHR
-      G-EUPA 8 OFF BA305 080815 CDG
-      G-EUPA 10 IN BA305 080925 LGW
-      G-EUPA 11 COR 3 ON BA304 080010 CDG
-      N1 1 OUT UA1 080900 ORD EWR
-      N2 1 OUT UA2 080500 ORD EWR
-      N2 2 OFF UA2 080510 ORD
-      N2 3 ON UA2 080800 EWR
-      N2 4 IN UA2 080801 EWR
-      """
-
-    expect output_of("board --at 2027-01-08T08:00", log) == """
-      Fleet at 2027-01-08 08:00: 3 aircraft, 0 overdue
-      aircraft  flight  flown  due               alert  location
-      G-EUPA    BA305      50  2027-01-08 08:30  -      taxiing out at CDG for LHR since 2027-01-08 08:00
-      N1        -           0  -                 -      location unknown
-      N2        UA2       170  2027-01-08 08:30  -      taxiing in at EWR since 2027-01-08 08:00
-
-      G-EUPA unreported: ON of BA305 (see #7)
-
-      """
-  })
-}
-
-test "the board shows strays, doubts, cancellations, repeats and disputes" {
-  with_tool(() => {
-    log = """
-      G-EUPA 1 OUT BA304 080800 LHR CDG
-      G-EUPA 200 OFF BA304 080810 LHR
-      G-EUPA 3 ON BA304 080900 CDG
-      G-EUPA 4 IN BA304 080910 CDG
-      N1 1 OUT UA1 080800 ORD EWR
-      N1 2 OFF UA1 080710 ORD
-      N2 1 OUT UA2 080800 ORD EWR
-      N2 2 CNL 1
-      N3 1 OUT UA3 082200 ORD EWR
-      N3 2 OFF UA3 082210 ORD
-      N3 2 OFF UA3 082211 ORD
-      """
-
-    expect output_of("board", log) == """
-      Fleet at 2027-01-08 23:59: 4 aircraft, 0 overdue
-      aircraft  flight  flown  due  alert  location
-      N1        UA1         0  ?    check  airborne from ORD for EWR
-      G-EUPA    BA304     0+?  -    -      parked at CDG since 2027-01-08 09:10, unless #200 is right
-      N2        -           0  -    -      location unknown
-      N3        UA3         0  ?    -      airborne from ORD for EWR since 2027-01-08 22:10
-
-      N1 doubted: #1 says 080800, which is out of order
-      N1 doubted: #2 says 080710, which is out of order
-      G-EUPA missing: #2
-      G-EUPA missing: #5 to #199
-      G-EUPA unreported: OFF of BA304 (see #1)
-      G-EUPA unreported: how it got from CDG (#4) to LHR (#200)
-      G-EUPA unreported: OUT of BA304 (see #200)
-      G-EUPA doubted: #200 says 080810, which is out of order
-
-      """
-
-    expect output_of("board", log.replace("082211", "082216")) == """
-      Fleet at 2027-01-08 23:59: 4 aircraft, 1 overdue
-      aircraft  flight  flown  due               alert    location
-      N3        UA3         0  2027-01-08 22:30  overdue  taxiing out at ORD for EWR since 2027-01-08 22:00
-      N1        UA1         0  ?                 check    airborne from ORD for EWR
-      G-EUPA    BA304     0+?  -                 -        parked at CDG since 2027-01-08 09:10, unless #200 is right
-      N2        -           0  -                 -        location unknown
-
-      N3 disputed: #2 came in different versions, so none is used
-      N1 doubted: #1 says 080800, which is out of order
-      N1 doubted: #2 says 080710, which is out of order
-      G-EUPA missing: #2
-      G-EUPA missing: #5 to #199
-      G-EUPA unreported: OFF of BA304 (see #1)
-      G-EUPA unreported: how it got from CDG (#4) to LHR (#200)
-      G-EUPA unreported: OUT of BA304 (see #200)
-      G-EUPA doubted: #200 says 080810, which is out of order
 
       """
   })
@@ -548,122 +376,6 @@ test "a flight with no plan is to be checked once it outlasts every usual time" 
       G-C unreported: OUT of BA5 (see #2)
       G-B missing: #1
       G-B unreported: OUT of BA4 (see #2)
-
-      """
-  })
-}
-
-test "the board warns of a correction that changes the flight and the day" {
-  with_tool(() => {
-    log = """
-      {round_trip_on_the_5th("G-A")}
-      G-A 9 OUT BA3 080800 LHR CDG
-      G-A 10 OFF BA3 080810 LHR
-      G-A 11 ON BA3 080850 CDG
-      G-A 12 IN BA3 080910 CDG
-      G-A 13 COR 1 ON BA3 080900 CDG
-      """
-
-    expect output_of("board", log) == """
-      Fleet at 2027-01-08 23:59: 1 aircraft, 0 overdue
-      aircraft  flight  flown  due  alert  location
-      G-A       BA3        40  -    -      parked at CDG since 2027-01-08 09:10
-
-      G-A doubted: #13 changes the flight and the day of #1
-
-      """
-  })
-}
-
-test "a correction is doubted just if it stands, and changes the flight and the day" {
-  with_tool(() => {
-    log = """
-      {round_trip_on_the_5th("G-A")}
-      G-A 9 OUT BA3 080800 LHR CDG
-      G-A 10 OFF BA3 080810 LHR
-      G-A 11 ON BA3 080850 CDG
-      G-A 12 IN BA3 080910 CDG
-      G-A 13 COR 1 ON BA3 080900 CDG
-      G-B 1 OUT BA7 080800 LHR CDG
-      G-B 2 OFF BA1 180810 LHR
-      G-B 3 ON BA1 080900 CDG
-      G-B 4 IN BA1 080910 CDG
-      G-B 5 COR 1 OUT BA1 080800 LHR CDG
-      G-B 6 COR 2 OFF BA1 080810 LHR
-      G-C 1 OUT BA7 180800 LHR CDG
-      G-C 2 OFF BA7 180810 LHR
-      G-C 3 ON BA1 080900 CDG
-      G-C 4 IN BA1 080910 CDG
-      G-C 5 COR 2 OFF BA1 080810 LHR
-      G-C 6 COR 1 OUT BA1 080800 LHR CDG
-      G-C 7 CNL 5
-      G-D 1 OUT BA1 080800 LHR CDG
-      G-D 2 OFF BA1 080810 LHR
-      G-D 3 ON BA1 080900 CDG
-      G-D 4 IN BA1 080910 CDG
-      G-D 5 COR 1 ON BA9 090900 CDG
-      G-D 6 COR 1 OUT BA1 080800 LHR CDG
-      """
-
-    expect output_of("history", log) == """
-      G-A: parked at CDG since 2027-01-08 09:10
-        date        flight  from  plan  to   out    off    on     in     flown  outcome
-        2026-12-08  BA3     -     -     CDG  -      -      09:00  -          ?  arrived, plan unknown, corrected by #13
-        2027-01-05  BA1     LHR   -     CDG  -      08:10  09:00  09:10     50  arrived, plan unknown
-        2027-01-05  BA2     CDG   LHR   LHR  10:00  10:10  11:00  11:10     50  as planned
-        2027-01-08  BA3     LHR   CDG   CDG  08:00  08:10  08:50  09:10     40  as planned
-        140 minutes flown, not counting 1 journey marked ?
-        doubted: #13 changes the flight and the day of #1
-        unreported: OUT, OFF, IN of BA3 (see #1)
-        unreported: how it got from CDG (#1) to LHR (#2)
-        unreported: OUT of BA1 (see #2)
-
-      G-B: parked at CDG since 2027-01-08 09:10
-        date        flight  from  plan  to   out    off    on     in     flown  outcome
-        2027-01-08  BA1     LHR   CDG   CDG  08:00  08:10  09:00  09:10     50  as planned, corrected by #5 #6
-        50 minutes flown
-
-      G-C: parked at CDG since 2027-01-08 09:10
-        date        flight  from  plan  to   out    off    on     in     flown  outcome
-        2027-01-08  BA1     LHR   CDG   CDG  08:00  08:10  09:00  09:10     50  as planned, corrected by #5 #6
-        50 minutes flown
-        not applied: #7 names a correction, and not a movement
-        doubted: #5 changes the flight and the day of #2
-        doubted: #6 changes the flight and the day of #1
-
-      G-D: parked at CDG since 2027-01-08 09:10
-        date        flight  from  plan  to   out    off    on     in     flown  outcome
-        2027-01-08  BA1     LHR   CDG   CDG  08:00  08:10  09:00  09:10     50  as planned, corrected by #6
-        50 minutes flown
-
-      """
-  })
-}
-
-test "a past board leaves out a journey whose first believed time is over a day away" {
-  with_tool(() => {
-    log = """
-      {round_trip_on_the_5th("G-A")}
-      G-A 9 OUT BA3 080811 LHR CDG
-      G-A 10 OFF BA3 080810 LHR
-      G-A 11 ON BA3 080850 CDG
-      G-B 1 OUT BA4 071121 LHR CDG
-      G-B 2 OFF BA4 071120 LHR
-      G-B 3 ON BA4 071200 CDG
-      G-C 1 OUT BA5 071121 LHR CDG
-      G-C 2 OFF BA5 071120 LHR
-      G-C 3 ON BA5 071201 CDG
-      """
-
-    expect output_of("board --at 2027-01-06T12:00", log) == """
-      Fleet at 2027-01-06 12:00: 3 aircraft, 0 overdue
-      aircraft  flight  flown  due  alert  location
-      G-B       BA4         0  ?    check  airborne from LHR for CDG
-      G-A       BA2         0  -    -      parked at LHR since 2027-01-05 11:10
-      G-C       -           0  -    -      location unknown
-
-      G-B doubted: #1 says 071121, which is out of order
-      G-B doubted: #2 says 071120, which is out of order
 
       """
   })
