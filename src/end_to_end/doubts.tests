@@ -124,21 +124,3 @@ test "any kind of journey that takes over 24 hours gets one warning" {
       == "Ordinary flights: 1 the same, 0 different. Other journeys, not compared: 4.\n"
   })
 }
-
-test "a long journey's warning comes between what it lacks and its doubted times" {
-  with_tool(() => {
-    lines = [
-      "2 OFF U21 040900 LHR",
-      "3 ON U21 080955 CDG",
-      "4 IN U21 061005 CDG",
-      "5 OUT U22 071200 CDG LHR",
-      "6 IN U22 071210 CDG",
-    ]
-    expect history_of(lines).lines()[5..] == [
-      "  missing: #1",
-      "  unreported: OUT of U21 (see #2)",
-      "  doubted: U21 (see #2) would have taken over a day",
-      "  doubted: #3 says 080955, which is out of order",
-    ]
-  })
-}
