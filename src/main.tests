@@ -33,6 +33,37 @@ test "a garbled line is reported, and the rest is still shown" {
   })
 }
 
+test "odd spacing is ignored, and each unreadable line is named" {
+  with_tool(() => {
+    lines = [
+      "G-A 1 OUT BA1 080800 LHR CDG\r\n",
+      "\r\n",
+      "  G-A\t02  OFF BA1 080810 LHR \r\n",
+      "G-A 3 ON BA1 080960 CDG\r\n",
+      "G-A 4 IN BA1 080910 CDG\r\n",
+      "G-A 5 CNL 200\r\n",
+    ]
+
+    expect run_command("history --today 2027-01-08", input: lines.join("")) == CommandResult {
+      exit_code: 1,
+      stdout: """
+        G-A: parked at CDG since 2027-01-08 09:10
+          date        flight  from  plan  to   out    off    on  in     flown  outcome
+          2027-01-08  BA1     LHR   CDG   CDG  08:00  08:10  -   09:10      ?  as planned
+          0 minutes flown, not counting 1 journey marked ?
+          missing: #3
+          unreported: ON of BA1 (see #1)
+
+        """,
+      stderr: """
+        movements: line 4: a time is DDHHMM: a day of the month, an hour and a minute
+        movements: line 6: COR and CNL name the number of an earlier message
+
+        """,
+    }
+  })
+}
+
 test "compare reports a garbled line too" {
   with_tool(() => {
     expect run_command("compare --today 2027-01-01", input: "N1 x OFF\n{example}")
@@ -52,6 +83,15 @@ test "a board with no aircraft is one line, and reports a garbled line too" {
         stdout: "Fleet at 2027-01-08 14:30: 0 aircraft, 0 overdue\n",
         stderr: "movements: line 1: expected AIRCRAFT NUMBER CODE FLIGHT DDHHMM AIRPORT\n",
       }
+  })
+}
+
+test "a file that isn't there is named, and nothing is printed" {
+  with_tool(() => {
+    expect run_command("history absent.log --today 2027-01-08") == CommandResult {
+      exit_code: 2,
+      stderr: "movements: \"absent.log\": no such file or folder\n",
+    }
   })
 }
 

@@ -200,3 +200,31 @@ test "a flight with no plan is to be checked once it outlasts every usual time" 
       """
   })
 }
+
+test "there's nothing to check with no location, a disputed COR, or no usual time to outlast" {
+  with_tool(() => {
+    log = """
+      G-A 1 OUT BA1 080800 LHR CDG
+      G-A 1 OUT BA2 081100 CDG LHR
+      G-B 1 OUT BA3 050800 LHR CDG
+      G-B 2 OFF BA3 050810 LHR
+      G-B 3 ON BA3 050900 CDG
+      G-B 4 IN BA3 050910 CDG
+      G-B 2 COR 1 OUT BA4 081100 CDG LHR
+      G-C 2 OFF BA5 080100 LHR
+      """
+
+    expect output_of("board --at 2027-01-08T12:00", log) == """
+      Fleet at 2027-01-08 12:00: 3 aircraft, 0 overdue
+      aircraft  flight  flown  due  alert  location
+      G-A       -           0  -    -      location unknown
+      G-B       BA3         0  -    -      parked at CDG since 2027-01-05 09:10
+      G-C       BA5         0  ?    -      airborne from LHR since 2027-01-08 01:00
+
+      G-A disputed: #1 came in different versions, so none is used
+      G-C missing: #1
+      G-C unreported: OUT of BA5 (see #2)
+
+      """
+  })
+}

@@ -5,6 +5,36 @@ import ./helpers { history_of, output_of, round_trip_on_the_5th }
 
 with scenarios
 
+test "a correction may arrive first, stand in for a lost message, or restore a canceled one" {
+  with_tool(() => {
+    log = """
+      G-A 7 COR 3 ON BA1 080905 CDG
+      G-A 6 CNL 3
+      G-A 5 COR 2 OFF BA1 080812 LHR
+      G-A 4 IN BA1 080910 CDG
+      G-A 3 ON BA1 080900 CDG
+      G-A 1 OUT BA1 080800 LHR CDG
+      G-B 4 CNL 2
+      G-B 1 OUT BA2 080800 LHR CDG
+      G-B 2 OFF BA2 080810 LHR
+      G-B 3 IN BA2 080830 LHR
+      """
+
+    expect output_of("history", log) == """
+      G-A: parked at CDG since 2027-01-08 09:10
+        date        flight  from  plan  to   out    off    on     in     flown  outcome
+        2027-01-08  BA1     LHR   CDG   CDG  08:00  08:12  09:05  09:10     53  as planned, corrected by #5 #7
+        53 minutes flown
+
+      G-B: parked at LHR since 2027-01-08 08:30
+        date        flight  from  plan  to   out    off  on  in     flown  outcome
+        2027-01-08  BA2     LHR   CDG   LHR  08:00  -    -   08:30      0  returned to gate
+        0 minutes flown
+
+      """
+  })
+}
+
 test "a correction that names a disputed correction doesn't add a movement" {
   with_tool(() => {
     lines = [

@@ -1,10 +1,10 @@
 // Helpers for the tests in this folder, which run the real main and compare all that it prints.
 import server/scenarios { run_command }
 
-// Returns what the command prints on January 8. Arrival order must never matter, so every log is
+// Returns what the command prints for the log. Arrival order must never matter, so every log is
 // also tried backward.
-pub fn output_of(command: Str, log: Str) -> Text {
-  arguments = "{command} --today 2027-01-08"
+pub fn output_of(command: Str, log: Str, today: Str = "2027-01-08") -> Text {
+  arguments = "{command} --today {today}"
   ran = run_command(arguments, input: log)
   expect ran.exit_code == 0 and ran.stderr == ""
   expect run_command(arguments, input: log.lines().reversed().join("\n")) == ran
