@@ -1,8 +1,8 @@
 import random
 import ./board_model
-import ./message { Stage, Stamp }
+import ./message { Stage }
 import ./report
-import ./samples { sent, today, today_at }
+import ./samples { off, on, out, parked, sent, stamp_at, today, today_at }
 
 fn row_at(lines: [Str], moment: Moment) -> Row {
   rows(history.of_fleet(sent(lines), today), moment)[0]
@@ -30,22 +30,18 @@ test "a journey with unknown minutes is marked on each day that it has a time, o
 }
 
 test "a flight that never landed is marked once the aircraft begins another" {
-  lines = ["1 OUT U21 080850 LHR CDG", "2 OFF U21 080900 LHR", "5 OUT U21 081200 LHR CDG"]
+  lines = [out, off, "5 OUT U21 081200 LHR CDG"]
   expect not row_at(lines, today_at("11:59")).flown.may_be_more
   expect row_at(lines, today_at("12:00")).flown.may_be_more
 }
 
 test "a gate return adds no minutes and no mark" {
-  expect row_at(["1 OUT U21 080850 LHR CDG", "2 IN U21 080920 LHR"], today_at("12:00")).flown
+  expect row_at([out, "2 IN U21 080920 LHR"], today_at("12:00")).flown
     == Flown { minutes: 0, may_be_more: false }
 }
 
-const out = "1 OUT U21 080850 LHR CDG"
-const off = "2 OFF U21 080900 LHR"
-const on = "3 ON U21 080955 CDG"
-
 test "taxiing is due to end in 30 minutes, and nothing is due from a parked aircraft" {
-  lines = [out, off, on, "4 IN U21 081005 CDG"]
+  lines = [out, off, on, parked]
   expect row_at(lines, today_at("08:49")).due == :nothing
   expect row_at(lines, today_at("08:50")).due == :at(today_at("09:20"))
   expect row_at(lines, today_at("09:55")).due == :at(today_at("10:25"))
@@ -89,12 +85,12 @@ test "24 hours in the air is overdue, even on a route that usually takes that lo
 }
 
 test "a dispute that could be newer is listed, though its number is still to come" {
-  shown = row_at([out, off, on, "4 IN U21 081005 CDG", "4 ON U21 080920 CDG"], today_at("09:30"))
+  shown = row_at([out, off, on, parked, "4 ON U21 080920 CDG"], today_at("09:30"))
   expect shown.alert == :check and shown.warnings is [:disputed(ledger.Dispute { number: 4, .. })]
 }
 
 test "an old dispute is to be checked again when its day comes round" {
-  lines = [out, off, "2 OFF U21 080910 LHR", on, "4 IN U21 081005 CDG"]
+  lines = [out, off, "2 OFF U21 080910 LHR", on, parked]
   next_month = today_at("09:00") + 24h * 31
   expect row_at(lines, next_month - 1m).alert == :clear
   expect row_at(lines, next_month).alert == :check
@@ -102,7 +98,7 @@ test "an old dispute is to be checked again when its day comes round" {
 
 test "a dispute gives no alert by a version that's a COR, or with no location" {
   lines: List<Str> = each(
-    [out, off, on, "4 IN U21 081005 CDG", "2 COR 1 OUT U22 081100 CDG LHR"],
+    [out, off, on, parked, "2 COR 1 OUT U22 081100 CDG LHR"],
     [out, "1 OUT U22 081100 CDG LHR"],
   )
   expect row_at(lines, today_at("12:00")).alert == :clear
@@ -119,9 +115,7 @@ fn untidy_log(seed: u64) -> (List<Message>, Date) {
     for number in 1..=2 + rng.below(24) {
       now += 30m * rng.below(if rng.below(10) == 0 { 60 } else { 6 })
       end = max(end, now)
-      at = if rng.below(10) == 0 { now - 7h } else { now }
-      clock = time.time_of_day(at)
-      stamp = Stamp { day: time.date(at).day, hour: clock.hour, minute: clock.minute }
+      stamp = stamp_at(if rng.below(10) == 0 { now - 7h } else { now })
 
       stage = Stage.all[position % 4]
       airport = if rng.below(15) == 0 { "AMS" } else { airports[(position + 2) / 4 % 2] }
@@ -129,15 +123,22 @@ fn untidy_log(seed: u64) -> (List<Message>, Date) {
       movement = "{stage.code} U{position / 8} {stamp} {airport} {plan}"
       position += if rng.below(10) == 0 { rng.below(4) } else { 1 }
 
-      earlier = 1 + rng.below(max(number - 1, 1))
-      lines += match if number == 1 { 99 } else { rng.below(30) } {
+      // The first message is left alone, since there's no earlier number for it to name.
+      as_sent = "{aircraft} {number} {movement}"
+      if number == 1 {
+        lines.push(as_sent)
+        continue
+      }
+
+      earlier = 1 + rng.below(number - 1)
+      lines += match rng.below(30) {
         0..=3 => []
         4 => ["{aircraft} {number * 10} {movement}"]
         5 => ["{aircraft} {number} CNL {earlier}"]
         6 => ["{aircraft} {number} COR {earlier} {movement}"]
-        7 => ["{aircraft} {number} {movement}", "{aircraft} {number} CNL {earlier}"]
+        7 => [as_sent, "{aircraft} {number} CNL {earlier}"]
         8 => ["{aircraft} {earlier} {movement}"]
-        else => ["{aircraft} {number} {movement}"]
+        else => [as_sent]
       }
     }
   }

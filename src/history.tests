@@ -3,7 +3,7 @@
 import random
 import ./journey { Outcome }
 import ./report
-import ./samples { sent, today, today_at }
+import ./samples { sent, stamp_at, today, today_at }
 
 type Kind = ordinary | diversion | air_return | gate_return
 type Minutes = Int where 0 <= it <= 1_200
@@ -16,9 +16,7 @@ data World { movements: List<Text> = [], truths: List<Truth> = [], now: Moment }
 
 fn World.send(edit self, after: Int, code: Str, airports: Str) {
   @now += 1m * after
-  clock = time.time_of_day(@now)
-  stamp = (time.date(@now).day * 10_000 + clock.hour * 100 + clock.minute).zero_pad(6)
-  @movements.push("{code} U21 {stamp} {airports}")
+  @movements.push("{code} U21 {stamp_at(@now)} {airports}")
 }
 
 fn fly(trips: [Trip]) -> World {
@@ -397,15 +395,14 @@ test "repeats print as if only the earliest had come, and other versions as any 
       stage = Stage.all[(number + (if rng.below(20) == 0 { 0 } else { 3 })) % 4]
       airport = if rng.below(20) == 0 { "AMS" } else { "LHR" }
       plan = if stage is not :left_gate { "" } else if rng.below(8) == 0 { "AMS" } else { "LHR" }
-      var radio = World { now }
-      radio.send(rng.below(8), stage.code, "{airport} {plan}")
+      stamp = stamp_at(now + 1m * rng.below(8))
       prefix = if number > 1 and rng.below(12) == 0 {
         "COR {1 + rng.below(number - 1)} "
       } else {
         ""
       }
 
-      versions.push_unique(prefix + radio.movements[0])
+      versions.push_unique("{prefix}{stage.code} U21 {stamp} {airport} {plan}")
     }
 
     arrivals += versions.map(text => numbered(number, text))
@@ -431,8 +428,15 @@ test "just the corrections that rewrite a movement are doubted, in order, after 
     var versions = List<Text>()
     for _ in 0..[0, 1, 1, 1, 1, 2][rng.below(6)] {
       movement = "ON U{rng.below(3)} 0{6 + rng.below(3)}0{rng.below(2)}0{rng.below(8)} LHR"
-      target = 1 + rng.below(max(number - 1, 1))
-      versions.push_unique(match if number <= 4 { 9 } else { rng.below(6) } {
+
+      // The first few are all movements, so that the corrections have some to name.
+      if number <= 4 {
+        versions.push_unique(movement)
+        continue
+      }
+
+      target = 1 + rng.below(number - 1)
+      versions.push_unique(match rng.below(6) {
         0 => "CNL {target}"
         1..=3 => "COR {target} {movement}"
         else => movement

@@ -1,8 +1,5 @@
 import ./ledger
-import ./samples { sent, today }
-
-const out = "1 OUT U21 080850 LHR CDG"
-const off = "2 OFF U21 080900 LHR"
+import ./samples { off, on, out, parked, sent, today }
 
 fn journeys(lines: [Str]) -> List<Journey> {
   assemble(timeline.dated(ledger.settle(sent(lines)).entries, today))
@@ -25,7 +22,7 @@ test "a flight that was meant to come back went as planned" {
 
 test "a flight with no OUT has no plan, but can be seen to fly back" {
   expect results([off, "3 ON U21 080955 LHR"]) == [(:air_return, 55)]
-  expect results([off, "3 ON U21 080955 CDG"]) == [(:arrived, 55)]
+  expect results([off, on]) == [(:arrived, 55)]
 }
 
 test "a gate return is a journey of its own, with no flying time" {
@@ -65,8 +62,7 @@ test "a takeoff isn't paired with what may be another flight's landing" {
 }
 
 test "a flight doesn't take the IN of what may be a later gate return" {
-  expect results([out, off, "3 ON U21 080955 CDG", "6 IN U21 081300 CDG"])
-    == [(:as_planned, 55), (:unclear, none)]
+  expect results([out, off, on, "6 IN U21 081300 CDG"]) == [(:as_planned, 55), (:unclear, none)]
 }
 
 test "a flying time of more than a day isn't believed" {
@@ -78,7 +74,7 @@ test "a flying time of more than a day isn't believed" {
 
 test "an aircraft can't taxi between airports" {
   expect journeys([out, "2 OFF U21 080900 LGW"]).size == 2
-  expect journeys([out, off, "3 ON U21 080955 CDG", "4 IN U21 081005 ORY"]).size == 2
+  expect journeys([out, off, on, "4 IN U21 081005 ORY"]).size == 2
 }
 
 // Returns what the first journey lacks.
@@ -95,12 +91,12 @@ test "a movement is unreported only if it must have happened" {
   expect lacking(["2 IN U21 081005 LHR"]) == [:left_gate]
   expect lacking([off]) == [:left_gate]
   expect lacking([out, "2 IN U21 081005 LHR", next]) == []
-  expect lacking([out, "4 IN U21 081005 CDG"]) == [:took_off, :landed]
+  expect lacking([out, parked]) == [:took_off, :landed]
 }
 
 test "a new flight name shows that the aircraft was at a gate" {
-  [first, second] = journeys([out, off, "3 ON U21 080955 CDG", "4 OFF U22 081200 CDG"])
-    else panic("expected two journeys")
+  [first, second] =
+    journeys([out, off, on, "4 OFF U22 081200 CDG"]) else panic("expected two journeys")
   expect first.unreported(none, second) == [:parked]
   expect second.unreported(first, none) == [:left_gate]
 }

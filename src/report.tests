@@ -2,7 +2,7 @@
 import random
 import ./history
 import ./message
-import ./samples { sent, today }
+import ./samples { off, out, sent, stamp_at, today }
 
 fn printed(lines: [Str]) -> List<Text> {
   histories(history.of_fleet(sent(lines), today)).lines().map(line => line.words().list().join(" "))
@@ -15,12 +15,7 @@ fn untidy_history(seed: u64) -> History {
   for number in 1..=24 {
     position += if rng.below(5) == 0 { rng.below(4) } else { 1 }
     now += 1m * rng.below(if rng.below(8) == 0 { 4_000 } else { 400 })
-    at = if rng.below(8) == 0 { now - 5h } else { now }
-    stamp = message.Stamp {
-      day: time.date(at).day,
-      hour: time.time_of_day(at).hour,
-      minute: time.time_of_day(at).minute,
-    }
+    stamp = stamp_at(if rng.below(8) == 0 { now - 5h } else { now })
 
     stage = Stage.all[position % 4]
     airport = if rng.below(6) == 0 { "AMS" } else { "LHR" }
@@ -83,18 +78,11 @@ test "a row has one warning if its times span over a day, and otherwise none" (s
 }
 
 test "a doubted last movement gives the place, and no time" {
-  lines = [
-    "1 OUT U21 080850 LHR CDG",
-    "2 OFF U21 080900 LHR",
-    "3 ON U21 081000 CDG",
-    "4 IN U21 080855 CDG",
-  ]
+  lines = [out, off, "3 ON U21 081000 CDG", "4 IN U21 080855 CDG"]
   expect printed(lines)[0] == "N12: parked at CDG"
 }
 
-const takeoff: List<Str> = ["1 OUT U21 080850 LHR CDG", "2 OFF U21 080900 LHR"]
-
-fn heading_after_takeoff(later: [Str]) -> Text { printed(takeoff + later)[0] }
+fn heading_after_takeoff(later: [Str]) -> Text { printed([out, off][..] + later)[0] }
 
 test "the location can come from earlier in a stray movement's own journey" {
   expect heading_after_takeoff(["5 IN U21 080800 CDG"])
@@ -123,8 +111,7 @@ test "the heading names a corrected stray by its own number, and not once it's p
 }
 
 test "a journey with no believed time has no date" {
-  expect printed(["1 OUT U21 080850 LHR CDG", "2 IN U21 080840 LHR"])[2]
-    == "? U21 LHR CDG LHR ? - - ? 0 returned to gate"
+  expect printed([out, "2 IN U21 080840 LHR"])[2] == "? U21 LHR CDG LHR ? - - ? 0 returned to gate"
 }
 
 test "corrections are listed in order of number" {

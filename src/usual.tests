@@ -1,4 +1,4 @@
-import ./samples { sent, today, today_at }
+import ./samples { off, on, out, parked, sent, today, today_at }
 
 expect median([7]) == 7
 expect median([60, 40]) == 60
@@ -9,11 +9,8 @@ fn usual_at(lines: [Str], clock: Str) -> Map<Route, Int> {
   minutes_by_route(history.of_fleet(sent(lines), today), today_at(clock))
 }
 
-const out = "1 OUT U21 080850 LHR CDG"
-const off = "2 OFF U21 080900 LHR"
-
 test "a flight counts from the minute that it lands, and only in its own direction" {
-  lines = [out, off, "3 ON U21 080955 CDG", "4 IN U21 081005 CDG"]
+  lines = [out, off, on, parked]
   expect usual_at(lines, "09:54").is_empty()
   expect usual_at(lines, "09:55") == Map.of_pairs([(Route { from: "LHR", to: "CDG" }, 55)])
 }
@@ -22,10 +19,10 @@ test "a flight doesn't count unless it went as planned, and its minutes are know
   lines: List<Str> = each(
     [out, off, "3 ON U21 080955 ORY"],
     [out, off, "3 ON U21 080955 LHR"],
-    [off, "3 ON U21 080955 CDG"],
-    [out, "3 ON U21 080955 CDG"],
+    [off, on],
+    [out, on],
     ["1 OUT U21 080850 LHR LHR", "2 IN U21 080900 LHR"],
-    ["1 OUT U21 060850 LHR CDG", "2 OFF U21 060900 LHR", "3 ON U21 080955 CDG"],
+    ["1 OUT U21 060850 LHR CDG", "2 OFF U21 060900 LHR", on],
   )
   expect usual_at(lines, "23:59").is_empty()
 }
