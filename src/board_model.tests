@@ -1,4 +1,4 @@
-// A slow, plain board, written from the ticket's words. It starts from the messages and their
+// A slow, plain board, written from README.md's rules. It starts from the messages and their
 // histories, and shares nothing with the board's code. Its columns are separated by single spaces.
 import time
 import ./history { History }
@@ -8,6 +8,9 @@ import ./report { date_and_time }
 import ./timeline { Event }
 
 data Line { alert: Text, text: Text, warnings: List<Text> }
+
+// The movement that gives the location, with its journey, and the last movement so far.
+data Place { event: Event, trip: Journey, last: Event }
 
 pub fn board_lines(messages: [Message], fleet: [History], moment: Moment) -> List<Text> {
   all = fleet.map(found => line(messages, fleet, found, moment))
@@ -25,49 +28,92 @@ pub fn board_lines(messages: [Message], fleet: [History], moment: Moment) -> Lis
 }
 
 fn line(messages: [Message], fleet: [History], found: History, moment: Moment) -> Line {
-  events = found.journeys.flat_map(trip => trip.events)
-  so_far = events.filter(event => not is_to_come(found, event.entry.number, moment))
-  last = so_far.last() else {
+  place = place_at(found, moment) else {
     warnings = warning_lines(found, [], moment)
     return Line { alert: "-", text: "{found.aircraft} - 0 - - location unknown", warnings }
   }
 
-  event = so_far.last_where(each => not is_stray(found, each)) else last
-  trip = found.journeys.first_where(each => each.events.has(event)) else panic("no journey")
-  plan = trip.bound_for().map(airport => " for {airport}") else ""
-  (doing, wait): (Text, Int?) = match event.stage() {
-    :left_gate => ("taxiing out at {event.airport()}{plan}", 30)
-    :took_off => ("airborne from {event.airport()}{plan}", usual_time(fleet, trip, moment))
-    :landed => ("taxiing in at {event.airport()}", 30)
-    :parked => ("parked at {event.airport()}", none)
+  flight = place.event.flight()
+  flown = flown_cell(found, place.event, moment)
+  due = due_time(fleet, place, moment)
+  could_be_newer = disputed_since(messages, found, place.event.time, moment)
+  alert: Text = if is_overdue(place.event, due, moment) {
+    "overdue"
+  } else if needs_check(fleet, found, place, could_be_newer, moment) {
+    "check"
+  } else {
+    "-"
   }
 
-  var location = doing, due: Text = if event.stage() is :parked { "-" } else { "?" }
-  var alert: Text = "check", news = List<Int>()
-  if event.time is some(since) {
-    location += " since {date_and_time(since)}"
-    news = disputed_since(messages, found, since, moment)
-    if news.is_empty() and not follows_gap(found, event) { alert = "-" }
-    if event.stage() is :took_off and plan == "" {
-      limits =
-        fleet.flat_map(each => each.journeys).filter_map(other => usual_time(fleet, other, moment))
-      if limits.max() is some(longest) and moment > since + 1m * (longest + 30) { alert = "check" }
-    }
-
-    if event.stage() is :took_off and moment > since + 24h { alert = "overdue" }
-    if wait is some(minutes) {
-      due = date_and_time(since + 1m * minutes)
-      if moment > since + 1m * (minutes + 30) { alert = "overdue" }
-    }
-  }
-
-  if event != last { location += ", unless #{last.entry.number} is right" }
-  flown = flown_cell(found, event, moment)
   Line {
     alert,
-    text: "{found.aircraft} {event.flight()} {flown} {due} {alert} {location}",
-    warnings: warning_lines(found, news, moment),
+    text: "{found.aircraft} {flight} {flown} {due_cell(place, due)} {alert} {location_cell(place)}",
+    warnings: warning_lines(found, could_be_newer, moment),
   }
+}
+
+fn place_at(found: History, moment: Moment) -> Place? {
+  events = found.journeys.flat_map(trip => trip.events)
+  so_far = events.filter(event => not is_to_come(found, event.entry.number, moment))
+  last = try so_far.last()
+  event = so_far.last_where(each => not is_stray(found, each)) else last
+  trip = found.journeys.first_where(each => each.events.has(event)) else panic("no journey")
+  Place { event, trip, last }
+}
+
+fn location_cell(place: Place) -> Text {
+  event = place.event
+  plan = place.trip.bound_for().map(airport => " for {airport}") else ""
+  var text = match event.stage() {
+    :left_gate => "taxiing out at {event.airport()}{plan}"
+    :took_off => "airborne from {event.airport()}{plan}"
+    :landed => "taxiing in at {event.airport()}"
+    :parked => "parked at {event.airport()}"
+  }
+
+  if event.time is some(since) { text += " since {date_and_time(since)}" }
+  if event != place.last { text += ", unless #{place.last.entry.number} is right" }
+  text
+}
+
+fn due_time(fleet: [History], place: Place, moment: Moment) -> Moment? {
+  since = try place.event.time
+  match place.event.stage() {
+    :left_gate | :landed => since + 30m
+    :took_off => since + 1m * (try usual_time(fleet, place.trip, moment))
+    :parked => none
+  }
+}
+
+fn due_cell(place: Place, due: Moment?) -> Text {
+  if place.event.stage() is :parked { return "-" }
+  due.map(at => date_and_time(at)) else "?"
+}
+
+fn is_overdue(event: Event, due: Moment?, moment: Moment) -> Bool {
+  (due is some(at) and moment > at + 30m)
+    or (event.stage() is :took_off and event.time is some(since) and moment > since + 24h)
+}
+
+fn needs_check(
+  fleet: [History],
+  found: History,
+  place: Place,
+  could_be_newer: [Int],
+  moment: Moment,
+) -> Bool {
+  place.event.time is none
+    or follows_gap(found, place.event)
+    or not could_be_newer.is_empty()
+    or outlasts_every_route(fleet, place, moment)
+}
+
+fn outlasts_every_route(fleet: [History], place: Place, moment: Moment) -> Bool {
+  if place.event.stage() is not :took_off or place.trip.bound_for() is not none { return false }
+  since = place.event.time else return false
+  trips = fleet.flat_map(found => found.journeys)
+  longest = trips.filter_map(trip => usual_time(fleet, trip, moment)).max() else return false
+  moment > since + 1m * (longest + 30)
 }
 
 fn is_to_come(found: History, number: Int, moment: Moment) -> Bool {
@@ -89,8 +135,14 @@ fn follows_gap(found: History, event: Event) -> Bool {
   )
 }
 
-// Returns the disputed numbers with a movement that could be after `since`, by trying each day.
-fn disputed_since(messages: [Message], found: History, since: Moment, moment: Moment) -> List<Int> {
+// Returns the disputed numbers with a movement that could be after `believed`, by trying each day.
+fn disputed_since(
+  messages: [Message],
+  found: History,
+  believed: Moment?,
+  moment: Moment,
+) -> List<Int> {
+  since = believed else return []
   printed = report.histories([found])
   messages.filter_map(sent => {
     :report(Movement { stamp, .. }) = sent.content else return none
@@ -139,14 +191,14 @@ fn usual_time(fleet: [History], own: Journey, moment: Moment) -> Int? {
 }
 
 // Takes the warnings, and the numbers that they name, from what history prints.
-fn warning_lines(found: History, news: [Int], moment: Moment) -> List<Text> {
+fn warning_lines(found: History, could_be_newer: [Int], moment: Moment) -> List<Text> {
   printed = report.histories([found])
   current = printed.lines().last_items(found.problems.size).filter(warning => {
     named = warning.split('#')
       .list()[1..]
       .filter_map(rest => rest.words().first()?.trim_chars(")").to_int())
     number = named.max() else panic("a warning names no number")
-    if warning.contains("disputed") and news.has(number) { return true }
+    if warning.contains("disputed") and could_be_newer.has(number) { return true }
     is_old = found.journeys.any(trip => {
       number <= trip.last().entry.number
         and trip.last().time is some(at)
