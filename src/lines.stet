@@ -1,9 +1,9 @@
-// Each message as it was received, by aircraft, number and time. The old reader gets these, so that
-// a mistake in the new parser can't reach both sides.
+// Each movement as it was received, by aircraft, number and time. The old reader gets these, so
+// that a mistake in the new parser can't reach both sides.
 import ./message { Message, Number, Stamp }
 
-// The stamp tells apart the repeats of a movement. A COR or a CNL is kept without one.
-type Id = (Text, Number, Stamp?)
+// The stamp tells apart the repeats of a movement.
+type Id = (Text, Number, Stamp)
 
 // If a message came in several spellings, this keeps the one that sorts first. Keeping the first or
 // the last to arrive would let arrival order decide what the old reader gets.
@@ -16,17 +16,21 @@ pub type Lines {
 
 pub fn Lines.new() -> Lines { Lines {} }
 
+// A COR or a CNL is left out, since a corrected flight isn't compared.
 pub fn Lines.add(edit self, sent: Message, line: Str) {
-  spec own_stamp = if sent.content is :report(movement) { some(movement.stamp) } else { none }
-  claim @offered == old @offered + [((sent.aircraft, sent.number, own_stamp), line)]
+  claim if sent.content is :report(movement) {
+    @offered == old @offered + [((sent.aircraft, sent.number, movement.stamp), line)]
+  } else {
+    @offered == old @offered
+  }
 
-  stamp = if sent.content is :report(movement) { some(movement.stamp) } else { none }
-  edit kept = @kept.get_or_insert((sent.aircraft, sent.number, stamp), line)
+  :report(movement) = sent.content else return
+  edit kept = @kept.get_or_insert((sent.aircraft, sent.number, movement.stamp), line)
   if line < kept { kept = line }
-  @offered = proof_only(@offered + [((sent.aircraft, sent.number, stamp), line)])
+  @offered = proof_only(@offered + [((sent.aircraft, sent.number, movement.stamp), line)])
 }
 
-pub fn Lines.get(self, aircraft: Str, number: Number, stamp: Stamp?) -> Text? {
+pub fn Lines.get(self, aircraft: Str, number: Number, stamp: Stamp) -> Text? {
   @kept.get((aircraft, number, stamp))
 }
 
@@ -36,7 +40,7 @@ pub proof fn arrival_order_is_ignored(
   b: Lines,
   aircraft: Text,
   number: Number,
-  stamp: Stamp?,
+  stamp: Stamp,
 ) {
   require every offer in a.offered { b.offered.has(offer) }
   require every offer in b.offered { a.offered.has(offer) }

@@ -6,4 +6,5 @@ test "each time that a number came with keeps its own line, whichever sorts firs
   expect originals.get("N12", 3, Stamp { day: 8, hour: 9, minute: 55 }) == received[0]
   expect originals.get("N12", 3, Stamp { day: 8, hour: 9, minute: 57 }) == received[1]
   expect originals.get("N12", 3, Stamp { day: 8, hour: 9, minute: 56 }) is none
+  expect originals.kept.size == 2
 }
