@@ -106,7 +106,7 @@ fn alert(
 
   claim result == alert_for(found, location, due, usual_times.by_route, moment)
 
-  proof disputes_show_the_news(found, location, moment)
+  proof newer_disputes_are_found(found, location, moment)
   place = location else return :clear
   since = place.event.time else return :check
   is_late = due is :at(expected) and moment - expected > grace
@@ -118,13 +118,13 @@ fn alert(
     and usual_times.longest is some(minutes)
     and moment - (since + 1m * minutes) > grace
   may_be_elsewhere = after_gaps.has(place.event.entry.number)
-    or found.problems.any(problem => may_hide_news(problem, location, moment))
+    or found.problems.any(problem => stamps_could_be_newer(problem, location, moment))
   if is_late_for_any_route or may_be_elsewhere { :check } else { :clear }
 }
 
-// A new message whose number is garbled downward clashes with an old one, and only its stamp shows
+// A new message whose number is garbled downward disputes an old one, and only its stamp shows
 // that it may be newer than the location.
-fn may_hide_news(problem: Problem, location: Location?, moment: Moment) -> Bool {
+fn stamps_could_be_newer(problem: Problem, location: Location?, moment: Moment) -> Bool {
   claim result
     == (problem is :disputed(listed)
       and location is some(place)
@@ -183,7 +183,7 @@ fn current_warnings(
   claim result == found.problems.filter(problem => is_current(problem, found, location, moment))
 
   proof history.journeys_keep_number_order(found.journeys)
-  proof disputes_show_the_news(found, location, moment)
+  proof newer_disputes_are_found(found, location, moment)
   prove every trip in found.journeys { movements_of(found.journeys).has(trip.last()) }
 
   // A number that follows a gap may be garbled upward, past warnings that are newer than it is.
@@ -193,14 +193,13 @@ fn current_warnings(
   })
 
   prove every number: Number {
-    (old_trip is some(trip) and number <= trip.last().entry.number)
-      == is_left_behind(number, found, moment)
+    (old_trip is some(trip) and number <= trip.last().entry.number) == is_old(number, found, moment)
   }
 
   found.problems.filter(problem => {
     number = problem.highest_number()
-    is_old = old_trip is some(trip) and number <= trip.last().entry.number
-    (not is_old and not is_to_come(number, first_to_come))
-      or may_hide_news(problem, location, moment)
+    is_recent = not (old_trip is some(trip) and number <= trip.last().entry.number)
+    (is_recent and not is_to_come(number, first_to_come))
+      or stamps_could_be_newer(problem, location, moment)
   })
 }

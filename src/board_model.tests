@@ -131,7 +131,9 @@ fn is_stray(found: History, event: Event) -> Bool {
 
 fn follows_gap(found: History, event: Event) -> Bool {
   [event.entry.number - 1, event.entry.number - 2].all(
-    number => found.problems.any(each => each is :missing(gap) and gap.first <= number <= gap.last)
+    number => found.problems.any(
+      each => each is :missing(span) and span.first <= number <= span.last
+    )
   )
 }
 

@@ -1,12 +1,13 @@
 // Ties the board's alerts and warnings to the messages that came.
 part of board
 
-// A dispute's stamps tell just what its messages do.
-proof fn disputes_show_the_news(found: History, location: Location?, moment: Moment) {
+// The stamps pick out just the disputes that could be newer, and every one of those is listed.
+proof fn newer_disputes_are_found(found: History, location: Location?, moment: Moment) {
   claim every problem in found.problems {
-    may_hide_news(problem, location, moment) == is_news(problem, found, location, moment)
+    stamps_could_be_newer(problem, location, moment)
+      == dispute_could_be_newer(problem, found, location, moment)
   } by {
-    dispute_shows_its_news(found, problem, location, moment)
+    stamps_speak_for_messages(found, problem, location, moment)
   }
 
   claim every sent in found.received {
@@ -14,20 +15,22 @@ proof fn disputes_show_the_news(found: History, location: Location?, moment: Mom
       any problem in found.problems {
         problem is :disputed(dispute)
           and dispute.number == sent.number
-          and is_news(problem, found, location, moment)
+          and dispute_could_be_newer(problem, found, location, moment)
       }
     }
   }
 }
 
-proof fn dispute_shows_its_news(
+// One dispute's stamps tell just what its messages do.
+proof fn stamps_speak_for_messages(
   found: History,
   problem: Problem,
   location: Location?,
   moment: Moment,
 ) {
   require found.problems.has(problem)
-  claim may_hide_news(problem, location, moment) == is_news(problem, found, location, moment)
+  claim stamps_could_be_newer(problem, location, moment)
+    == dispute_could_be_newer(problem, found, location, moment)
 
   if problem is :disputed(dispute) {
     prove is_disputed(found.received, dispute.number)
@@ -68,7 +71,7 @@ proof fn gap_is_current(found: History, latest: Event, moment: Moment) {
   require is_the_latest(latest, found, moment), follows_gap(number, found.received)
 
   claim not is_still_to_come(number - 1, found.journeys, moment)
-  claim not is_left_behind(number - 1, found, moment)
+  claim not is_old(number - 1, found, moment)
 
   history.movements_are_not_missing(found)
   prove every trip in found.journeys {

@@ -1,7 +1,7 @@
 // The terms in the claims about the board, and the rules that it must always keep.
 part of board
 
-// The row is this aircraft's, and follows each of the ticket's rules.
+// The row is this aircraft's, and follows each of README.md's rules for the board.
 spec fn shows(shown: Row, found: History, usual_minutes: Map<Route, Int>, moment: Moment) -> Bool {
   shown.aircraft == found.aircraft
     and shown.flown.minutes == minutes_landed(found.journeys, moment)
@@ -105,7 +105,12 @@ spec fn could_be_newer(sent: Message, found: History, location: Location?, momen
     and falls_between(movement.stamp, since, moment)
 }
 
-spec fn is_news(problem: Problem, found: History, location: Location?, moment: Moment) -> Bool {
+spec fn dispute_could_be_newer(
+  problem: Problem,
+  found: History,
+  location: Location?,
+  moment: Moment,
+) -> Bool {
   opaque
   problem is :disputed(dispute) and any sent in found.received {
     sent.number == dispute.number and could_be_newer(sent, found, location, moment)
@@ -113,12 +118,12 @@ spec fn is_news(problem: Problem, found: History, location: Location?, moment: M
 }
 
 spec fn is_current(problem: Problem, found: History, location: Location?, moment: Moment) -> Bool {
-  if is_news(problem, found, location, moment) { return true }
+  if dispute_could_be_newer(problem, found, location, moment) { return true }
   number = problem.highest_number()
-  not is_still_to_come(number, found.journeys, moment) and not is_left_behind(number, found, moment)
+  not is_still_to_come(number, found.journeys, moment) and not is_old(number, found, moment)
 }
 
-spec fn is_left_behind(number: Int, found: History, moment: Moment) -> Bool {
+spec fn is_old(number: Int, found: History, moment: Moment) -> Bool {
   opaque
   any trip in found.journeys {
     last = trip.events[trip.events.size - 1]
@@ -187,7 +192,7 @@ pub proof fn no_gap_goes_unflagged(found: History, usual_times: UsualTimes, mome
 }
 
 // If a disputed movement could be newer than the location, the row has an alert and lists it.
-pub proof fn no_news_goes_unflagged(
+pub proof fn no_newer_dispute_goes_unflagged(
   found: History,
   usual_times: UsualTimes,
   moment: Moment,
@@ -201,7 +206,7 @@ pub proof fn no_news_goes_unflagged(
   }
 
   prove shows(shown, found, usual_times.by_route, moment)
-  disputes_show_the_news(found, shown.location, moment)
+  newer_disputes_are_found(found, shown.location, moment)
 }
 
 // A location never comes from a journey whose first believed time is over 24 hours after the

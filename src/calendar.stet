@@ -71,8 +71,8 @@ pub fn moments(stamps: [Stamp], today: Date) -> List<Moment> {
     next_limit = if date < limit { Date.from_day_number(date.day_number() + 1) } else { limit }
 
     // A day that isn't between its neighbors' is garbled, and mustn't drag the earlier ones back.
-    is_stray = at > 0 and latest_date(stamps[at - 1].day, limit) > next_limit
-    if not is_stray { limit = next_limit }
+    is_garbled = at > 0 and latest_date(stamps[at - 1].day, limit) > next_limit
+    if not is_garbled { limit = next_limit }
   }
 
   found.reversed()

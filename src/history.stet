@@ -122,7 +122,7 @@ fn History.new(aircraft: Str, own: [Message], today: Date) -> History {
 }
 
 fn all_problems(settled: Ledger, journeys: [Journey]) -> List<Problem> {
-  claim missing_spans(result) == settled.missing
+  claim spans_in(result) == settled.missing
   claim list_doubts(result, journeys) and list_jumps(result, journeys)
   claim list_overruns(result, journeys)
   claim disputes_in(result) == settled.disputed
@@ -232,7 +232,7 @@ pub fn History.location(self, first_to_come: Number? = none) -> Location? {
     }) and place.unless == if place.event == last { none } else { some(last.entry.number) }
   }
 
-  // An aircraft is never placed by old news, when a later movement's time is believed.
+  // An aircraft is never placed by one movement when a later one's time is believed.
   claim if result is some(place) {
     every event in events {
       if event.time is not none { event.entry.number <= place.event.entry.number }

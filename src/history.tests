@@ -55,7 +55,7 @@ fn fly(trips: [Trip]) -> World {
 
 fn numbered(number: Int, text: Str) -> Message { message.parse("N12 {number} {text}") }
 
-test "recovers what happened, through late corrections, repeats and any order" (
+test "recovers what happened, through late corrections, copies and any order" (
   first: Trip,
   rest: List<Trip>,
   seed: u64,
@@ -344,7 +344,7 @@ fn times_shown(arrivals: [Message], last_day: Date) -> List<Moment?> {
   of_fleet(arrivals, last_day)[0].journeys.flat_map(trip => trip.events.map(event => event.time))
 }
 
-test "nonsense with clashing numbers prints the same in any order" (seed: u64) {
+test "nonsense with disputed numbers prints the same in any order" (seed: u64) {
   var rng = random.new(seed), arrivals = List<Message>()
   for _ in 0..20 {
     number = 2 + rng.below(30)
@@ -364,7 +364,7 @@ test "nonsense with clashing numbers prints the same in any order" (seed: u64) {
   expect report.histories(of_fleet(arrivals, today)) == printed
 }
 
-// The ticket's rule for repeats, in its own words, on the words of the lines.
+// README.md's rule for repeats, applied to the words of the lines.
 fn are_repeats(versions: [Text]) -> Bool {
   versions.all(a => versions.all(b => {
     (one, other) = (a.words().list(), b.words().list())

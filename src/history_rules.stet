@@ -2,15 +2,15 @@
 part of history
 
 spec fn list_numbers(problems: [Problem], received: [Message]) -> Bool {
-  are_apart(missing_spans(problems))
+  are_apart(spans_in(problems))
     and are_the_disputes(disputes_in(problems), received)
     and every number: Number {
-      cover(missing_spans(problems), number) == is_missing(received, number)
+      cover(spans_in(problems), number) == is_missing(received, number)
         and problems.has(:misdirected(number)) == is_misdirected(received, number)
     }
 }
 
-spec fn missing_spans(problems: [Problem]) -> [Span] {
+spec fn spans_in(problems: [Problem]) -> [Span] {
   problems.filter_map(problem => if problem is :missing(span) { some(span) } else { none })
 }
 
@@ -150,7 +150,7 @@ spec fn is_made_from(found: History, arrivals: [Message]) -> Bool {
 }
 
 // Each time is its own message's, and none is dated after `today`. With no wrong day and no long
-// silence, each is on its real date, and is withheld only if it contradicts another.
+// silence, each is on its real date, and is doubted only if it contradicts another.
 spec fn is_dated(found: History, today: Date) -> Bool {
   events = movements_of(found.journeys)
   keep_their_stamps(events, today) and every meant: List<Moment> {
@@ -215,7 +215,7 @@ pub proof fn no_time_is_blended(arrivals: [Message], today: Date) {
 
 // Versions that differ in anything but the hour and minute, or by more than 5 minutes, are never
 // settled without a correction. None of them is used, even if some other version is close.
-pub proof fn no_clash_settles_itself(found: History, a: Message, b: Message) {
+pub proof fn no_dispute_settles_itself(found: History, a: Message, b: Message) {
   require found.received.has(a), found.received.has(b), a.number == b.number, a != b
   require not (a.content is :report(one) and b.content is :report(other) and are_close(one, other))
   claim every entry in entries_of(found.journeys) {

@@ -77,8 +77,8 @@ pub fn settle(messages: [Message]) -> Ledger {
   proof losses_are_counted(messages, ascending(known), standing_entries)
 
   accounted_for = merged(known, disputed.map(each => each.number))
-  missing = gaps(accounted_for)
-  proof gaps_are_missing(messages, accounted_for, missing)
+  missing = missing_spans(accounted_for)
+  proof missing_spans_are_found(messages, accounted_for, missing)
 
   misdirected = undisputed.filter(sent => corrections.has(subject(sent))).map(sent => sent.number)
   proof misdirections_are_found(messages, undisputed, corrections, misdirected)
@@ -225,7 +225,7 @@ fn entries(known: [Number], latest: Map<Number, Message>) -> List<Entry> {
 
 // Returns the numbers from 1 that an ascending list skips. They're spans, since one garbled number
 // can skip billions.
-fn gaps(numbers: [Number]) -> List<Span> {
+fn missing_spans(numbers: [Number]) -> List<Span> {
   require numbers.is_sorted()
   claim every span in result {
     every number in numbers { not (span.first <= number <= span.last) }

@@ -123,7 +123,7 @@ proof fn disputes_are_found(received: [Message], known: Set<Number>, disputed: [
   prove every group in versions { has_its_stamps(dispute(group), received) }
 }
 
-proof fn gaps_are_missing(received: [Message], numbers: [Number], spans: [Span]) {
+proof fn missing_spans_are_found(received: [Message], numbers: [Number], spans: [Span]) {
   require every number: Number {
     numbers.has(number) == (is_settled(received, number) or has_come(received, number))
   }

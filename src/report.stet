@@ -27,12 +27,12 @@ fn one_aircraft(found: History) -> Text {
 fn location(found: Location?) -> Text {
   place = found else return "location unknown"
   event = place.event
-  heading = if place.bound_for is some(airport) { " for {airport}" } else { "" }
+  plan = if place.bound_for is some(airport) { " for {airport}" } else { "" }
   since = if event.time is some(at) { " since {date_and_time(at)}" } else { "" }
   unless = if place.unless is some(number) { ", unless #{number} is right" } else { "" }
   doing = match event.stage() {
-    :left_gate => "taxiing out at {event.airport()}{heading}"
-    :took_off => "airborne from {event.airport()}{heading}"
+    :left_gate => "taxiing out at {event.airport()}{plan}"
+    :took_off => "airborne from {event.airport()}{plan}"
     :landed => "taxiing in at {event.airport()}"
     :parked => "parked at {event.airport()}"
   }
@@ -40,19 +40,19 @@ fn location(found: Location?) -> Text {
   "{doing}{since}{unless}"
 }
 
-const journey_headings: List<Text> = [
+const journey_columns: List<Text> = [
   "date", "flight", "from", "plan", "to", "out", "off", "on", "in", "flown", "outcome",
 ]
 
 fn journey_table(journeys: [Journey]) -> Text {
   if journeys.is_empty() { return "" }
-  format_table(journey_headings, journeys.map(journey_row))
+  format_table(journey_columns, journeys.map(journey_row))
 }
 
-fn format_table(headings: List<Text>, take rows: List<List<Text>>) -> Text {
+fn format_table(columns: List<Text>, take rows: List<List<Text>>) -> Text {
   alignments =
-    headings.map(name => if name == "flown" { unicode.Align.right } else { unicode.Align.left })
-  unicode.format_table([headings] + rows, alignments)
+    columns.map(name => if name == "flown" { unicode.Align.right } else { unicode.Align.left })
+  unicode.format_table([columns] + rows, alignments)
 }
 
 fn journey_row(trip: Journey) -> List<Text> {
@@ -79,13 +79,13 @@ fn time_cell(trip: Journey, stage: Stage, row_date: Date?) -> Text {
   if days_later == 0 { clock(at) } else { "{clock(at)}+{days_later}" }
 }
 
-const board_headings: List<Text> = ["aircraft", "flight", "flown", "due", "alert", "location"]
+const board_columns: List<Text> = ["aircraft", "flight", "flown", "due", "alert", "location"]
 
 pub fn fleet_board(rows: [Row], moment: Moment) -> Text {
   overdue = rows.count(row => row.alert is :overdue)
   var text = "Fleet at {date_and_time(moment)}: {rows.size} aircraft, {overdue} overdue\n"
   if rows.is_empty() { return text }
-  text.add(format_table(board_headings, rows.map(board_row)))
+  text.add(format_table(board_columns, rows.map(board_row)))
 
   if rows.any(row => not row.warnings.is_empty()) { text.add("\n") }
   for row in rows {

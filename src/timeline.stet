@@ -36,7 +36,7 @@ pub spec fn could_mean(entries: [Entry], meant: [Moment], today: Date) -> Bool {
     and every at, moment in meant { agrees_with(moment, stamps[at], today) }
 }
 
-// Each movement has the time that was meant, unless that contradicts another and is withheld.
+// Each movement has the time that was meant, unless that contradicts another and is doubted.
 pub spec fn show(events: [Event], meant: [Moment]) -> Bool {
   events.size == meant.size and every at, event in events {
     event.time == meant[at]
@@ -80,7 +80,7 @@ fn believable(times: [Moment]) -> List<Moment?> {
 
   claim every at, moment in times { result[at] is none or result[at] == moment }
 
-  // A time is withheld only if it contradicts another.
+  // A time is doubted only if it contradicts another.
   claim every at, moment in times {
     if fits_in(times.map(other => other.micros()), at) { result[at] == moment }
   }

@@ -21,7 +21,7 @@ fn compare_shuffled(take received: List<Text>, seed: u64) -> CommandResult {
   run_command("compare --today 2027-01-08", input: received.join("\n"))
 }
 
-test "the old reader gets the same lines, however repeats are spelled and ordered" (seed: u64) {
+test "the old reader gets the same lines, however copies are spelled and ordered" (seed: u64) {
   with_tool(() => {
     respelled: List<Text> = [
       "N12 02 OFF U21 080900 LHR",
@@ -67,7 +67,7 @@ test "the old reader gets the earliest repeat's line, though a later one's sorts
   })
 }
 
-test "a flight with clashing lines isn't compared, even once that's settled" (seed: u64) {
+test "a flight with a disputed movement isn't compared, even once that's settled" (seed: u64) {
   with_tool(() => {
     rival = each("N12 3 ON U21 080949 CDG", "N12 3 ON U21 081001 CDG", "N12 3 CNL 1")
     var received = flight + [rival]
@@ -80,7 +80,7 @@ test "a flight with clashing lines isn't compared, even once that's settled" (se
   })
 }
 
-test "clashing corrections leave a flight to be compared as it was sent" (seed: u64) {
+test "a disputed correction leaves a flight to be compared as it was sent" (seed: u64) {
   with_tool(() => {
     rivals: List<Text> = ["N12 5 COR 3 ON U21 080950 CDG", "N12 5 CNL 3"]
     expect compare_shuffled(flight + rivals, seed) == CommandResult {
