@@ -4,7 +4,7 @@ part board_rules, board_proofs
 import time { Date, date_of, epoch_day }
 import ./calendar { falls_between }
 import ./history {
-  History, Location, Problem, follows_gap, is_still_to_come, is_to_come, lists_dispute,
+  History, Location, Warning, follows_gap, is_still_to_come, is_to_come, lists_dispute,
 }
 import ./journey {
   Journey, happen_between, is_over_a_day_away, longest_flight, minutes_in_air, movements_of,
@@ -25,7 +25,7 @@ pub data Row {
   flown: Flown,
   due: Due,
   alert: Alert,
-  warnings: List<Problem>,
+  warnings: List<Warning>,
 }
 
 // The flying on the moment's date, up to the moment.
@@ -118,20 +118,20 @@ fn alert(
     and usual_times.longest is some(minutes)
     and moment - (since + 1m * minutes) > grace
   may_be_elsewhere = after_gaps.has(place.event.entry.number)
-    or found.problems.any(problem => stamps_could_be_newer(problem, location, moment))
+    or found.warnings.any(warning => stamps_could_be_newer(warning, location, moment))
   if is_late_for_any_route or may_be_elsewhere { :check } else { :clear }
 }
 
 // A new message whose number is garbled downward disputes an old one, and only its stamp shows
 // that it may be newer than the location.
-fn stamps_could_be_newer(problem: Problem, location: Location?, moment: Moment) -> Bool {
+fn stamps_could_be_newer(warning: Warning, location: Location?, moment: Moment) -> Bool {
   claim result
-    == (problem is :disputed(listed)
+    == (warning is :disputed(listed)
       and location is some(place)
       and place.event.time is some(at)
       and any stamp in listed.stamps { falls_between(stamp, at, moment) })
 
-  :disputed(dispute) = problem else return false
+  :disputed(dispute) = warning else return false
   since = location?.event.time else return false
   dispute.stamps.any(stamp => calendar.could_fall_between(stamp, since, moment))
 }
@@ -171,7 +171,7 @@ fn current_warnings(
   first_to_come: Number?,
   after_gaps: Set<Number>,
   moment: Moment,
-) -> List<Problem> {
+) -> List<Warning> {
   proved require every number: Number {
     is_to_come(number, first_to_come) == is_still_to_come(number, found.journeys, moment)
   }
@@ -180,7 +180,7 @@ fn current_warnings(
     after_gaps.has(event.entry.number) == follows_gap(event.entry.number, found.received)
   }
 
-  claim result == found.problems.filter(problem => is_current(problem, found, location, moment))
+  claim result == found.warnings.filter(warning => is_current(warning, found, location, moment))
 
   proof history.journeys_keep_number_order(found.journeys)
   proof newer_disputes_are_found(found, location, moment)
@@ -196,10 +196,10 @@ fn current_warnings(
     (old_trip is some(trip) and number <= trip.last().entry.number) == is_old(number, found, moment)
   }
 
-  found.problems.filter(problem => {
-    number = problem.highest_number()
+  found.warnings.filter(warning => {
+    number = warning.highest_number()
     is_recent = not (old_trip is some(trip) and number <= trip.last().entry.number)
     (is_recent and not is_to_come(number, first_to_come))
-      or stamps_could_be_newer(problem, location, moment)
+      or stamps_could_be_newer(warning, location, moment)
   })
 }

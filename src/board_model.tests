@@ -131,7 +131,7 @@ fn is_stray(found: History, event: Event) -> Bool {
 
 fn follows_gap(found: History, event: Event) -> Bool {
   [event.entry.number - 1, event.entry.number - 2].all(
-    number => found.problems.any(
+    number => found.warnings.any(
       each => each is :missing(span) and span.first <= number <= span.last
     )
   )
@@ -195,7 +195,7 @@ fn usual_time(fleet: [History], own: Journey, moment: Moment) -> Int? {
 // Takes the warnings, and the numbers that they name, from what history prints.
 fn warning_lines(found: History, could_be_newer: [Int], moment: Moment) -> List<Text> {
   printed = report.histories([found])
-  current = printed.lines().last_items(found.problems.size).filter(warning => {
+  current = printed.lines().last_items(found.warnings.size).filter(warning => {
     named = warning.split('#')
       .list()[1..]
       .filter_map(rest => rest.words().first()?.trim_chars(")").to_int())

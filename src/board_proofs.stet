@@ -3,19 +3,19 @@ part of board
 
 // The stamps pick out just the disputes that could be newer, and every one of those is listed.
 proof fn newer_disputes_are_found(found: History, location: Location?, moment: Moment) {
-  claim every problem in found.problems {
-    stamps_could_be_newer(problem, location, moment)
-      == dispute_could_be_newer(problem, found, location, moment)
+  claim every warning in found.warnings {
+    stamps_could_be_newer(warning, location, moment)
+      == dispute_could_be_newer(warning, found, location, moment)
   } by {
-    stamps_speak_for_messages(found, problem, location, moment)
+    stamps_speak_for_messages(found, warning, location, moment)
   }
 
   claim every sent in found.received {
     if could_be_newer(sent, found, location, moment) {
-      any problem in found.problems {
-        problem is :disputed(dispute)
+      any warning in found.warnings {
+        warning is :disputed(dispute)
           and dispute.number == sent.number
-          and dispute_could_be_newer(problem, found, location, moment)
+          and dispute_could_be_newer(warning, found, location, moment)
       }
     }
   }
@@ -24,15 +24,15 @@ proof fn newer_disputes_are_found(found: History, location: Location?, moment: M
 // One dispute's stamps tell just what its messages do.
 proof fn stamps_speak_for_messages(
   found: History,
-  problem: Problem,
+  warning: Warning,
   location: Location?,
   moment: Moment,
 ) {
-  require found.problems.has(problem)
-  claim stamps_could_be_newer(problem, location, moment)
-    == dispute_could_be_newer(problem, found, location, moment)
+  require found.warnings.has(warning)
+  claim stamps_could_be_newer(warning, location, moment)
+    == dispute_could_be_newer(warning, found, location, moment)
 
-  if problem is :disputed(dispute) {
+  if warning is :disputed(dispute) {
     prove is_disputed(found.received, dispute.number)
       and ledger.has_its_stamps(dispute, found.received)
     prove every sent in found.received {

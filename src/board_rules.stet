@@ -9,7 +9,7 @@ spec fn shows(shown: Row, found: History, usual_minutes: Map<Route, Int>, moment
     and is_due(shown.due, shown.location, usual_minutes)
     and shown.alert == alert_for(found, shown.location, shown.due, usual_minutes, moment)
     and shown.warnings
-      == found.problems.filter(problem => is_current(problem, found, shown.location, moment))
+      == found.warnings.filter(warning => is_current(warning, found, shown.location, moment))
 }
 
 spec fn is_above(a: Row, b: Row) -> Bool {
@@ -106,20 +106,20 @@ spec fn could_be_newer(sent: Message, found: History, location: Location?, momen
 }
 
 spec fn dispute_could_be_newer(
-  problem: Problem,
+  warning: Warning,
   found: History,
   location: Location?,
   moment: Moment,
 ) -> Bool {
   opaque
-  problem is :disputed(dispute) and any sent in found.received {
+  warning is :disputed(dispute) and any sent in found.received {
     sent.number == dispute.number and could_be_newer(sent, found, location, moment)
   }
 }
 
-spec fn is_current(problem: Problem, found: History, location: Location?, moment: Moment) -> Bool {
-  if dispute_could_be_newer(problem, found, location, moment) { return true }
-  number = problem.highest_number()
+spec fn is_current(warning: Warning, found: History, location: Location?, moment: Moment) -> Bool {
+  if dispute_could_be_newer(warning, found, location, moment) { return true }
+  number = warning.highest_number()
   not is_still_to_come(number, found.journeys, moment) and not is_old(number, found, moment)
 }
 
@@ -178,8 +178,8 @@ pub proof fn overdue_outranks_check(fleet: [History], moment: Moment) {
 pub proof fn no_gap_goes_unflagged(found: History, usual_times: UsualTimes, moment: Moment) {
   spec shown = row(found, usual_times, moment)
   claim if shown.location is some(place) and follows_gap(place.event.entry.number, found.received) {
-    shown.alert is not :clear and any problem in shown.warnings {
-      problem is :missing(span) and span.last == place.event.entry.number - 1
+    shown.alert is not :clear and any warning in shown.warnings {
+      warning is :missing(span) and span.last == place.event.entry.number - 1
     }
   }
 

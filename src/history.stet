@@ -20,7 +20,7 @@ import ./standing {
 import ./timeline { Event, could_mean, keep_their_stamps, run_forward, show }
 
 // Something for a controller to chase.
-pub type Problem =
+pub type Warning =
   | missing(Span)
   | disputed(Dispute)
   | misdirected(Number)
@@ -31,8 +31,8 @@ pub type Problem =
   | took_too_long(Entry)  // Its flying time is possible or unknown, but its whole length isn't.
   | jumped(Entry, Entry)  // One journey ends at an airport, and the next begins at another.
 
-// Returns the highest message number that its warning names.
-pub fn Problem.highest_number(self) -> Number {
+// Returns the highest message number that it names.
+pub fn Warning.highest_number(self) -> Number {
   match self {
     :missing(span) => span.last
     :disputed(dispute) => dispute.number
@@ -47,7 +47,7 @@ pub fn Problem.highest_number(self) -> Number {
 pub type History {
   pub readonly aircraft: Text,
   pub readonly journeys: List<Journey>,
-  pub readonly problems: List<Problem>,
+  pub readonly warnings: List<Warning>,
   pub readonly received: ProofOnly<List<Message>>,  // All that came from this aircraft.
 }
   // An aircraft is never on two journeys at once.
@@ -63,13 +63,13 @@ pub type History {
   claim @journeys.sum(trip => minutes_in_air(trip.events))
     == minutes_in_air(movements_of(@journeys))
   // It lists just the numbers that are missing, disputed or not applied, and each doubted time.
-  claim list_numbers(@problems, @received) and list_doubts(@problems, @journeys)
+  claim list_numbers(@warnings, @received) and list_doubts(@warnings, @journeys)
   // It lists just the corrections that stand, and change a movement's flight and its day.
-  claim list_rewrites(@problems, @received)
+  claim list_rewrites(@warnings, @received)
   // It never moves to another airport between journeys without a flight or a warning.
-  claim list_jumps(@problems, @journeys)
+  claim list_jumps(@warnings, @journeys)
   // Just the journeys that fly or last for over a day are doubted for it, and never for both.
-  claim list_overruns(@problems, @journeys)
+  claim list_overruns(@warnings, @journeys)
 
 // Where an aircraft is taken to be.
 pub data Location {
@@ -117,11 +117,11 @@ fn History.new(aircraft: Str, own: [Message], today: Date) -> History {
 
   settled = ledger.settle(own)
   journeys = assemble(timeline.dated(settled.entries, today))
-  problems = all_problems(settled, journeys)
-  History { aircraft, journeys, problems, received: proof_only(own) }
+  warnings = all_warnings(settled, journeys)
+  History { aircraft, journeys, warnings, received: proof_only(own) }
 }
 
-fn all_problems(settled: Ledger, journeys: [Journey]) -> List<Problem> {
+fn all_warnings(settled: Ledger, journeys: [Journey]) -> List<Warning> {
   claim spans_in(result) == settled.missing
   claim list_doubts(result, journeys) and list_jumps(result, journeys)
   claim list_overruns(result, journeys)
@@ -134,17 +134,17 @@ fn all_problems(settled: Ledger, journeys: [Journey]) -> List<Problem> {
     result.has(:misdirected(number)) == settled.misdirected.has(number)
   }
 
-  missing = settled.missing.map(span => Problem.missing(span))
-  others = settled.disputed.map(dispute => Problem.disputed(dispute))
-    + settled.misdirected.map(number => Problem.misdirected(number))
-    + settled.rewrites.map(rewrite => Problem.rewritten(rewrite))
-    + journey_problems(journeys)
+  missing = settled.missing.map(span => Warning.missing(span))
+  others = settled.disputed.map(dispute => Warning.disputed(dispute))
+    + settled.misdirected.map(number => Warning.misdirected(number))
+    + settled.rewrites.map(rewrite => Warning.rewritten(rewrite))
+    + journey_warnings(journeys)
   missing + others
 }
 
-fn journey_problems(journeys: [Journey]) -> List<Problem> {
-  claim every problem in result {
-    problem is :doubted(_)
+fn journey_warnings(journeys: [Journey]) -> List<Warning> {
+  claim every warning in result {
+    warning is :doubted(_)
       | :unreported(_, _)
       | :flew_too_long(_)
       | :took_too_long(_)
@@ -154,26 +154,26 @@ fn journey_problems(journeys: [Journey]) -> List<Problem> {
   claim list_doubts(result, journeys) and list_jumps(result, journeys)
   claim list_overruns(result, journeys)
 
-  var problems = List<Problem>()
+  var warnings = List<Warning>()
   for at, trip in journeys {
     if at > 0 and is_jump(journeys[at - 1].last(), trip.first()) {
-      problems.push(:jumped(journeys[at - 1].last().entry, trip.first().entry))
+      warnings.push(:jumped(journeys[at - 1].last().entry, trip.first().entry))
     }
 
     stages = trip.unreported(journeys.get(at - 1), journeys.get(at + 1))
-    if not stages.is_empty() { problems.push(:unreported(trip.first().entry, stages)) }
+    if not stages.is_empty() { warnings.push(:unreported(trip.first().entry, stages)) }
     if trip.flew_too_long() {
-      problems.push(:flew_too_long(trip.first().entry))
+      warnings.push(:flew_too_long(trip.first().entry))
     } else if trip.took_too_long() {
-      problems.push(:took_too_long(trip.first().entry))
+      warnings.push(:took_too_long(trip.first().entry))
     }
 
     for event in trip.events {
-      if event.time is none { problems.push(:doubted(event.entry)) }
+      if event.time is none { warnings.push(:doubted(event.entry)) }
     }
   }
 
-  problems
+  warnings
 }
 
 fn is_jump(from: Event, to: Event) -> Bool {
@@ -310,7 +310,7 @@ pub fn History.numbers_after_gaps(self) -> Set<Number> {
 
   proof movements_are_not_missing(self)
 
-  spans = @problems.filter_map(problem => if problem is :missing(span) { some(span) } else { none })
+  spans = @warnings.filter_map(warning => if warning is :missing(span) { some(span) } else { none })
   Set.of(spans.filter(span => span.first < span.last).map(span => Number(span.last + 1)))
 }
 

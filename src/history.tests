@@ -79,10 +79,10 @@ test "recovers what happened, through late corrections, copies and any order" (
   for fix in owed { arrivals.push(numbered(arrivals.size + 1, fix)) }
 
   // Each COR changes the flight, and changes the day too unless the real one is a 31st.
-  var warnings = arrivals.filter_map(fix => {
+  var expected = arrivals.filter_map(fix => {
     :correct(target, real) = fix.content else return none
     if real.stamp.day == 31 { return none }
-    some(Problem.rewritten(Rewrite { number: fix.number, target }))
+    some(Warning.rewritten(Rewrite { number: fix.number, target }))
   })
 
   arrivals += arrivals.filter(_ => rng.below(5) == 0)
@@ -96,10 +96,10 @@ test "recovers what happened, through late corrections, copies and any order" (
     expect trip.outcome() == truth.outcome and trip.minutes_flown() == truth.minutes
     expect trip.time(:left_gate) == truth.left_gate and trip.time(:parked) == truth.parked
     expect trip.last().airport() == truth.airport
-    if truth.parked - truth.left_gate > 24h { warnings.push(:took_too_long(trip.first().entry)) }
+    if truth.parked - truth.left_gate > 24h { expected.push(:took_too_long(trip.first().entry)) }
   }
 
-  expect found.problems == warnings
+  expect found.warnings == expected
 }
 
 test "lost messages are listed, and no flying time is made up" (
@@ -118,8 +118,8 @@ test "lost messages are listed, and no flying time is made up" (
 
   [found] = of_fleet(arrivals, time.date(world.now)) else panic("expected one aircraft")
   var listed = List<Int>()
-  for problem in found.problems {
-    :missing(span) = problem else continue
+  for warning in found.warnings {
+    :missing(span) = warning else continue
     for number in span.first..=span.last { listed.push(number) }
   }
 
@@ -155,11 +155,11 @@ test "losing any of a flight's messages adds no flying time, though it stopped w
 }
 
 test "a stop with no gate leaves nothing to chase" {
-  expect of_fleet(sent(stop_with_no_gate), today)[0].problems == []
+  expect of_fleet(sent(stop_with_no_gate), today)[0].warnings == []
 }
 
 test "a flight back whose OFF and ON are lost isn't said to lack an IN and an OUT" {
-  expect of_fleet(sent(["1 OUT U21 080850 LHR CDG", "4 IN U21 081005 LHR"]), today)[0].problems
+  expect of_fleet(sent(["1 OUT U21 080850 LHR CDG", "4 IN U21 081005 LHR"]), today)[0].warnings
     == [:missing(Span { first: 2, last: 3 })]
 }
 
@@ -187,8 +187,8 @@ fn circuits(outings: [Outing]) -> List<(Stage, Message)> {
 }
 
 fn called_unreported(arrivals: [Message]) -> List<(Entry, List<Stage>)> {
-  of_fleet(arrivals, today)[0].problems.filter_map(problem => {
-    :unreported(first, stages) = problem else return none
+  of_fleet(arrivals, today)[0].warnings.filter_map(warning => {
+    :unreported(first, stages) = warning else return none
     some((first, stages))
   })
 }
@@ -229,7 +229,7 @@ test "each aircraft has its own numbers and its own history" {
 
 test "reports an aircraft that leaves from somewhere it never reached" {
   lines = ["1 OUT U21 080850 LHR CDG", "2 IN U21 080900 LHR", "3 OUT U22 081200 CDG LHR"]
-  expect of_fleet(sent(lines), today)[0].problems
+  expect of_fleet(sent(lines), today)[0].warnings
     is [:jumped(Entry { number: 2, .. }, Entry { number: 3, .. })]
 }
 
@@ -241,8 +241,8 @@ test "reports an aircraft that parks somewhere other than where it landed" {
     "4 IN U21 081005 ORY",
   ]
 
-  expect of_fleet(sent(lines), today)[0].problems
-    .any(problem => problem is :jumped(Entry { number: 3, .. }, Entry { number: 4, .. }))
+  expect of_fleet(sent(lines), today)[0].warnings
+    .any(warning => warning is :jumped(Entry { number: 3, .. }, Entry { number: 4, .. }))
 }
 
 test "only an aircraft last seen in the air may leave from anywhere" {
@@ -251,8 +251,8 @@ test "only an aircraft last seen in the air may leave from anywhere" {
     ("OFF U21 080850 LHR", false),
     ("ON U21 080850 LHR", true),
   )
-  problems = of_fleet(sent(["1 {last_seen}", "2 OUT U22 081200 CDG LHR"]), today)[0].problems
-  expect problems.any(problem => problem is :jumped(_, _)) == is_listed
+  warnings = of_fleet(sent(["1 {last_seen}", "2 OUT U22 081200 CDG LHR"]), today)[0].warnings
+  expect warnings.any(warning => warning is :jumped(_, _)) == is_listed
 }
 
 test "one garbled time never shifts another" (
@@ -462,7 +462,7 @@ test "just the corrections that rewrite a movement are doubted, in order, after 
 
   for found in of_fleet(arrivals, today) {
     printed = report.histories([found])
-    warnings = printed.lines().last_items(found.problems.size).map(line => "{line}")
+    warnings = printed.lines().last_items(found.warnings.size).map(line => "{line}")
     before = warnings.count(line => line.words().first() is some("missing:" | "disputed:" | "not"))
     expect warnings.filter(line => line.contains("changes")) == expected
     expect warnings[before..before + expected.size] == expected

@@ -1,62 +1,62 @@
 // The terms in the claims about histories, and the harms that those claims rule out.
 part of history
 
-spec fn list_numbers(problems: [Problem], received: [Message]) -> Bool {
-  are_apart(spans_in(problems))
-    and are_the_disputes(disputes_in(problems), received)
+spec fn list_numbers(warnings: [Warning], received: [Message]) -> Bool {
+  are_apart(spans_in(warnings))
+    and are_the_disputes(disputes_in(warnings), received)
     and every number: Number {
-      cover(spans_in(problems), number) == is_missing(received, number)
-        and problems.has(:misdirected(number)) == is_misdirected(received, number)
+      cover(spans_in(warnings), number) == is_missing(received, number)
+        and warnings.has(:misdirected(number)) == is_misdirected(received, number)
     }
 }
 
-spec fn spans_in(problems: [Problem]) -> [Span] {
-  problems.filter_map(problem => if problem is :missing(span) { some(span) } else { none })
+spec fn spans_in(warnings: [Warning]) -> [Span] {
+  warnings.filter_map(warning => if warning is :missing(span) { some(span) } else { none })
 }
 
-spec fn disputes_in(problems: [Problem]) -> [Dispute] {
-  problems.filter_map(problem => if problem is :disputed(dispute) { some(dispute) } else { none })
+spec fn disputes_in(warnings: [Warning]) -> [Dispute] {
+  warnings.filter_map(warning => if warning is :disputed(dispute) { some(dispute) } else { none })
 }
 
-pub spec fn lists_dispute(problems: [Problem], number: Int) -> Bool {
-  any problem in problems { problem is :disputed(dispute) and dispute.number == number }
+pub spec fn lists_dispute(warnings: [Warning], number: Int) -> Bool {
+  any warning in warnings { warning is :disputed(dispute) and dispute.number == number }
 }
 
-spec fn list_rewrites(problems: [Problem], received: [Message]) -> Bool {
+spec fn list_rewrites(warnings: [Warning], received: [Message]) -> Bool {
   every rewrite: Rewrite {
-    problems.has(:rewritten(rewrite)) == is_rewrite(received, rewrite.number, rewrite.target)
+    warnings.has(:rewritten(rewrite)) == is_rewrite(received, rewrite.number, rewrite.target)
   }
 }
 
-spec fn list_doubts(problems: [Problem], journeys: [Journey]) -> Bool {
+spec fn list_doubts(warnings: [Warning], journeys: [Journey]) -> Bool {
   every trip in journeys {
     every event in trip.events {
-      if event.time is none { problems.has(:doubted(event.entry)) }
+      if event.time is none { warnings.has(:doubted(event.entry)) }
     }
   }
 }
 
 // An aircraft changes airport only in the air. Where it does so between journeys, with neither a
 // takeoff before nor a landing after, that's listed.
-spec fn list_jumps(problems: [Problem], journeys: [Journey]) -> Bool {
+spec fn list_jumps(warnings: [Warning], journeys: [Journey]) -> Bool {
   every at in 1..journeys.size {
     earlier = journeys[at - 1].events
     (from, to) = (earlier[earlier.size - 1].entry, journeys[at].events[0].entry)
     from.movement.airport == to.movement.airport
       or from.movement.stage is :took_off
       or to.movement.stage is :landed
-      or problems.has(:jumped(from, to))
+      or warnings.has(:jumped(from, to))
   }
 }
 
 // Each journey of over a day is listed by its first movement: for its flying time if that's over a
 // day too, and otherwise for its whole length.
-spec fn list_overruns(problems: [Problem], journeys: [Journey]) -> Bool {
+spec fn list_overruns(warnings: [Warning], journeys: [Journey]) -> Bool {
   every first: Entry {
-    problems.has(:flew_too_long(first)) == (any trip in journeys {
+    warnings.has(:flew_too_long(first)) == (any trip in journeys {
       trip.events[0].entry == first and flies_over_a_day(trip.events)
     })
-      and problems.has(:took_too_long(first)) == (any trip in journeys {
+      and warnings.has(:took_too_long(first)) == (any trip in journeys {
         trip.events[0].entry == first
           and not fit_in_a_day(trip.events)
           and not flies_over_a_day(trip.events)
@@ -192,7 +192,7 @@ pub proof fn no_long_journey_goes_unwarned(found: History, trip: Journey, a: Sta
   require found.journeys.has(trip)
   claim if trip.time(a) is some(from) and trip.time(b) is some(to) and to - from > 24h {
     first = trip.first().entry
-    found.problems.has(:flew_too_long(first)) or found.problems.has(:took_too_long(first))
+    found.warnings.has(:flew_too_long(first)) or found.warnings.has(:took_too_long(first))
   }
 }
 
@@ -222,7 +222,7 @@ pub proof fn no_dispute_settles_itself(found: History, a: Message, b: Message) {
     (entry.corrected_by else entry.number) != a.number
   }
 
-  claim lists_dispute(found.problems, a.number) or is_named(found.received, a.number)
+  claim lists_dispute(found.warnings, a.number) or is_named(found.received, a.number)
 }
 
 // Repeats need no correction. They're never disputed, and the earliest stands unless one comes.
@@ -237,7 +237,7 @@ pub proof fn repeats_need_no_correction(found: History, earliest: Message, first
     }
   }
 
-  claim not lists_dispute(found.problems, earliest.number)
+  claim not lists_dispute(found.warnings, earliest.number)
   claim is_named(found.received, earliest.number) or any entry in entries_of(found.journeys) {
     entry.number == earliest.number and entry.movement == first and entry.corrected_by is none
   }
@@ -263,8 +263,8 @@ pub proof fn movements_are_not_missing(found: History) {
 // The gap before a movement is listed, by a span that ends just before it.
 pub proof fn gap_is_listed(found: History, event: Event) {
   require movements_of(found.journeys).has(event), follows_gap(event.entry.number, found.received)
-  claim any problem in found.problems {
-    problem is :missing(span) and span.last == event.entry.number - 1
+  claim any warning in found.warnings {
+    warning is :missing(span) and span.last == event.entry.number - 1
   }
 
   movements_are_not_missing(found)

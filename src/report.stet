@@ -2,7 +2,7 @@
 import time { Date }
 import unicode
 import ./board { Row }
-import ./history { History, Location, Problem }
+import ./history { History, Location, Warning }
 import ./journey { Journey }
 import ./message { Stage }
 
@@ -20,7 +20,7 @@ fn one_aircraft(found: History) -> Text {
 
   text.add("\n")
 
-  for problem in found.problems { text.add("  {describe(problem)}\n") }
+  for warning in found.warnings { text.add("  {describe(warning)}\n") }
   text
 }
 
@@ -89,7 +89,7 @@ pub fn fleet_board(rows: [Row], moment: Moment) -> Text {
 
   if rows.any(row => not row.warnings.is_empty()) { text.add("\n") }
   for row in rows {
-    for problem in row.warnings { text.add("{row.aircraft} {describe(problem)}\n") }
+    for warning in row.warnings { text.add("{row.aircraft} {describe(warning)}\n") }
   }
 
   text
@@ -114,8 +114,8 @@ fn clock(at: Moment) -> Text {
   "{of_day.hour.zero_pad(2)}:{of_day.minute.zero_pad(2)}"
 }
 
-fn describe(problem: Problem) -> Text {
-  match problem {
+fn describe(warning: Warning) -> Text {
+  match warning {
     :missing(span) if span.first == span.last => "missing: #{span.first}"
     :missing(span) => "missing: #{span.first} to #{span.last}"
     :disputed(dispute) => "disputed: #{dispute.number} came in different versions, so none is used"

@@ -5,7 +5,7 @@ import ./helpers { history_of, output_of }
 
 with scenarios
 
-test "each other problem is explained" {
+test "each other warning is explained" {
   with_tool(() => {
     lines = [
       "3 ON U21 080955 CDG",
