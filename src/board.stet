@@ -3,9 +3,7 @@ part board_rules, board_proofs
 
 import time { Date, date_of, epoch_day }
 import ./calendar { falls_between }
-import ./history {
-  History, Location, Warning, follows_gap, is_still_to_come, is_to_come, lists_dispute,
-}
+import ./history { History, Location, follows_gap, is_still_to_come, is_to_come }
 import ./journey {
   Journey, happen_between, is_over_a_day_away, longest_flight, minutes_in_air, movements_of,
 }
@@ -14,6 +12,7 @@ import ./message { Message, Number }
 import ./standing { is_disputed }
 import ./timeline { Event, keep_their_stamps }
 import ./usual { Route, UsualTimes }
+import ./warnings { Warning, lists_dispute }
 
 const usual_taxi = 30m
 const grace = 30m

@@ -2,9 +2,10 @@
 import time { Date }
 import unicode
 import ./board { Row }
-import ./history { History, Location, Warning }
+import ./history { History, Location }
 import ./journey { Journey }
 import ./message { Stage }
+import ./warnings { Warning }
 
 pub fn histories(fleet: [History]) -> Text { fleet.map(one_aircraft).join("\n") }
 

@@ -5,6 +5,8 @@ import ./message { Message, Stamp }
 // Reads messages from the aircraft N12, which are written without its name.
 pub fn sent(lines: [Str]) -> List<Message> { lines.map(line => message.parse("N12 {line}")) }
 
+pub fn numbered(number: Int, text: Str) -> Message { message.parse("N12 {number} {text}") }
+
 pub const today = time.Date { year: 2027, month: 1, day: 8 }
 
 // Returns a moment on that day, from a time such as 14:30.
