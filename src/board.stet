@@ -3,11 +3,12 @@ part board_rules, board_proofs
 
 import time { Date, date_of, epoch_day }
 import ./calendar { falls_between }
-import ./history { History, Location, follows_gap, is_still_to_come, is_to_come }
+import ./history { History }
 import ./journey {
   Journey, happen_between, is_over_a_day_away, longest_flight, minutes_in_air, movements_of,
 }
 import ./ledger
+import ./locations { Location, find_first_to_come, follows_gap, is_still_to_come, is_to_come }
 import ./message { Message, Number }
 import ./standing { is_disputed }
 import ./timeline { Event, keep_their_stamps }
@@ -55,13 +56,13 @@ pub fn rows(fleet: [History], moment: Moment) -> List<Row> {
 }
 
 fn row(found: History, usual_times: UsualTimes, moment: Moment) -> Row {
-  claim result.location == found.location(found.first_to_come(moment))
+  claim result.location == locations.of_history(found, find_first_to_come(found, moment))
   claim shows(result, found, usual_times.by_route, moment)
 
-  first_to_come = found.first_to_come(moment)
-  location = found.location(first_to_come)
+  first_to_come = find_first_to_come(found, moment)
+  location = locations.of_history(found, first_to_come)
   due = next_due(location, usual_times.by_route)
-  after_gaps = found.numbers_after_gaps()
+  after_gaps = locations.numbers_after_gaps(found)
   Row {
     aircraft: found.aircraft,
     location,

@@ -44,7 +44,7 @@ proof fn stamps_speak_for_messages(
 }
 
 proof fn location_is_the_latest(found: History, place: Location, moment: Moment) {
-  require found.location(found.first_to_come(moment)) == place
+  require locations.of_history(found, find_first_to_come(found, moment)) == place
   claim is_the_latest(place.event, found, moment)
 
   prove every event in movements_of(found.journeys) {
@@ -52,7 +52,7 @@ proof fn location_is_the_latest(found: History, place: Location, moment: Moment)
       not is_still_to_come(event.entry.number, found.journeys, moment)
     }
   } by {
-    history.the_past_has_come(found, event, moment)
+    the_past_has_come(found, event, moment)
   }
 }
 
@@ -76,5 +76,37 @@ proof fn gap_is_current(found: History, latest: Event, moment: Moment) {
   history.movements_are_not_missing(found)
   prove every trip in found.journeys {
     movements_of(found.journeys).has(trip.events[trip.events.size - 1])
+  }
+}
+
+// The gap before a movement is listed, by a span that ends just before it.
+proof fn gap_is_listed(found: History, event: Event) {
+  require movements_of(found.journeys).has(event), follows_gap(event.entry.number, found.received)
+  claim any warning in found.warnings {
+    warning is :missing(span) and span.last == event.entry.number - 1
+  }
+
+  history.movements_are_not_missing(found)
+}
+
+// A movement whose believed time is no later than the moment is never still to come.
+proof fn the_past_has_come(found: History, event: Event, moment: Moment) {
+  require movements_of(found.journeys).has(event)
+  claim if event.time is some(at) and at <= moment {
+    not is_still_to_come(event.entry.number, found.journeys, moment)
+  }
+
+  history.journeys_keep_number_order(found.journeys)
+  if event.time is some(at) and at <= moment {
+    prove every other in movements_of(found.journeys) {
+      if other.entry.number <= event.entry.number { not other.is_after(moment) }
+    }
+
+    prove every trip in found.journeys {
+      if trip.events[0].entry.number <= event.entry.number {
+        trip.events.has(event)
+          or every other in trip.events { other.entry.number < event.entry.number }
+      }
+    }
   }
 }

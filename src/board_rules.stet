@@ -186,7 +186,7 @@ pub proof fn no_gap_goes_unflagged(found: History, usual_times: UsualTimes, mome
   prove shows(shown, found, usual_times.by_route, moment)
   if shown.location is some(place) and follows_gap(place.event.entry.number, found.received) {
     location_is_the_latest(found, place, moment)
-    history.gap_is_listed(found, place.event)
+    gap_is_listed(found, place.event)
     gap_is_current(found, place.event, moment)
   }
 }
@@ -225,7 +225,7 @@ pub proof fn no_journey_is_shown_early(
   history.journeys_keep_number_order(found.journeys)
   prove every event in trip.events { is_still_to_come(event.entry.number, found.journeys, moment) }
   prove if row(found, usual_times, moment).location is some(place) {
-    not is_to_come(place.event.entry.number, found.first_to_come(moment))
+    not is_to_come(place.event.entry.number, find_first_to_come(found, moment))
   }
 }
 
@@ -235,13 +235,13 @@ pub proof fn location_catches_up(found: History, usual_times: UsualTimes, moment
     if event.time is some(at) { at <= moment }
   }
 
-  claim row(found, usual_times, moment).location == found.location()
+  claim row(found, usual_times, moment).location == locations.of_history(found)
 
   prove every trip in found.journeys {
     every event in trip.events { not event.is_after(moment) }
   }
 
-  prove found.first_to_come(moment) is none
+  prove find_first_to_come(found, moment) is none
 }
 
 // An aircraft's minutes at 23:59, added over all days, are its total in history.

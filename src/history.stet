@@ -5,11 +5,11 @@ import time { Date }
 import ./calendar { agrees_with }
 import ./inbox { are_same_set }
 import ./journey {
-  Journey, are_whole, assemble, happen_between, is_over_a_day_away, minutes_in_air, movements_of,
-  never_overlap, show_gate_returns,
+  Journey, are_whole, assemble, happen_between, minutes_in_air, movements_of, never_overlap,
+  show_gate_returns,
 }
-import ./ledger { Entry, are_what_stands, count_losses, invent_nothing, quotes }
-import ./message { Message, Movement, Number, Stage }
+import ./ledger { Entry, are_what_stands, count_losses, invent_nothing }
+import ./message { Message, Movement, Stage }
 import ./runs
 import ./standing { are_close, is_about, is_last_word, is_missing }
 import ./timeline { Event, could_mean, keep_their_stamps, run_forward, show }
@@ -43,13 +43,6 @@ pub type History {
   claim list_jumps(@warnings, @journeys)
   // Just the journeys that fly or last for over a day are doubted for it, and never for both.
   claim list_overruns(@warnings, @journeys)
-
-// Where an aircraft is taken to be.
-pub data Location {
-  event: Event,
-  bound_for: Text?,  // The plan of that movement's own journey.
-  unless: Number?,   // The last movement, if the location comes from an earlier one.
-}
 
 // Returns the histories in order of aircraft. No message is dated after `today`.
 pub fn of_fleet(arrivals: [Message], today: Date) -> List<History> {
@@ -96,140 +89,6 @@ fn History.new(aircraft: Str, own: [Message], today: Date) -> History {
     warnings: warnings.find(settled, journeys),
     received: proof_only(own),
   }
-}
-
-// Returns the number of the first movement whose believed time is after the moment, or that begins
-// a journey that's over a day away.
-pub fn History.first_to_come(self, moment: Moment) -> Number? {
-  claim every number: Number {
-    is_to_come(number, result) == is_still_to_come(number, @journeys, moment)
-  }
-
-  proof journeys_keep_number_order(@journeys)
-  trip = try @journeys.first_where(each => each.events.any(event => event.is_after(moment)))
-  first = if trip.is_far_ahead_of(moment) {
-    trip.first()
-  } else {
-    try trip.events.first_where(event => event.is_after(moment))
-  }
-
-  prove movements_of(@journeys).has(first)
-  prove every other in @journeys {
-    every event in other.events {
-      if event.is_after(moment) { first.entry.number <= event.entry.number }
-    }
-  }
-
-  prove every other in @journeys {
-    if is_over_a_day_away(other, moment) { first.entry.number <= other.events[0].entry.number }
-  }
-
-  prove is_still_to_come(first.entry.number, @journeys, moment)
-
-  first.entry.number
-}
-
-// That movement and all higher numbers are still to come.
-pub fn is_to_come(number: Number, first_to_come: Number?) -> Bool {
-  first_to_come is some(first) and number >= first
-}
-
-// It goes by the movements that aren't still to come, which by default is all of them.
-pub fn History.location(self, first_to_come: Number? = none) -> Location? {
-  spec events = movements_before(@journeys, first_to_come)
-  claim (result is none) == (events.size == 0)
-  claim if result is some(place) {
-    is_last_but_for(place.event, events, event => is_stray(event, @received))
-      and has_own_plan(place, @journeys)
-  }
-
-  // It comes from a movement that stands. If that isn't the last one, it names the last.
-  claim if result is some(place) and events.last() is some(last) {
-    (any sent in @received {
-      is_last_word(@received, sent, place.event.entry.number) and quotes(place.event.entry, sent)
-    }) and place.unless == if place.event == last { none } else { some(last.entry.number) }
-  }
-
-  // An aircraft is never placed by one movement when a later one's time is believed.
-  claim if result is some(place) {
-    every event in events {
-      if event.time is not none { event.entry.number <= place.event.entry.number }
-    }
-  }
-
-  after_gaps = @numbers_after_gaps()
-  prove every event in events { looks_stray(event, after_gaps) == is_stray(event, @received) }
-
-  locate(@journeys, first_to_come, event => looks_stray(event, after_gaps))
-}
-
-// Of the movements so far, chooses the last that isn't to be skipped, or else the last of all.
-fn locate(journeys: [Journey], first_to_come: Number?, is_skipped: fn(Event) -> Bool) -> Location? {
-  spec events = movements_before(journeys, first_to_come)
-  proved require are_numbered_upward(movements_of(journeys))
-  claim (result is none) == (events.size == 0)
-  claim if result is some(place) and events.last() is some(last) {
-    is_last_but_for(place.event, events, is_skipped)
-      and has_own_plan(place, journeys)
-      and place.unless == if place.event == last { none } else { some(last.entry.number) }
-  }
-
-  proof filter_keeps_number_order(journeys, first_to_come)
-  last = try last_movement(journeys, event => not is_to_come(event.entry.number, first_to_come))
-  last_number = last.event.entry.number
-  chosen = last_movement(
-    journeys,
-    event => event.entry.number <= last_number and not is_skipped(event),
-  ) else last
-  unless = if chosen.event.entry.number == last_number { none } else { some(last_number) }
-  Location { ..chosen, unless }
-}
-
-fn last_movement(journeys: [Journey], is_wanted: fn(Event) -> Bool) -> Location? {
-  spec events = movements_of(journeys)
-  proved require are_numbered_upward(events)
-  claim (result is none) == every event in events { not is_wanted(event) }
-  claim if result is some(place) {
-    events.has(place.event)
-      and is_wanted(place.event)
-      and has_own_plan(place, journeys)
-      and every event in events {
-        if is_wanted(event) { event.entry.number <= place.event.entry.number }
-      }
-  }
-
-  proof journeys_keep_number_order(journeys)
-  trip = try journeys.last_where(each => each.events.any(is_wanted))
-  chosen = try trip.events.last_where(is_wanted)
-
-  prove every other in journeys {
-    every event in other.events {
-      if is_wanted(event) { event.entry.number <= chosen.entry.number }
-    }
-  }
-
-  Location { event: chosen, bound_for: trip.bound_for(), unless: none }
-}
-
-// A number that's garbled upward leaves a gap before it, and puts its time out of order.
-fn looks_stray(event: Event, after_gaps: Set<Number>) -> Bool {
-  event.time is none and after_gaps.has(event.entry.number)
-}
-
-// Returns the number that follows each gap, which is a run of two or more that are missing.
-pub fn History.numbers_after_gaps(self) -> Set<Number> {
-  claim every number: Number {
-    if not is_missing(@received, number) { result.has(number) == follows_gap(number, @received) }
-  }
-
-  claim every event in movements_of(@journeys) {
-    result.has(event.entry.number) == follows_gap(event.entry.number, @received)
-  }
-
-  proof movements_are_not_missing(self)
-
-  spans = @warnings.filter_map(warning => if warning is :missing(span) { some(span) } else { none })
-  Set.of(spans.filter(span => span.first < span.last).map(span => Number(span.last + 1)))
 }
 
 // Adds up the journeys whose flying time is known. `untimed_journeys` counts the rest.

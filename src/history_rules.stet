@@ -1,45 +1,6 @@
 // The terms in the claims about histories, and the harms that those claims rule out.
 part of history
 
-spec fn is_stray(event: Event, received: [Message]) -> Bool {
-  event.time is none and follows_gap(event.entry.number, received)
-}
-
-// The two numbers just before this one are both missing.
-pub spec fn follows_gap(number: Int, received: [Message]) -> Bool {
-  number > 2 and is_missing(received, number - 1) and is_missing(received, number - 2)
-}
-
-// A movement with this number, or a lower one, has a believed time after the moment, or begins a
-// journey that's over a day away.
-pub spec fn is_still_to_come(number: Int, journeys: [Journey], moment: Moment) -> Bool {
-  (any event in movements_of(journeys) {
-    event.entry.number <= number and event.time is some(at) and at > moment
-  })
-    or any trip in journeys {
-      trip.events[0].entry.number <= number and is_over_a_day_away(trip, moment)
-    }
-}
-
-spec fn movements_before(journeys: [Journey], limit: Number?) -> [Event] {
-  first = limit else return movements_of(journeys)
-  movements_of(journeys).filter(event => event.entry.number < first)
-}
-
-// It's the last movement that isn't skipped, or the last of all if every one is.
-spec fn is_last_but_for(chosen: Event, events: [Event], is_skipped: fn(Event) -> Bool) -> Bool {
-  if every event in events { is_skipped(event) } { return events.last() == chosen }
-  events.has(chosen) and not is_skipped(chosen) and every event in events {
-    if event.entry.number > chosen.entry.number { is_skipped(event) }
-  }
-}
-
-spec fn has_own_plan(place: Location, journeys: [Journey]) -> Bool {
-  any trip in journeys {
-    trip.events.has(place.event) and place.bound_for == trip.events[0].entry.movement.bound_for
-  }
-}
-
 spec fn entries_of(journeys: [Journey]) -> [Entry] {
   movements_of(journeys).map(event => event.entry)
 }
@@ -66,15 +27,6 @@ pub proof fn journeys_keep_number_order(journeys: [Journey]) {
   claim if journeys.last() is some(trip) { movements_of(journeys).last() == trip.events.last() }
 
   if journeys.size > 0 { journeys_keep_number_order(journeys[..journeys.size - 1]) }
-}
-
-proof fn filter_keeps_number_order(journeys: [Journey], limit: Number?) {
-  require are_numbered_upward(movements_of(journeys))
-  claim are_numbered_upward(movements_before(journeys, limit))
-  claim every event: Event {
-    movements_before(journeys, limit).has(event)
-      == (movements_of(journeys).has(event) and not is_to_come(event.entry.number, limit))
-  }
 }
 
 // The history was made from all of its aircraft's messages, and no others.
@@ -194,37 +146,5 @@ spec fn is_named(received: [Message], number: Int) -> Bool {
 pub proof fn movements_are_not_missing(found: History) {
   claim every event in movements_of(found.journeys) {
     not is_missing(found.received, event.entry.number)
-  }
-}
-
-// The gap before a movement is listed, by a span that ends just before it.
-pub proof fn gap_is_listed(found: History, event: Event) {
-  require movements_of(found.journeys).has(event), follows_gap(event.entry.number, found.received)
-  claim any warning in found.warnings {
-    warning is :missing(span) and span.last == event.entry.number - 1
-  }
-
-  movements_are_not_missing(found)
-}
-
-// A movement whose believed time is no later than the moment is never still to come.
-pub proof fn the_past_has_come(found: History, event: Event, moment: Moment) {
-  require movements_of(found.journeys).has(event)
-  claim if event.time is some(at) and at <= moment {
-    not is_still_to_come(event.entry.number, found.journeys, moment)
-  }
-
-  journeys_keep_number_order(found.journeys)
-  if event.time is some(at) and at <= moment {
-    prove every other in movements_of(found.journeys) {
-      if other.entry.number <= event.entry.number { not other.is_after(moment) }
-    }
-
-    prove every trip in found.journeys {
-      if trip.events[0].entry.number <= event.entry.number {
-        trip.events.has(event)
-          or every other in trip.events { other.entry.number < event.entry.number }
-      }
-    }
   }
 }

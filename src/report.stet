@@ -2,15 +2,16 @@
 import time { Date }
 import unicode
 import ./board { Row }
-import ./history { History, Location }
+import ./history { History }
 import ./journey { Journey }
+import ./locations { Location }
 import ./message { Stage }
 import ./warnings { Warning }
 
 pub fn histories(fleet: [History]) -> Text { fleet.map(one_aircraft).join("\n") }
 
 fn one_aircraft(found: History) -> Text {
-  var text = "{found.aircraft}: {location(found.location())}\n"
+  var text = "{found.aircraft}: {location(locations.of_history(found))}\n"
   for line in journey_table(found.journeys).lines() { text.add("  {line}\n") }
 
   text.add("  {found.minutes_flown().with_noun("minute", "minutes")} flown")
