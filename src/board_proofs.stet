@@ -1,4 +1,4 @@
-// Ties the board's alerts and warnings to the messages that came.
+// The lemmas behind the board's claims and promises.
 part of board
 
 // The stamps pick out just the disputes that could be newer, and every one of those is listed.
@@ -108,5 +108,38 @@ proof fn the_past_has_come(found: History, event: Event, moment: Moment) {
           or every other in trip.events { other.entry.number < event.entry.number }
       }
     }
+  }
+}
+
+// The journey's minutes, if it had landed by this many microseconds.
+spec fn minutes_by(trip: Journey, limit: Int) -> Int {
+  has_landed = any event in trip.events {
+    event.entry.movement.stage is :landed and event.time is some(at) and at.micros() <= limit
+  }
+
+  if has_landed { minutes_in_air(trip.events) } else { 0 }
+}
+
+proof fn days_add_up_so_far(journeys: [Journey], ends: [Moment]) {
+  require ends.size > 0, end_days_in_a_row(ends)
+  require every trip in journeys {
+    every event in trip.events {
+      if event.time is some(at) {
+        at.micros() >= midnight_before(ends[0]) and at.micros() % 60_000_000 == 0
+      }
+    }
+  }
+
+  decreases ends.size
+
+  spec last = ends[ends.size - 1]
+  claim ends.sum(end => minutes_landed(journeys, end))
+    == journeys.sum(trip => minutes_by(trip, last.micros()))
+
+  if ends.size > 1 { days_add_up_so_far(journeys, ends[..ends.size - 1]) }
+  prove every trip in journeys {
+    minutes_by(trip, last.micros())
+      == minutes_by(trip, last.micros() - 86_400_000_000)
+        + if lands_then(trip, last) { minutes_in_air(trip.events) } else { 0 }
   }
 }

@@ -1,138 +1,5 @@
-// The terms in the claims about the board, and the rules that it must always keep.
+// What users are promised about the board, and then the terms that the claims use.
 part of board
-
-// The row is this aircraft's, and follows each of README.md's rules for the board.
-spec fn shows(shown: Row, found: History, usual_minutes: Map<Route, Int>, moment: Moment) -> Bool {
-  shown.aircraft == found.aircraft
-    and shown.flown.minutes == minutes_landed(found.journeys, moment)
-    and shown.flown.may_be_more == has_unknown_minutes(found.journeys, shown.location, moment)
-    and is_due(shown.due, shown.location, usual_minutes)
-    and shown.alert == alert_for(found, shown.location, shown.due, usual_minutes, moment)
-    and shown.warnings
-      == found.warnings.filter(warning => is_current(warning, found, shown.location, moment))
-}
-
-spec fn is_above(a: Row, b: Row) -> Bool {
-  if a.alert == b.alert {
-    a.aircraft < b.aircraft
-  } else {
-    a.alert is :overdue or b.alert is :clear
-  }
-}
-
-// The time is believed, and is on the moment's date, up to and including the moment.
-spec fn is_then(believed: Moment?, moment: Moment) -> Bool {
-  believed is some(at) and midnight_before(moment) <= at.micros() <= moment.micros()
-}
-
-// This is in microseconds.
-spec fn midnight_before(moment: Moment) -> Int { epoch_day(date_of(moment)) * 86_400_000_000 }
-
-spec fn lands_then(trip: Journey, moment: Moment) -> Bool {
-  any event in trip.events {
-    event.entry.movement.stage is :landed and is_then(event.time, moment)
-  }
-}
-
-spec fn minutes_landed(journeys: [Journey], moment: Moment) -> Int {
-  journeys.sum(trip => if lands_then(trip, moment) { minutes_in_air(trip.events) } else { 0 })
-}
-
-spec fn has_unknown_minutes(journeys: [Journey], location: Location?, moment: Moment) -> Bool {
-  any trip in journeys {
-    trip.minutes_flown() is none
-      and (any event in trip.events { is_then(event.time, moment) })
-      and not (location is some(place)
-        and trip.events.has(place.event)
-        and place.event.entry.movement.stage is :left_gate | :took_off)
-  }
-}
-
-spec fn is_due(due: Due, location: Location?, usual_minutes: Map<Route, Int>) -> Bool {
-  place = location else return due is :nothing
-  movement = place.event.entry.movement
-  if movement.stage is :parked { return due is :nothing }
-  since = place.event.time else return due is :unknown
-  if movement.stage is not :took_off { return due is :at(expected) and expected == since + 30m }
-  to = place.bound_for else return due is :unknown
-  minutes = usual_minutes.get(Route { from: movement.airport, to }) else return due is :unknown
-  due is :at(expected) and expected == since + 1m * minutes
-}
-
-spec fn alert_for(
-  found: History,
-  location: Location?,
-  due: Due,
-  usual_minutes: Map<Route, Int>,
-  moment: Moment,
-) -> Alert {
-  if due is :at(expected) and moment - expected > 30m { return :overdue }
-  place = location else return :clear
-  since = place.event.time else return :check
-  if place.event.entry.movement.stage is :took_off and moment - since > 24h {
-    :overdue
-  } else if follows_gap(place.event.entry.number, found.received) {
-    :check
-  } else if any sent in found.received { could_be_newer(sent, found, location, moment) } {
-    :check
-  } else if outlasts_every_route(place, usual_minutes, moment) {
-    :check
-  } else {
-    :clear
-  }
-}
-
-// It's airborne with no plan, and has been for over 30 minutes longer than each route's usual time.
-spec fn outlasts_every_route(
-  place: Location,
-  usual_minutes: Map<Route, Int>,
-  moment: Moment,
-) -> Bool {
-  since = place.event.time else return false
-  place.event.entry.movement.stage is :took_off
-    and place.bound_for is none
-    and usual_minutes.size > 0
-    and every _, minutes in usual_minutes { moment - (since + 1m * minutes) > 30m }
-}
-
-// It's a movement whose number is disputed, and it could have happened since the location's.
-spec fn could_be_newer(sent: Message, found: History, location: Location?, moment: Moment) -> Bool {
-  opaque
-  is_disputed(found.received, sent.number)
-    and sent.content is :report(movement)
-    and location is some(place)
-    and place.event.time is some(since)
-    and falls_between(movement.stamp, since, moment)
-}
-
-spec fn dispute_could_be_newer(
-  warning: Warning,
-  found: History,
-  location: Location?,
-  moment: Moment,
-) -> Bool {
-  opaque
-  warning is :disputed(dispute) and any sent in found.received {
-    sent.number == dispute.number and could_be_newer(sent, found, location, moment)
-  }
-}
-
-spec fn is_current(warning: Warning, found: History, location: Location?, moment: Moment) -> Bool {
-  if dispute_could_be_newer(warning, found, location, moment) { return true }
-  number = warning.highest_number()
-  not is_still_to_come(number, found.journeys, moment) and not is_old(number, found, moment)
-}
-
-spec fn is_old(number: Int, found: History, moment: Moment) -> Bool {
-  opaque
-  any trip in found.journeys {
-    last = trip.events[trip.events.size - 1]
-    number <= last.entry.number
-      and last.time is some(at)
-      and moment - at > 24h
-      and not follows_gap(last.entry.number, found.received)
-  }
-}
 
 // An aircraft that's been airborne for over 24 hours, or taxiing for over an hour, is overdue.
 pub proof fn no_long_silence_goes_unchased(fleet: [History], moment: Moment) {
@@ -271,35 +138,135 @@ spec fn end_days_in_a_row(ends: [Moment]) -> Bool {
   }
 }
 
-// The journey's minutes, if it had landed by this many microseconds.
-spec fn minutes_by(trip: Journey, limit: Int) -> Int {
-  has_landed = any event in trip.events {
-    event.entry.movement.stage is :landed and event.time is some(at) and at.micros() <= limit
-  }
-
-  if has_landed { minutes_in_air(trip.events) } else { 0 }
+// The row is this aircraft's, and follows each of README.md's rules for the board.
+spec fn shows(shown: Row, found: History, usual_minutes: Map<Route, Int>, moment: Moment) -> Bool {
+  shown.aircraft == found.aircraft
+    and shown.flown.minutes == minutes_landed(found.journeys, moment)
+    and shown.flown.may_be_more == has_unknown_minutes(found.journeys, shown.location, moment)
+    and is_due(shown.due, shown.location, usual_minutes)
+    and shown.alert == alert_for(found, shown.location, shown.due, usual_minutes, moment)
+    and shown.warnings
+      == found.warnings.filter(warning => is_current(warning, found, shown.location, moment))
 }
 
-proof fn days_add_up_so_far(journeys: [Journey], ends: [Moment]) {
-  require ends.size > 0, end_days_in_a_row(ends)
-  require every trip in journeys {
-    every event in trip.events {
-      if event.time is some(at) {
-        at.micros() >= midnight_before(ends[0]) and at.micros() % 60_000_000 == 0
-      }
-    }
+spec fn is_above(a: Row, b: Row) -> Bool {
+  if a.alert == b.alert {
+    a.aircraft < b.aircraft
+  } else {
+    a.alert is :overdue or b.alert is :clear
   }
+}
 
-  decreases ends.size
+// The time is believed, and is on the moment's date, up to and including the moment.
+spec fn is_then(believed: Moment?, moment: Moment) -> Bool {
+  believed is some(at) and midnight_before(moment) <= at.micros() <= moment.micros()
+}
 
-  spec last = ends[ends.size - 1]
-  claim ends.sum(end => minutes_landed(journeys, end))
-    == journeys.sum(trip => minutes_by(trip, last.micros()))
+// This is in microseconds.
+spec fn midnight_before(moment: Moment) -> Int { epoch_day(date_of(moment)) * 86_400_000_000 }
 
-  if ends.size > 1 { days_add_up_so_far(journeys, ends[..ends.size - 1]) }
-  prove every trip in journeys {
-    minutes_by(trip, last.micros())
-      == minutes_by(trip, last.micros() - 86_400_000_000)
-        + if lands_then(trip, last) { minutes_in_air(trip.events) } else { 0 }
+spec fn lands_then(trip: Journey, moment: Moment) -> Bool {
+  any event in trip.events {
+    event.entry.movement.stage is :landed and is_then(event.time, moment)
+  }
+}
+
+spec fn minutes_landed(journeys: [Journey], moment: Moment) -> Int {
+  journeys.sum(trip => if lands_then(trip, moment) { minutes_in_air(trip.events) } else { 0 })
+}
+
+spec fn has_unknown_minutes(journeys: [Journey], location: Location?, moment: Moment) -> Bool {
+  any trip in journeys {
+    trip.minutes_flown() is none
+      and (any event in trip.events { is_then(event.time, moment) })
+      and not (location is some(place)
+        and trip.events.has(place.event)
+        and place.event.entry.movement.stage is :left_gate | :took_off)
+  }
+}
+
+spec fn is_due(due: Due, location: Location?, usual_minutes: Map<Route, Int>) -> Bool {
+  place = location else return due is :nothing
+  movement = place.event.entry.movement
+  if movement.stage is :parked { return due is :nothing }
+  since = place.event.time else return due is :unknown
+  if movement.stage is not :took_off { return due is :at(expected) and expected == since + 30m }
+  to = place.bound_for else return due is :unknown
+  minutes = usual_minutes.get(Route { from: movement.airport, to }) else return due is :unknown
+  due is :at(expected) and expected == since + 1m * minutes
+}
+
+spec fn alert_for(
+  found: History,
+  location: Location?,
+  due: Due,
+  usual_minutes: Map<Route, Int>,
+  moment: Moment,
+) -> Alert {
+  if due is :at(expected) and moment - expected > 30m { return :overdue }
+  place = location else return :clear
+  since = place.event.time else return :check
+  if place.event.entry.movement.stage is :took_off and moment - since > 24h {
+    :overdue
+  } else if follows_gap(place.event.entry.number, found.received) {
+    :check
+  } else if any sent in found.received { could_be_newer(sent, found, location, moment) } {
+    :check
+  } else if outlasts_every_route(place, usual_minutes, moment) {
+    :check
+  } else {
+    :clear
+  }
+}
+
+// It's airborne with no plan, and has been for over 30 minutes longer than each route's usual time.
+spec fn outlasts_every_route(
+  place: Location,
+  usual_minutes: Map<Route, Int>,
+  moment: Moment,
+) -> Bool {
+  since = place.event.time else return false
+  place.event.entry.movement.stage is :took_off
+    and place.bound_for is none
+    and usual_minutes.size > 0
+    and every _, minutes in usual_minutes { moment - (since + 1m * minutes) > 30m }
+}
+
+// It's a movement whose number is disputed, and it could have happened since the location's.
+spec fn could_be_newer(sent: Message, found: History, location: Location?, moment: Moment) -> Bool {
+  opaque
+  is_disputed(found.received, sent.number)
+    and sent.content is :report(movement)
+    and location is some(place)
+    and place.event.time is some(since)
+    and falls_between(movement.stamp, since, moment)
+}
+
+spec fn dispute_could_be_newer(
+  warning: Warning,
+  found: History,
+  location: Location?,
+  moment: Moment,
+) -> Bool {
+  opaque
+  warning is :disputed(dispute) and any sent in found.received {
+    sent.number == dispute.number and could_be_newer(sent, found, location, moment)
+  }
+}
+
+spec fn is_current(warning: Warning, found: History, location: Location?, moment: Moment) -> Bool {
+  if dispute_could_be_newer(warning, found, location, moment) { return true }
+  number = warning.highest_number()
+  not is_still_to_come(number, found.journeys, moment) and not is_old(number, found, moment)
+}
+
+spec fn is_old(number: Int, found: History, moment: Moment) -> Bool {
+  opaque
+  any trip in found.journeys {
+    last = trip.events[trip.events.size - 1]
+    number <= last.entry.number
+      and last.time is some(at)
+      and moment - at > 24h
+      and not follows_gap(last.entry.number, found.received)
   }
 }

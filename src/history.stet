@@ -1,5 +1,5 @@
 // Builds each aircraft's history from messages in any order.
-part history_rules
+part history_rules, history_proofs
 
 import time { Date }
 import ./calendar { agrees_with }
@@ -52,15 +52,6 @@ pub fn of_fleet(arrivals: [Message], today: Date) -> List<History> {
   }
 
   by_aircraft(inbox.in_order(arrivals), today)
-}
-
-// The same set of messages gives the same histories, whatever their order and however often each
-// came.
-pub proof fn arrival_order_is_ignored(a: [Message], b: [Message], today: Date) {
-  require are_same_set(a, b)
-  claim (some(of_fleet(a, today)) catch _ { none }) == (some(of_fleet(b, today)) catch _ { none })
-
-  inbox.arrival_is_forgotten(a, b)
 }
 
 fn by_aircraft(messages: [Message], today: Date) -> List<History> {

@@ -1,60 +1,13 @@
-// The terms in the claims about histories, and the harms that those claims rule out.
+// What users are promised about histories, and then the terms that the claims use.
 part of history
 
-spec fn entries_of(journeys: [Journey]) -> [Entry] {
-  movements_of(journeys).map(event => event.entry)
-}
+// The same set of messages gives the same histories, whatever their order and however often each
+// came.
+pub proof fn arrival_order_is_ignored(a: [Message], b: [Message], today: Date) {
+  require are_same_set(a, b)
+  claim (some(of_fleet(a, today)) catch _ { none }) == (some(of_fleet(b, today)) catch _ { none })
 
-pub spec fn are_numbered_upward(events: [Event]) -> Bool {
-  every j in 0..events.size {
-    every i in 0..j { events[i].entry.number < events[j].entry.number }
-  }
-}
-
-// The order of the movements holds within each journey, and from one journey to another.
-pub proof fn journeys_keep_number_order(journeys: [Journey]) {
-  require are_numbered_upward(movements_of(journeys))
-  decreases journeys.size
-  claim every trip in journeys { are_numbered_upward(trip.events) }
-  claim every j in 0..journeys.size {
-    every i in 0..j {
-      every a in journeys[i].events {
-        every b in journeys[j].events { a.entry.number < b.entry.number }
-      }
-    }
-  }
-
-  claim if journeys.last() is some(trip) { movements_of(journeys).last() == trip.events.last() }
-
-  if journeys.size > 0 { journeys_keep_number_order(journeys[..journeys.size - 1]) }
-}
-
-// The history was made from all of its aircraft's messages, and no others.
-spec fn is_made_from(found: History, arrivals: [Message]) -> Bool {
-  (every sent in found.received { arrivals.has(sent) and sent.aircraft == found.aircraft })
-    and (every sent in arrivals {
-      if sent.aircraft == found.aircraft { found.received.has(sent) }
-    })
-    and found.received.size > 0
-}
-
-// Each time is its own message's, and none is dated after `today`. With no wrong day and no long
-// silence, each is on its real date, and is doubted only if it contradicts another.
-spec fn is_dated(found: History, today: Date) -> Bool {
-  events = movements_of(found.journeys)
-  keep_their_stamps(events, today) and every meant: List<Moment> {
-    if could_mean(entries_of(found.journeys), meant, today) { show(events, meant) }
-  }
-}
-
-// Each aircraft that sent anything has exactly one history, and they're in order of aircraft.
-spec fn cover_fleet(fleet: [History], arrivals: [Message]) -> Bool {
-  (every sent in arrivals {
-    any found in fleet { found.aircraft == sent.aircraft }
-  })
-    and every j in 0..fleet.size {
-      every i in 0..j { fleet[i].aircraft < fleet[j].aircraft }
-    }
+  inbox.arrival_is_forgotten(a, b)
 }
 
 // An aircraft that never reported a takeoff has flown no minutes, whatever else it sent.
@@ -143,8 +96,34 @@ spec fn is_named(received: [Message], number: Int) -> Bool {
   any sent in received { sent.content is not :report(_) and is_about(sent, number) }
 }
 
-pub proof fn movements_are_not_missing(found: History) {
-  claim every event in movements_of(found.journeys) {
-    not is_missing(found.received, event.entry.number)
+// Each aircraft that sent anything has exactly one history, and they're in order of aircraft.
+spec fn cover_fleet(fleet: [History], arrivals: [Message]) -> Bool {
+  (every sent in arrivals {
+    any found in fleet { found.aircraft == sent.aircraft }
+  })
+    and every j in 0..fleet.size {
+      every i in 0..j { fleet[i].aircraft < fleet[j].aircraft }
+    }
+}
+
+// The history was made from all of its aircraft's messages, and no others.
+spec fn is_made_from(found: History, arrivals: [Message]) -> Bool {
+  (every sent in found.received { arrivals.has(sent) and sent.aircraft == found.aircraft })
+    and (every sent in arrivals {
+      if sent.aircraft == found.aircraft { found.received.has(sent) }
+    })
+    and found.received.size > 0
+}
+
+// Each time is its own message's, and none is dated after `today`. With no wrong day and no long
+// silence, each is on its real date, and is doubted only if it contradicts another.
+spec fn is_dated(found: History, today: Date) -> Bool {
+  events = movements_of(found.journeys)
+  keep_their_stamps(events, today) and every meant: List<Moment> {
+    if could_mean(entries_of(found.journeys), meant, today) { show(events, meant) }
   }
+}
+
+spec fn entries_of(journeys: [Journey]) -> [Entry] {
+  movements_of(journeys).map(event => event.entry)
 }
