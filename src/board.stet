@@ -57,11 +57,11 @@ pub fn rows(fleet: [History], moment: Moment) -> List<Row> {
 
 fn row(found: History, usual_times: UsualTimes, moment: Moment) -> Row {
   claim result.location == locations.of_history(found, find_first_to_come(found, moment))
-  claim shows(result, found, usual_times.by_route, moment)
+  claim shows(result, found, usual_times, moment)
 
   first_to_come = find_first_to_come(found, moment)
   location = locations.of_history(found, first_to_come)
-  due = next_due(location, usual_times.by_route)
+  due = next_due(location, usual_times)
   after_gaps = locations.numbers_after_gaps(found)
   Row {
     aircraft: found.aircraft,
@@ -73,8 +73,8 @@ fn row(found: History, usual_times: UsualTimes, moment: Moment) -> Row {
   }
 }
 
-fn next_due(location: Location?, usual_minutes: Map<Route, Int>) -> Due {
-  claim is_due(result, location, usual_minutes)
+fn next_due(location: Location?, usual_times: UsualTimes) -> Due {
+  claim is_due(result, location, usual_times)
 
   place = location else return :nothing
   wait = match place.event.stage() {
@@ -82,7 +82,8 @@ fn next_due(location: Location?, usual_minutes: Map<Route, Int>) -> Due {
     :left_gate | :landed => usual_taxi
     :took_off => {
       to = place.bound_for else return :unknown
-      1m * (usual_minutes.get(Route { from: place.event.airport(), to }) else return :unknown)
+      route = Route { from: place.event.airport(), to }
+      1m * (usual_times.by_route.get(route) else return :unknown)
     }
   }
 
@@ -98,13 +99,13 @@ fn alert(
   usual_times: UsualTimes,
   moment: Moment,
 ) -> Alert {
-  proved require is_due(due, location, usual_times.by_route)
+  proved require is_due(due, location, usual_times)
   proved require if location is some(place) {
     after_gaps.has(place.event.entry.number)
       == follows_gap(place.event.entry.number, found.received)
   }
 
-  claim result == alert_for(found, location, due, usual_times.by_route, moment)
+  claim result == alert_for(found, location, due, usual_times, moment)
 
   proof newer_disputes_are_found(found, location, moment)
   place = location else return :clear

@@ -17,20 +17,20 @@ pub proof fn no_long_silence_goes_unchased(fleet: [History], moment: Moment) {
 // Once any route has a usual time, an aircraft that's airborne with no alert is within 30 minutes
 // of some route's. The only exception is a plan for a route that's never been timed.
 pub proof fn no_flight_goes_unchased(fleet: [History], moment: Moment) {
-  spec usual_minutes = usual.times(fleet, moment).by_route
+  spec usual_times = usual.times(fleet, moment)
   claim every shown in rows(fleet, moment) {
     if shown.alert is :clear and shown.location is some(place) and place.event.time is some(since) {
       movement = place.event.entry.movement
       movement.stage is not :took_off
-        or usual_minutes.size == 0
-        or (any _, minutes in usual_minutes { moment - (since + 1m * minutes) <= 30m })
+        or usual_times.by_route.size == 0
+        or (any _, minutes in usual_times.by_route { moment - (since + 1m * minutes) <= 30m })
         or (place.bound_for is some(to)
-          and not usual_minutes.has(Route { from: movement.airport, to }))
+          and not usual_times.by_route.has(Route { from: movement.airport, to }))
     }
   }
 
   prove every shown in rows(fleet, moment) {
-    any found in fleet { shows(shown, found, usual_minutes, moment) }
+    any found in fleet { shows(shown, found, usual_times, moment) }
   }
 }
 
@@ -50,7 +50,7 @@ pub proof fn no_gap_goes_unflagged(found: History, usual_times: UsualTimes, mome
     }
   }
 
-  prove shows(shown, found, usual_times.by_route, moment)
+  prove shows(shown, found, usual_times, moment)
   if shown.location is some(place) and follows_gap(place.event.entry.number, found.received) {
     location_is_the_latest(found, place, moment)
     gap_is_listed(found, place.event)
@@ -72,7 +72,7 @@ pub proof fn no_newer_dispute_goes_unflagged(
     shown.alert is not :clear and lists_dispute(shown.warnings, sent.number)
   }
 
-  prove shows(shown, found, usual_times.by_route, moment)
+  prove shows(shown, found, usual_times, moment)
   newer_disputes_are_found(found, shown.location, moment)
 }
 
@@ -139,12 +139,12 @@ spec fn end_days_in_a_row(ends: [Moment]) -> Bool {
 }
 
 // The row is this aircraft's, and follows each of README.md's rules for the board.
-spec fn shows(shown: Row, found: History, usual_minutes: Map<Route, Int>, moment: Moment) -> Bool {
+spec fn shows(shown: Row, found: History, usual_times: UsualTimes, moment: Moment) -> Bool {
   shown.aircraft == found.aircraft
     and shown.flown.minutes == minutes_landed(found.journeys, moment)
     and shown.flown.may_be_more == has_unknown_minutes(found.journeys, shown.location, moment)
-    and is_due(shown.due, shown.location, usual_minutes)
-    and shown.alert == alert_for(found, shown.location, shown.due, usual_minutes, moment)
+    and is_due(shown.due, shown.location, usual_times)
+    and shown.alert == alert_for(found, shown.location, shown.due, usual_times, moment)
     and shown.warnings
       == found.warnings.filter(warning => is_current(warning, found, shown.location, moment))
 }
@@ -185,14 +185,15 @@ spec fn has_unknown_minutes(journeys: [Journey], location: Location?, moment: Mo
   }
 }
 
-spec fn is_due(due: Due, location: Location?, usual_minutes: Map<Route, Int>) -> Bool {
+spec fn is_due(due: Due, location: Location?, usual_times: UsualTimes) -> Bool {
   place = location else return due is :nothing
   movement = place.event.entry.movement
   if movement.stage is :parked { return due is :nothing }
   since = place.event.time else return due is :unknown
   if movement.stage is not :took_off { return due is :at(expected) and expected == since + 30m }
   to = place.bound_for else return due is :unknown
-  minutes = usual_minutes.get(Route { from: movement.airport, to }) else return due is :unknown
+  minutes =
+    usual_times.by_route.get(Route { from: movement.airport, to }) else return due is :unknown
   due is :at(expected) and expected == since + 1m * minutes
 }
 
@@ -200,7 +201,7 @@ spec fn alert_for(
   found: History,
   location: Location?,
   due: Due,
-  usual_minutes: Map<Route, Int>,
+  usual_times: UsualTimes,
   moment: Moment,
 ) -> Alert {
   if due is :at(expected) and moment - expected > 30m { return :overdue }
@@ -212,7 +213,7 @@ spec fn alert_for(
     :check
   } else if any sent in found.received { could_be_newer(sent, found, location, moment) } {
     :check
-  } else if outlasts_every_route(place, usual_minutes, moment) {
+  } else if outlasts_every_route(place, usual_times, moment) {
     :check
   } else {
     :clear
@@ -220,16 +221,12 @@ spec fn alert_for(
 }
 
 // It's airborne with no plan, and has been for over 30 minutes longer than each route's usual time.
-spec fn outlasts_every_route(
-  place: Location,
-  usual_minutes: Map<Route, Int>,
-  moment: Moment,
-) -> Bool {
+spec fn outlasts_every_route(place: Location, usual_times: UsualTimes, moment: Moment) -> Bool {
   since = place.event.time else return false
   place.event.entry.movement.stage is :took_off
     and place.bound_for is none
-    and usual_minutes.size > 0
-    and every _, minutes in usual_minutes { moment - (since + 1m * minutes) > 30m }
+    and usual_times.by_route.size > 0
+    and every _, minutes in usual_times.by_route { moment - (since + 1m * minutes) > 30m }
 }
 
 // It's a movement whose number is disputed, and it could have happened since the location's.

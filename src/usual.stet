@@ -17,19 +17,15 @@ pub type UsualTimes {
     @by_route.size == 0
   }
 
-pub fn times(fleet: [History], moment: Moment) -> UsualTimes {
-  claim result.by_route == minutes_by_route(fleet, moment)
-
-  by_route = minutes_by_route(fleet, moment)
-  longest = by_route.values().max()
-  UsualTimes { by_route, longest }
-}
-
 // A route is left out until a flight with known minutes has flown it as planned.
-pub fn minutes_by_route(fleet: [History], moment: Moment) -> Map<Route, Int> {
+pub fn times(fleet: [History], moment: Moment) -> UsualTimes {
   claim every route: Route {
     flown = minutes_on(route, fleet, moment)
-    if result.get(route) is some(usual) { is_median(usual, flown) } else { flown.size == 0 }
+    if result.by_route.get(route) is some(usual) {
+      is_median(usual, flown)
+    } else {
+      flown.size == 0
+    }
   }
 
   samples = fleet.flat_map(found => found.journeys.filter_map(trip => sample(trip, moment)))
@@ -39,7 +35,9 @@ pub fn minutes_by_route(fleet: [History], moment: Moment) -> Map<Route, Int> {
     samples_are_flights(fleet, route, moment)
   }
 
-  medians(samples)
+  by_route = medians(samples)
+  longest = by_route.values().max()
+  UsualTimes { by_route, longest }
 }
 
 fn medians(samples: [Sample]) -> Map<Route, Int> {

@@ -6,7 +6,7 @@ expect median([900, 40, 50]) == 50
 expect median([50, 40, 900, 40]) == 50
 
 fn usual_at(lines: [Str], clock: Str) -> Map<Route, Int> {
-  minutes_by_route(history.of_fleet(sent(lines), today), today_at(clock))
+  times(history.of_fleet(sent(lines), today), today_at(clock)).by_route
 }
 
 test "a flight counts from the minute that it lands, and only in its own direction" {
