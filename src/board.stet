@@ -8,7 +8,9 @@ import ./journey {
   Journey, happen_between, is_over_a_day_away, longest_flight, minutes_in_air, movements_of,
 }
 import ./ledger
-import ./locations { Location, find_first_to_come, follows_gap, is_still_to_come, is_to_come }
+import ./locations {
+  Location, find_first_to_come, follows_gap, is_still_to_come, is_to_come, numbers_after_gaps,
+}
 import ./message { Message, Number }
 import ./standing { is_disputed }
 import ./timeline { Event, keep_their_stamps }
@@ -41,6 +43,28 @@ pub table Alert | text: Str {
   clear         | "-"
 }
 
+// One aircraft at the board's moment, with what both its alert and its warnings go by.
+type Snapshot {
+  found: read History,
+  moment: Moment,
+  location: Location?,
+  first_to_come: Number?,
+  after_gaps: Set<Number>,
+}
+  claim every number: Number {
+    is_to_come(number, @first_to_come) == is_still_to_come(number, @found.journeys, @moment)
+  }
+  claim every event in movements_of(@found.journeys) {
+    @after_gaps.has(event.entry.number) == follows_gap(event.entry.number, @found.received)
+  }
+  claim if @location is some(place) { movements_of(@found.journeys).has(place.event) }
+
+fn Snapshot.new(found: History, moment: Moment) -> Snapshot {
+  first_to_come = find_first_to_come(found, moment)
+  location = locations.of_history(found, first_to_come)
+  Snapshot { found, moment, location, first_to_come, after_gaps: numbers_after_gaps(found) }
+}
+
 pub fn rows(fleet: [History], moment: Moment) -> List<Row> {
   // Each aircraft has its row, and there are no others.
   claim result.size == fleet.size
@@ -59,17 +83,15 @@ fn row(found: History, usual_times: UsualTimes, moment: Moment) -> Row {
   claim result.location == locations.of_history(found, find_first_to_come(found, moment))
   claim shows(result, found, usual_times, moment)
 
-  first_to_come = find_first_to_come(found, moment)
-  location = locations.of_history(found, first_to_come)
-  due = next_due(location, usual_times)
-  after_gaps = locations.numbers_after_gaps(found)
+  snapshot = Snapshot(found, moment)
+  due = next_due(snapshot.location, usual_times)
   Row {
     aircraft: found.aircraft,
-    location,
-    flown: flown(found.journeys, location, moment),
+    flown: flown(found.journeys, snapshot.location, moment),
     due,
-    alert: alert(found, location, due, after_gaps, usual_times, moment),
-    warnings: current_warnings(found, location, first_to_come, after_gaps, moment),
+    alert: snapshot.alert(due, usual_times),
+    warnings: snapshot.current_warnings(),
+    location: snapshot.location,
   }
 }
 
@@ -91,36 +113,37 @@ fn next_due(location: Location?, usual_times: UsualTimes) -> Due {
   :at(since + wait)
 }
 
-fn alert(
-  found: History,
-  location: Location?,
-  due: Due,
-  after_gaps: Set<Number>,
-  usual_times: UsualTimes,
-  moment: Moment,
-) -> Alert {
-  proved require is_due(due, location, usual_times)
-  proved require if location is some(place) {
-    after_gaps.has(place.event.entry.number)
-      == follows_gap(place.event.entry.number, found.received)
-  }
+fn Snapshot.alert(self, due: Due, usual_times: UsualTimes) -> Alert {
+  proved require is_due(due, @location, usual_times)
+  claim result == alert_for(@found, @location, due, usual_times, @moment)
 
-  claim result == alert_for(found, location, due, usual_times, moment)
+  proof newer_disputes_are_found(@found, @location, @moment)
+  if @is_overdue(due) { :overdue } else if @needs_check(usual_times) { :check } else { :clear }
+}
 
-  proof newer_disputes_are_found(found, location, moment)
-  place = location else return :clear
-  since = place.event.time else return :check
-  is_late = due is :at(expected) and moment - expected > grace
-  is_airborne = place.event.stage() is :took_off
-  if is_late or (is_airborne and moment - since > longest_flight) { return :overdue }
+fn Snapshot.is_overdue(self, due: Due) -> Bool {
+  (due is :at(expected) and @moment - expected > grace)
+    or (@airborne_since() is some(since) and @moment - since > longest_flight)
+}
 
-  is_late_for_any_route = is_airborne
-    and place.bound_for is none
+// These are README.md's four reasons, in its order.
+fn Snapshot.needs_check(self, usual_times: UsualTimes) -> Bool {
+  place = @location else return false
+  place.event.time is none
+    or @after_gaps.has(place.event.entry.number)
+    or @found.warnings.any(warning => stamps_could_be_newer(warning, @location, @moment))
+    or (place.bound_for is none and @is_late_for_every_route(usual_times))
+}
+
+fn Snapshot.is_late_for_every_route(self, usual_times: UsualTimes) -> Bool {
+  @airborne_since() is some(since)
     and usual_times.longest is some(minutes)
-    and moment - (since + 1m * minutes) > grace
-  may_be_elsewhere = after_gaps.has(place.event.entry.number)
-    or found.warnings.any(warning => stamps_could_be_newer(warning, location, moment))
-  if is_late_for_any_route or may_be_elsewhere { :check } else { :clear }
+    and @moment - (since + 1m * minutes) > grace
+}
+
+fn Snapshot.airborne_since(self) -> Moment? {
+  place = try @location
+  if place.event.stage() is :took_off { place.event.time } else { none }
 }
 
 // A new message whose number is garbled downward disputes an old one, and only its stamp shows
@@ -135,6 +158,34 @@ fn stamps_could_be_newer(warning: Warning, location: Location?, moment: Moment) 
   :disputed(dispute) = warning else return false
   since = location?.event.time else return false
   dispute.stamps.any(stamp => calendar.could_fall_between(stamp, since, moment))
+}
+
+fn Snapshot.current_warnings(self) -> List<Warning> {
+  claim result == @found.warnings.filter(warning => is_current(warning, @found, @location, @moment))
+
+  proof newer_disputes_are_found(@found, @location, @moment)
+  last_old = @last_old_number()
+  @found.warnings.filter(warning => {
+    number = warning.highest_number()
+    (number > last_old and not is_to_come(number, @first_to_come))
+      or stamps_could_be_newer(warning, @location, @moment)
+  })
+}
+
+// The warnings up to this number are old. It's 0 if none is.
+fn Snapshot.last_old_number(self) -> Int {
+  claim every number: Number { (number <= result) == is_old(number, @found, @moment) }
+
+  proof history.journeys_keep_number_order(@found.journeys)
+  prove every trip in @found.journeys { movements_of(@found.journeys).has(trip.last()) }
+
+  // A number that follows a gap may be garbled upward, past warnings that are newer than it is.
+  old_trip = @found.journeys.last_where(trip => {
+    last = trip.last()
+    last.time is some(at) and @moment - at > warning_life and not @after_gaps.has(last.entry.number)
+  }) else return 0
+
+  old_trip.last().entry.number
 }
 
 fn flown(journeys: [Journey], location: Location?, moment: Moment) -> Flown {
@@ -164,43 +215,4 @@ fn is_between(believed: Moment?, from: Moment, to: Moment) -> Bool {
 // The location shows this journey taxiing out or airborne, so it has no minutes to count yet.
 fn is_under_way(trip: Journey, location: Location?) -> Bool {
   location is some(place) and place.event.stage().is_departure and trip.events.has(place.event)
-}
-
-fn current_warnings(
-  found: History,
-  location: Location?,
-  first_to_come: Number?,
-  after_gaps: Set<Number>,
-  moment: Moment,
-) -> List<Warning> {
-  proved require every number: Number {
-    is_to_come(number, first_to_come) == is_still_to_come(number, found.journeys, moment)
-  }
-
-  proved require every event in movements_of(found.journeys) {
-    after_gaps.has(event.entry.number) == follows_gap(event.entry.number, found.received)
-  }
-
-  claim result == found.warnings.filter(warning => is_current(warning, found, location, moment))
-
-  proof history.journeys_keep_number_order(found.journeys)
-  proof newer_disputes_are_found(found, location, moment)
-  prove every trip in found.journeys { movements_of(found.journeys).has(trip.last()) }
-
-  // A number that follows a gap may be garbled upward, past warnings that are newer than it is.
-  old_trip = found.journeys.last_where(trip => {
-    last = trip.last()
-    last.time is some(at) and moment - at > warning_life and not after_gaps.has(last.entry.number)
-  })
-
-  prove every number: Number {
-    (old_trip is some(trip) and number <= trip.last().entry.number) == is_old(number, found, moment)
-  }
-
-  found.warnings.filter(warning => {
-    number = warning.highest_number()
-    is_recent = not (old_trip is some(trip) and number <= trip.last().entry.number)
-    (is_recent and not is_to_come(number, first_to_come))
-      or stamps_could_be_newer(warning, location, moment)
-  })
 }
