@@ -1,13 +1,30 @@
 # Aircraft Movement Message Reader
 
-Reads the terse messages that aircraft send as they leave the gate, take off, land and park. It
-shows each aircraft's actual journeys, minutes flown, location and missing messages, through gate
-returns, diversions and late corrections, and a board of who is overdue. It replaces the reader in
-legacy/mvt.py, which assumes that every flight goes as planned.
+Aircraft send terse messages as they leave the gate, take off, land and park. This command reads a
+log of those messages for an operations controller. `history` shows each aircraft's actual journeys,
+through gate returns, diversions and late corrections, and `board` shows where the fleet is and who
+is overdue. It replaces the reader in legacy/mvt.py, which assumes that every flight goes as planned,
+and `compare` checks that the two agree about the flights that do.
 
-## Running it
-Build it with `stet build`, which needs Python 3.11 or later and a C compiler. That writes tmp/main,
-and the folder tmp/main.foreign, which has to stay beside it.
+## The messages
+A log has one message on each line, in any order. Each starts with the aircraft and a number. An
+aircraft counts from 1 in the order that things happen, and never starts again. A time is the day of
+the month, the hour and the minute in UTC, so 311730 is 17:30 on the 31st.
+
+| Message | Meaning |
+|-|-|
+| `G-EUPA 1 OUT BA304 311730 LHR CDG` | Flight BA304 left its gate at LHR, bound for CDG |
+| `G-EUPA 2 OFF BA304 311745 LHR` | It took off |
+| `G-EUPA 3 ON BA304 311840 CDG` | It landed |
+| `G-EUPA 4 IN BA304 311848 CDG` | It parked |
+| `G-EUPA 5 COR 3 ON BA304 311842 CDG` | This is what message 3 should have said |
+| `G-EUPA 6 CNL 4` | Message 4 is withdrawn |
+
+The first four are *movements*, and the last two are *corrections*.
+
+## Showing histories
+Build the program with `stet build`, which needs Python 3.11 or later and a C compiler. That writes
+tmp/main, and the folder tmp/main.foreign, which has to stay beside it. Then give it a log:
 
     $ tmp/main history examples/new-year.log --today 2027-01-01
     G-EUPA: parked at LGW since 2027-01-01 00:55
@@ -25,29 +42,42 @@ and the folder tmp/main.foreign, which has to stay beside it.
       missing: #3
       unreported: ON of UA90 (see #1)
 
-`-` is something that wasn't reported, `?` a time that's unknown or doubted, and `+1` the next day.
-
-A number that's garbled upward can make an old movement look like the last. A movement *follows a
-gap* if the two numbers just before its own are both listed as missing. The location passes over a
-*stray* movement, whose time is doubted and which follows a gap. The heading then ends with the last
-movement's number, as in `, unless #200 is right`.
-
-`compare` gives each ordinary flight's original lines to the Python reader, and prints any
-difference. A flight is ordinary if it went as planned, with four uncorrected, undoubted messages,
-and took at most 24 hours from gate to gate.
-
-    $ tmp/main compare examples/new-year.log --today 2027-01-01
-    Ordinary flights: 1 the same, 0 different. Other journeys, not compared: 4.
-
 With no file, each command reads standard input. Messages have no month, so dates are worked back
 from `--today`, which defaults to the date in UTC. For an old log, give the date on which it ends.
 
-| Exit code | Meaning |
+Each history begins with a *heading*, which gives the aircraft's *location*. A row follows for each
+journey, then the total of the minutes from takeoff to landing, and then any warnings. In a row,
+`plan` is where the flight was bound, and `to` is where it arrived. `-` is something that wasn't
+reported, `?` is a time that isn't known, and `+1` means the next day.
+
+The numbers decide the order of an aircraft's movements. A time that contradicts that order is
+*doubted*, and is shown as `?`, though its movement still counts. Every other time is *believed*.
+
+### Outcomes
+| Outcome | Meaning |
 |-|-|
-| 0 | Every line was read, though messages may be missing |
-| 1 | The readers differ, or a line couldn't be read. Such a line is named on standard error and left out |
-| 2 | A wrong option, or input that can't be opened or dated |
-| 3 | The output is incomplete |
+| `as planned` | The flight arrived where it was bound. |
+| `diverted` | It arrived somewhere other than where it was bound or where it began. |
+| `flew back` | It took off, and came back to where it began. Its minutes count. |
+| `returned to gate` | It left its gate and parked again without taking off, so it counts 0 minutes. |
+| `no arrival reported` | It's still under way, or its ON and IN never came. It counts no minutes yet. |
+| `arrived, plan unknown` | It arrived, but has no OUT to say where it was bound. |
+| `parked, may not have flown` | It has only an IN, which could end a flight or a gate return. |
+
+An outcome ends with a note such as `corrected by #11` if a COR changed one of the journey's movements.
+
+### Warnings
+| Warning | Meaning |
+|-|-|
+| `missing: #3` | That number never came, though a higher one did, and no correction stands in for it. A log that begins at 57 shows `#1 to #56`. |
+| `disputed: #4 came in different versions, so none is used` | The messages with that number disagree. See "Corrections, repeats and disputes". |
+| `not applied: #7 names a correction, and not a movement` | A COR or a CNL has to name the original movement, so this one is ignored. |
+| `doubted: #13 changes the flight and the day of #1` | #1 came undisputed, and its latest COR changes both, so that COR may name the wrong number. It's still applied. |
+| `unreported: ON of UA90 (see #1)` | The journey that begins with #1 lacks that movement, though it must have happened. |
+| `unreported: how it got from CDG (#4) to LHR (#5)` | One journey ends at one airport and the next begins at another, with neither an OFF just before the change nor an ON just after it. |
+| `doubted: BA304 (see #1) would have flown for over a day` | Its OFF and ON are over 24 hours apart. No flight lasts that long, so its minutes are unknown. |
+| `doubted: BA304 (see #1) would have taken over a day` | Its first and last believed times are over 24 hours apart, though the warning above doesn't apply. It keeps its minutes. |
+| `doubted: #4 says 080010, which is out of order` | That movement's time is doubted. |
 
 ## The board
 `board` shows where every aircraft is at one moment, and what needs chasing.
@@ -61,9 +91,9 @@ from `--today`, which defaults to the date in UTC. For an old log, give the date
     G-EUPA missing: #7
     G-EUPA unreported: ON of BA305 (see #5)
 
-`--at` gives the moment in UTC, in just that form. It defaults to 23:59 on `--today` if that's given,
-and otherwise to the current minute. It doesn't date the messages, so it may be after `--today`, and
-an old log needs `--today` too.
+`--at` gives the moment in UTC, in just that form, and comes after the word `board`. It defaults to
+23:59 on `--today` if that's given, and otherwise to the current minute. It doesn't date the messages,
+so it may be after `--today`, and an old log needs `--today` too.
 
 - `location` is what history's heading would say, without the movements that are *still to come*. Those
   are the aircraft's first movement with a believed time after the moment, and all higher numbers. If a
@@ -72,59 +102,68 @@ an old log needs `--today` too.
 - `flown` adds up the flights that have landed so far on the moment's date, each whole. `+?` means
   that a journey that day has unknown minutes, besides one that's shown taxiing out or airborne.
 - `due` is an estimate of the next movement, and not a schedule. It's 30 minutes after taxiing began,
-  or the fleet's median flying time on that route after takeoff. It's `?` if the location's time is
-  doubted, if a flight has no plan, or if no flight has yet been timed on that route as planned. It's
+  or the route's *usual time* after takeoff, which is the fleet's median flying time on it. It's `?` if
+  the location's time is doubted, if a flight has no plan, or if its route has no usual time yet. It's
   `-` for an aircraft that's parked or has no location.
-- `alert` is `overdue` over 30 minutes after `due`, or after over 24 hours in the air. Rows with an alert
-  come first. `overdue` always outranks `check`, which is shown if:
-  - the location's time is doubted, however long ago that may have been
-  - the location's movement follows a gap
-  - a disputed movement could be newer than the location: one of the number's OUT, OFF, ON or IN
-    versions has the day, hour and minute of some time after the location's believed time, and no later
-    than the moment. That version is still not used
-  - a flight with no plan has been airborne over 30 minutes longer than the longest usual time of any
-    route, if a route has one. Its `due` stays `?`
-- History's warnings follow, except those that are still to come or *old*. The old ones are those up to
-  the last movement of a journey, if that was over 24 hours before the moment. A movement that follows
-  a gap never makes a warning old. A dispute that could be newer than the location is always listed,
-  whatever its number. `history` still lists them all.
+- `alert` is `overdue` over 30 minutes after `due`, or after over 24 hours in the air. Otherwise it's
+  `check` for any of these four reasons:
+  1. The location's time is doubted, however long ago that may have been.
+  2. The location's movement *follows a gap*, which means that the two numbers just before its own are
+     both listed as missing.
+  3. A disputed movement *could be newer* than the location. That is, one of the number's OUT, OFF, ON
+     or IN versions has the day, hour and minute of some time after the location's believed time, and
+     no later than the moment. That version is still not used.
+  4. A flight with no plan has been airborne over 30 minutes longer than the longest usual time of any
+     route, if a route has one.
+
+Overdue rows come first, then those to check, and then the rest, each in order of aircraft.
+
+History's warnings follow, except those that are still to come or *old*. The old ones are those up to
+the last movement of a journey, if its believed time was over 24 hours before the moment and it
+doesn't follow a gap. A dispute that could be newer is always listed, whatever its number.
 
 The board is made from the whole log. So a past moment is shown with corrections and warnings that
 came later, and isn't what a controller would have seen at the time.
 
-## The messages
-There's one on each line, in any order. It starts with the aircraft and a number. Each aircraft
-counts from 1, in the order that things happen. Times are DDHHMM in UTC.
+## Comparing with the old reader
+`compare` gives each ordinary flight's original lines to the Python reader, and prints any
+difference. A flight is *ordinary* if it went as planned, with four uncorrected messages whose times
+are believed, and took at most 24 hours from gate to gate.
 
-| Message | Meaning |
+    $ tmp/main compare examples/new-year.log --today 2027-01-01
+    Ordinary flights: 1 the same, 0 different. Other journeys, not compared: 4.
+
+## Exit codes
+| Code | Meaning |
 |-|-|
-| `G-EUPA 1 OUT BA304 311730 LHR CDG` | Flight BA304 left its gate at LHR, bound for CDG |
-| `G-EUPA 2 OFF BA304 311745 LHR` | It took off |
-| `G-EUPA 3 ON BA304 311840 CDG` | It landed |
-| `G-EUPA 4 IN BA304 311848 CDG` | It parked |
-| `G-EUPA 5 COR 3 ON BA304 311842 CDG` | This is what message 3 should have said |
-| `G-EUPA 6 CNL 4` | Message 4 is withdrawn |
+| 0 | Every line was read, though there may be warnings. |
+| 1 | The readers differ, or a line couldn't be read. Such a line is named on standard error and left out. |
+| 2 | An option is wrong, or the input can't be opened or dated. |
+| 3 | The output is incomplete. |
 
-- An aircraft never starts its numbers again. A log that begins at 57 shows 1 to 56 as missing.
+## When messages go wrong
+### Corrections, repeats and disputes
+- A movement *stands* as the highest-numbered undisputed message about it says, unless that's a CNL. So
+  a COR can override an earlier COR, restore a canceled movement or stand in for one that was lost.
+- A correction can only name an earlier number. `6 CNL 200` is refused, since it would one day
+  withdraw the real #200.
+- Exact *copies* of a message count as one.
 - A radio may send a movement again, under the same number and with a fresh time. The versions of a
-  number are *repeats* if all are OUT, OFF, ON or IN messages, they're alike in everything but the hour
-  and minute, and no two are more than 5 minutes apart. The one with the earliest time is used,
-  wherever it is in the log. Every command answers as if only that one had come, with no warning, and
-  the old reader gets its line. A COR or a CNL of that number applies as usual.
-- Any other number with different versions is disputed, as is a COR that comes with two times. None of
-  them is used, even if some are close, until a correction settles it.
-- COR and CNL name a movement, and only by an earlier number. `6 CNL 200` is refused, since it would
-  one day withdraw the real #200.
-- If the COR that stands changes both the flight and the day of a movement that came undisputed, it may
-  name the wrong number. It's still applied, with the warning `doubted: #13 changes the flight and the
-  day of #1`. These follow any `not applied` warnings, in order of the COR's number, and the board
-  judges them like any other.
-- No flight lasts over 24 hours. One that seems to is doubted, and its minutes are unknown. A journey
-  that takes over 24 hours with its taxiing is doubted too, but keeps its minutes.
+  number are *repeats* if all are movements, they're alike in everything but the hour and minute, and
+  no two are more than 5 minutes apart. Every command answers as if only the one with the earliest time
+  had come, wherever it is in the log, and gives no warning.
+- Any other number with different versions is *disputed*, as is a COR that comes with two times. None
+  of the versions is used, even if some are close, until a correction settles it.
+
+### Lost and garbled numbers
 - An aircraft may land and take off again without parking. So if two or more numbers are lost between
   an OFF and an ON, they aren't paired, and the minutes are unknown.
+- A number that's garbled upward can make an old movement look like the last. So a movement is a
+  *stray* if its time is doubted and it follows a gap. The location comes from the last movement that
+  isn't a stray, or from the last of all if every one is. If a stray is passed over, the heading ends
+  with the last movement's number, as in `, unless #200 is right`.
 
-NOTES.md has the other rules for messages that contradict each other.
+NOTES.md has the finer rules, such as where one journey ends and the next begins.
 
 ## Limits
 - Garbled numbers can still give a wrong location or month. One whose time looks in order gives the
@@ -152,109 +191,75 @@ NOTES.md has the other rules for messages that contradict each other.
 - A COR that names a lost correction is taken for a movement, since nothing says that it isn't one.
 - A log must hold whole lines. A last line with no newline is read as whole, so `CNL 12` cut to
   `CNL 1` withdraws the wrong message.
+- Nothing can show that an aircraft's very last messages were lost.
+- The whole log is held in memory. A year of 100 aircraft, which is about 800,000 messages, takes a few
+  seconds and up to about 600 MB. A very untidy log of that size can take up to about 2 GB.
 
 ## What's proved
 The proofs start from the messages, once they're parsed, and end at the histories and the board's
-rows, before they're printed. They hold for every run that produces a history.
+rows, before they're printed. They hold for every run that produces a history. They go by each
+message's number and by the date that it's given, so they don't rule out the mistakes in "Limits".
 
-A time is *believed* unless it's doubted and shown as `?`. The rules below go by each message's number
-and by the date that it's given. So a garbled number or a wrong month can still make a location, a
-day's minutes or an alert wrong, sometimes with no warning, as "Limits" explains.
-
-**Movements and corrections**
-- Each aircraft that sent anything has one history, made from all of its messages and no others.
-- Its journeys hold each movement that *stands*, once and in order of number, and nothing else. A
-  movement stands as the highest-numbered message about it says, unless that's a CNL.
-- Disputed messages and later repeats don't count. Nor does a COR or a CNL that names another
-  correction, if that one came. A number that came only as a correction is never shown as a movement.
-- Repeats are never disputed, and the earliest stands if no COR or CNL names their number.
-- If two versions of a number differ in anything but the hour and minute, or by more than 5 minutes,
-  no version is used. The number is listed as disputed if no COR or CNL names it.
-- The same set of messages gives the same histories, in any order and however often each came.
-
-**Times**
-- An aircraft is never on two journeys at once: no time in a journey is later than a time in any
-  journey after it. Times that would break this are doubted, and each has a warning.
-- A believed time has the day, hour and minute of one message that the aircraft sent for that movement,
-  and so is never a blend of two. It isn't dated after `--today`.
-- Suppose that an aircraft's days are right and in order, and that no three movements in a row span
-  more than 26 days, with `--today` counted as one more. Then each time is on its real date, and is
-  doubted only if it contradicts another. Which of two such times is doubted is only tested. After a
-  wrong day, a garbled number or a longer silence, neither the month nor how many times are doubted is
-  proved.
-
-**Journeys and flying time**
-- A journey ends just where NOTES.md says. An OUT that's followed by the same flight's IN at the same
-  airport, with at most one number lost between them, is a journey by itself. It counts 0 minutes,
-  and nothing else is called a gate return.
-- An aircraft's total is exactly the minutes from each OFF to the same flight's ON that follows it,
-  where both times are believed, at most one number is lost between them, and they're at most 24
-  hours apart. So a gate return adds none, though its times, like any others, can affect which times
-  are believed and their month.
-- A journey with no such OFF and ON has an unknown flying time, and not 0, unless it's a gate return.
-- A journey is doubted for its length just if two of its believed times are more than 24 hours apart.
-  It's said to have flown for over a day if its OFF and ON are, and otherwise to have taken over a day.
-- An aircraft that never reported a takeoff has flown 0 minutes, and no total is longer than the time
-  from the first believed movement to the last.
-
-**Location**
-- An aircraft has a location just if one of its movements stands. It comes from the last movement
-  that isn't stray, or from the last of all if every one is, with the plan of that movement's journey.
-- No later movement has a believed time. If there's a later movement at all, the location names the
-  last one, as in `unless #200 is right`. The heading's wording is only tested.
-
-**Missing messages**
-- A number is listed as missing, once, just if it never came, a higher one did, and no undisputed
-  correction stands in for it. The numbers listed as disputed and as not applied are exact too.
-- A correction is doubted just if it stands, and changes both the flight and the day of a movement that
-  came undisputed.
-- A change of airport between journeys is listed, unless a takeoff is before it or a landing after it.
-
-**The board**
-- Each aircraft has one row. Overdue rows come first, then `check`, then the rest, each in history's
-  order.
-- A row's location follows the rules above, among just the movements that aren't still to come. Once
-  the moment reaches the aircraft's last believed time, it's the location that history has.
-- A location never comes from a journey whose first believed time is over 24 hours after the moment.
-- `flown`, `+?`, `due` and `alert` follow the rules in "The board" and NOTES.md, and so does each
-  route's usual time.
-- An aircraft's `flown` at 23:59, added over all days, is its total in history.
-- An aircraft whose location has it airborne for over 24 hours, or taxiing for over an hour, is always
-  overdue, and a parked one never is. That needs the location's time to be believed.
-- An aircraft that's over 30 minutes past its `due` is overdue, and never only at `check`.
-- A row always has an alert if its location follows a gap, or a disputed movement could be newer than
-  it. Its warnings then have that gap or that dispute.
-- Once any route has a usual time, no aircraft is airborne for over 30 minutes longer than all of them
-  without an alert, unless its plan is for a route that's never been timed.
-- The warnings are history's, in order, without just those that are old or still to come, though a
-  dispute that could be newer stays. Which number each is judged by is only tested.
-
-**The comparison**
-- Just the ordinary flights qualify for `compare`, with the times, airports and minutes that the
-  history has.
-- The line that's kept for the old reader is one that came with that movement's number and time, and
-  is the same in any arrival order. Handing it over, judging the answer and counting the flights are
-  only tested.
+- **Messages.** Each aircraft that sent anything has one history, made from all of its messages and no
+  others. Its journeys hold each movement that stands, once and in order, and nothing else, by the rules
+  for corrections, repeats and disputes. Neither arrival order nor copies can change a history.
+- **Times.** An aircraft is never on two journeys at once. Each believed time is one that was sent for
+  that movement, and isn't dated after `--today`.
+- **Dates.** Suppose that an aircraft's days are right and in order, and that no three movements in a
+  row span more than 26 days, with `--today` counted as one more. Then each time is on its real date,
+  and is doubted only if it contradicts another. For other logs, neither of those is proved.
+- **Journeys.** They end just where NOTES.md says, and just the gate returns are called that.
+- **Minutes.** The total is exactly the minutes of the paired takeoffs and landings whose times are
+  believed and at most 24 hours apart, so no minute is counted twice. A gate return adds none, though
+  its times, like any others, can affect which times are believed and their month. Any other journey
+  with no such pair has unknown minutes, and not 0.
+- **Locations.** An aircraft has one just if a movement stands. It's chosen by the rule for strays, in
+  a history and on the board, and no later movement so far has a believed time.
+- **Warnings.** Just the right numbers are listed as missing, disputed or not applied, and just the
+  right corrections and journeys are doubted. Every doubted time is listed, and so is every unexplained
+  change of airport.
+- **The board.** Each aircraft has one row. The rows' order, `flown`, `due`, `alert`, the usual times
+  and the choice of warnings follow the rules here and in NOTES.md. What NOTES.md says must always hold
+  of the board is proved too, though being overdue needs the location's time to be believed. A parked
+  aircraft is never overdue, and a row that has an alert for a gap or a dispute lists it.
+- **The comparison.** Just the ordinary flights qualify, with the times, airports and minutes that the
+  history has. The line that's kept for the old reader is one that came with that movement's number and
+  time, and is the same in any arrival order.
 
 ## What's only tested
-Besides those:
-- Reading and parsing the input, the exit codes, and that a log is refused only if it would date from
-  before the year 1.
-- A journey's `from`, `plan` and `to`, and every outcome but `returned to gate`. So calling a flight
-  `diverted` or `flew back` is only tested.
-- Which of OUT, OFF, ON and IN are called unreported, the order of the warnings, and that a journey's
-  length is doubted only once.
-- Printing, with the count of journeys marked `?`. A test reads the table's rows and total back, and
-  compares them with the history.
-- Reading `--at` and choosing its default, and printing the board, with its `flight` column and its
-  count of overdue aircraft. A test compares the printed board with a plain model's, on untidy logs.
-- That the whole output is the same as if the later repeats had never come. A test compares the two on
-  generated logs, with a plain model of the rule.
-- The Python module, and agreement with it.
+- Reading and parsing the input is only tested, as are the options, their defaults and the exit codes.
+  So is the rule that a log is refused only if it would date from before the year 1.
+- A journey's `from`, `plan` and `to` are only tested, and so is every outcome but `returned to gate`.
+- Tests alone check which of two contradicting times is doubted, which movements are called
+  unreported, the order of the warnings, that a journey's length is doubted only once, and which number
+  the board judges each warning by.
+- All printing is only tested, with the heading's wording, the board's `flight` column, and the counts
+  of overdue aircraft and of journeys marked `?`. So is the rule that the whole output is the same as if
+  the later repeats had never come.
+- The Python module is only tested, as are handing it the lines, judging its answers and counting the
+  flights. So it isn't proved that the two readers agree.
 
 The tests fly made-up aircraft, spoil, lose and shuffle their messages, and compare the history with
-what happened. A script runs a year of 100 aircraft, about 800,000 messages, which takes a few
-seconds and up to about 600 MB.
+what happened. They also read the printed table back, and compare the board with a slow, plain model.
 
 It isn't proved that the program never panics. Indexes and sums that the compiler can't prove safe
 are checked at run time, and so is that each compared message has its line.
+
+## Working on the code
+A change has to pass `stet prove --thorough`, and then `stet test --thorough --scripts`.
+
+| In src/ | Job |
+|-|-|
+| main, minute | They read the options and the input. |
+| message, inbox | They parse each line, and put the messages in order. |
+| ledger | It applies the corrections, and finds what's missing or disputed. |
+| calendar, timeline | They date the movements, and doubt the times that are out of order. |
+| journey, warnings, history | They join movements into journeys, find the warnings, and build each history. |
+| locations, usual, board | They work out the locations, the usual times and the board's rows. |
+| lines, comparison, old_module | They hand ordinary flights to the old reader. |
+| report | It prints histories and the board. |
+
+The files named `_rules`, and standing.stet, state the promises and the terms that claims use. They're
+kept apart from the code that they check, so that one slip can't change both. The files named
+`_proofs`, and runs.stet, hold lemmas. Each module's tests are beside it, src/end_to_end/ tests whole
+commands by subject, and the scripts in test/ run the built program.

@@ -1,5 +1,5 @@
-// Which of one aircraft's messages stand. These are NOTES.md's rules for the claims to use, so they
-// share nothing with the ledger's code, and ignore the order of `received`.
+// Which of one aircraft's messages stand. These are README.md's rules for the claims to use, so
+// they share nothing with the ledger's code, and ignore the order of `received`.
 import ./message { Message, Movement }
 
 // It was received, and any different message that came with its number is a later repeat of it.
